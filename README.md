@@ -1,0 +1,3 @@
+# Lace
+
+A knitting chart editor for the terminal.
