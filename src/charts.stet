@@ -1,0 +1,58 @@
+// A chart, and whether its counts add up.
+import ./stitches { Stitch, loops_left, loops_used }
+
+// The stitches of a row from right to left, as a chart is read. Versions of a chart share the rows
+// that they have in common.
+pub type Row = Frozen<List<Stitch>>
+
+// `rows[0]` is row 1, at the bottom.
+pub data Chart { rows: List<Row> } where rows.size > 0, "a chart needs at least one row"
+
+// A row that doesn't use exactly the loops that the row below leaves.
+pub data Mismatch { needed: Int, provided: Int }
+
+pub fn Chart.new() -> Chart { Chart { rows: [Frozen.of(List<Stitch>())] } }
+
+// The cast-on is whatever the first row needs.
+pub fn Chart.cast_on(self) -> Int { loops_used(@rows[0].value) }
+
+// Returns how many loops are on the needle when this row begins.
+pub fn Chart.loops_below(self, row: Size) -> Int {
+  require row < @rows.size
+
+  if row == 0 { @cast_on() } else { loops_left(@rows[row - 1].value) }
+}
+
+pub fn Chart.mismatch(self, row: Size) -> Mismatch? {
+  require row < @rows.size
+  claim if row == 0 { result is none }
+  claim if row > 0 {
+    needed = @rows[row].value.sum(stitch => Int(stitch.uses))
+    provided = @rows[row - 1].value.sum(stitch => Int(stitch.leaves))
+    match result {
+      none => needed == provided
+      some(flag) => needed != provided and flag.needed == needed and flag.provided == provided
+    }
+  }
+
+  needed = loops_used(@rows[row].value)
+  provided = @loops_below(row)
+  if needed == provided { none } else { Mismatch { needed, provided } }
+}
+
+// Returns the rows that have a mismatch, from the bottom up.
+pub fn Chart.flagged_rows(self) -> List<Size> {
+  claim every row in result { row < @rows.size }
+  claim every row in 0..@rows.size { result.has(row) == (@mismatch(row) is not none) }
+
+  var flagged = List<Size>()
+  for row in 0..@rows.size {
+    if @mismatch(row) is not none { flagged.push(row) }
+  }
+
+  flagged
+}
+
+pub fn Mismatch.explanation(self) -> Text {
+  "needs {@needed.with_noun("loop", "loops")}, but the row below leaves {@provided}"
+}

@@ -1,0 +1,27 @@
+import ./samples { chart_of }
+
+test "a row is flagged if it needs more or fewer loops than the row below leaves" {
+  chart = chart_of(["kkkk", "ko/k", "k/kk", "kkk", "okkko", "kak"])
+  expect chart.flagged_rows() == [2, 3]
+  expect chart.mismatch(2) == Mismatch { needed: 5, provided: 4 }
+  expect chart.mismatch(3) == Mismatch { needed: 3, provided: 4 }
+}
+
+test "the first row sets the cast-on" {
+  chart = chart_of(["oawx"])
+  expect chart.cast_on() == 4 and chart.flagged_rows().is_empty()
+}
+
+test "an empty row is flagged, and so is the row above it" {
+  expect chart_of(["kk", "", "kk"]).flagged_rows() == [1, 2]
+  expect Chart.new().flagged_rows().is_empty()
+}
+
+test "a cell with no stitch doesn't count" {
+  expect chart_of(["xkkx", "okko", "xxkkkk"]).flagged_rows().is_empty()
+}
+
+test "a flag gives both counts" {
+  expect Mismatch { needed: 1, provided: 3 }.explanation()
+    == "needs 1 loop, but the row below leaves 3"
+}
