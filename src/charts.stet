@@ -1,17 +1,51 @@
 // A chart, and whether its counts add up.
+import ./actions { Action, Side, work }
 import ./stitches { Stitch, loops_left, loops_used }
 
 // The stitches of a row from right to left, as a chart is read. Versions of a chart share the rows
 // that they have in common.
 pub type Row = Frozen<List<Stitch>>
 
+pub table Knitting     | title: Str {
+  flat                 | "flat, from the right side"
+  flat_from_wrong_side | "flat, from the wrong side"
+  round                | "in the round"
+}
+
 // `rows[0]` is row 1, at the bottom.
-pub data Chart { rows: List<Row> } where rows.size > 0, "a chart needs at least one row"
+pub data Chart { knitting: Knitting, rows: List<Row> }
+  where rows.size > 0, "a chart needs at least one row"
 
 // A row that doesn't use exactly the loops that the row below leaves.
 pub data Mismatch { needed: Int, provided: Int }
 
-pub fn Chart.new() -> Chart { Chart { rows: [Frozen.of(List<Stitch>())] } }
+pub fn Chart.new() -> Chart { Chart { knitting: :flat, rows: [Frozen.of(List<Stitch>())] } }
+
+// Returns the side that faces the knitter in this row.
+pub fn Chart.side(self, row: Size) -> Side {
+  claim if row == 0 { (result == :wrong) == (@knitting == :flat_from_wrong_side) }
+
+  is_wrong = match @knitting {
+    :flat => row % 2 == 1
+    :flat_from_wrong_side => row % 2 == 0
+    :round => false
+  }
+
+  if is_wrong { :wrong } else { :right }
+}
+
+// Flat work is turned after every row, and work in the round never is.
+pub proof fn turns_only_when_flat(chart: Chart, row: Size) {
+  require row > 0
+  claim (chart.side(row) != chart.side(row - 1)) == (chart.knitting != :round)
+}
+
+// Returns what the hands do in this row, in order.
+pub fn Chart.actions(self, row: Size) -> List<Action> {
+  require row < @rows.size
+
+  work(@rows[row].value, @side(row))
+}
 
 // The cast-on is whatever the first row needs.
 pub fn Chart.cast_on(self) -> Int { loops_used(@rows[0].value) }

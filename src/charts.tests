@@ -25,3 +25,16 @@ test "a flag gives both counts" {
   expect Mismatch { needed: 1, provided: 3 }.explanation()
     == "needs 1 loop, but the row below leaves 3"
 }
+
+test "flat knitting works every other row from the wrong side" {
+  rows = ["k/o", "k/o", "k/o"]
+  right: List<Action> = [:k, :k2tog, :yo]
+  wrong: List<Action> = [:yo, :p2tog, :p]
+  for (knitting, expected) in [
+    (Knitting.flat, [right, wrong, right]),
+    (Knitting.flat_from_wrong_side, [wrong, right, wrong]),
+    (Knitting.round, [right, right, right]),
+  ] {
+    for row, actions in expected { expect chart_of(rows, knitting).actions(row) == actions }
+  }
+}

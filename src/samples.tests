@@ -1,5 +1,5 @@
 // Charts for tests, written with the stitches' keys.
-import ./charts { Chart }
+import ./charts { Chart, Knitting }
 import ./stitches { Stitch }
 
 pub fn typed(keys: Str) -> List<Stitch> {
@@ -7,4 +7,6 @@ pub fn typed(keys: Str) -> List<Stitch> {
 }
 
 // The rows go from the bottom up, and each from right to left.
-pub fn chart_of(rows: [Str]) -> Chart { Chart { rows: rows.map(keys => Frozen.of(typed(keys))) } }
+pub fn chart_of(rows: [Str], knitting: Knitting = :flat) -> Chart {
+  Chart { knitting, rows: rows.map(keys => Frozen.of(typed(keys))) }
+}
