@@ -15,13 +15,17 @@ spec fn unfolded(phrase: Phrase) -> List<Action> {
   }
 }
 
+pub spec fn unfolds_to(phrases: [Phrase], row: [Action]) -> Bool {
+  phrases.flat_map(phrase => unfolded(phrase)) == row
+}
+
 pub fn fold(row: [Action], levels: Int = bracket_levels) -> List<Phrase> {
-  claim result.flat_map(phrase => unfolded(phrase)) == row
+  claim unfolds_to(result, row)
 
   choices = repeats.suggest(row, levels)
   var phrases = List<Phrase>(), at: Size = 0
   while at < row.size {
-    invariant at <= row.size and phrases.flat_map(phrase => unfolded(phrase)) == row[..at]
+    invariant at <= row.size and unfolds_to(phrases, row[..at])
 
     body = row[at..at + choices[at].length]
     (times, end) = follow_repeat(row, at, body, choices[at].times)

@@ -1,0 +1,106 @@
+import ./charts { Knitting }
+import ./samples { chart_of }
+import ./stitches { Stitch }
+
+fn written(keys: Str) -> Text {
+  line(chart_of([keys]), 0).phrases.map(phrase_text).join(", ")
+}
+
+// Reads instructions as a knitter would, and returns the abbreviation of each action.
+fn read_back(text: Str) -> List<Text> {
+  var open: List<List<Text>> = [[]]
+  for item in text.split_text(", ") {
+    var rest = item
+    while rest.starts_with("(") or rest.starts_with("[") {
+      open.push([])
+      rest = rest[1..]
+    }
+
+    for index, part in rest.split_in(ascii_set(")]")).list() {
+      words = if index == 0 {
+        read_stitches(part)
+      } else {
+        group = open.pop() else panic("a bracket closes twice")
+        times = if part == " twice" {
+          2
+        } else {
+          part.trim_suffix("times").trim().to_int() else panic("no count")
+        }
+
+        group.repeat(times)
+      }
+
+      open[open.size - 1].append(words)
+    }
+  }
+
+  expect open.size == 1
+  open[0]
+}
+
+fn read_stitches(word: Str) -> List<Text> {
+  if word[0] is 'k' | 'p' and word[1..].to_int() is some(count) {
+    return List.filled(count, "{word[..1]}")
+  }
+
+  ["{word}"]
+}
+
+test "the words unfold to the charted stitches" (
+  edge: List<Stitch>,
+  inner: List<Stitch>,
+  outer: List<Stitch>,
+  counts: (u8, u8),
+  knitting: Knitting,
+) {
+  body = inner.first_items(3).repeat(counts.0 % 5) + outer.first_items(4)
+  row = edge + body.repeat(counts.1 % 13) + [Stitch.knit]
+  chart = Chart { knitting, rows: [Frozen.of(row)] }
+  (_, some(after_heading)) = line(chart, 0).text().cut_text(": ") else panic("no heading")
+  expect read_back(after_heading.cut('.').0)
+    == chart.actions(0).map(action => action.abbreviation())
+}
+
+test "well-known patterns read as they do in books" {
+  expect written("kkkkk") == "k5"
+  expect written("kkpp".repeat(6)) == "(k2, p2) 6 times"
+  expect written("kk" + "o/".repeat(10) + "kk") == "k2, (yo, k2tog) 10 times, k2"
+  expect written("k" + "okkkakkkok".repeat(3)) == "(k1, yo, k3, cdd, k3, yo) 3 times, k1"
+  expect written("///okokokokokok///".repeat(4))
+    == "[(k2tog) 3 times, (yo, k1) 6 times, (k2tog) 3 times] 4 times"
+}
+
+test "a repeat that saves nothing isn't used" { expect written("kkokokk") == "k2, yo, k1, yo, k2" }
+
+test "a cell with no stitch doesn't break a run" { expect written("kkxxkoo") == "k3, (yo) twice" }
+
+test "a flat pattern" {
+  expect document(chart_of(["kko/k", "pkk\\o"])) == """
+    Cast on 5 stitches, and work flat.
+
+    Row 1 (RS): k2, yo, k2tog, k1. (5 sts)
+    Row 2 (WS): yo, ssp, p2, k1. (5 sts)
+
+    Work what's in brackets as many times in all as it says.
+    The count after each row is what's on the needle when it's done.
+    k: knit
+    p: purl
+    yo: yarn over
+    k2tog: knit 2 together
+    ssp: slip 2 knitwise one at a time, return them, purl them together through the back
+
+    """
+}
+
+test "a pattern with flagged rows says so at the top, and on each of them" {
+  expect document(chart_of(["kk", "kkk", "kkk", ""], :round)).starts_with("""
+    !! The counts don't add up in rows 2, 4.
+
+    Cast on 2 stitches, and join to work in the round.
+
+    Rnd 1: k2. (2 sts)
+    Rnd 2: k3. (3 sts) !! This row needs 3 loops, but the row below leaves 2.
+    Rnd 3: k3. (3 sts)
+    Rnd 4: no stitches. (0 sts) !! This row needs 0 loops, but the row below leaves 3.
+    """)
+}
