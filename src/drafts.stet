@@ -1,0 +1,84 @@
+// A chart with a cursor, and the edits that can be made there.
+import ./charts { Chart, Knitting, Row }
+import ./stitches { Stitch }
+
+// `column` counts from the right edge. It can be just past the end of the row, where the next
+// stitch will go.
+pub data Draft { chart: Chart, row: Size = 0, column: Size = 0 }
+  where row < chart.rows.size and column <= chart.rows[row].value.size
+
+pub type Mode = overwrite | insert
+
+pub fn Draft.stitches(self) -> [Stitch] { @chart.rows[@row].value }
+
+pub fn Draft.stitch(self) -> Stitch? { @stitches().get(@column) }
+
+// Moves the cursor as near to this place as the chart allows.
+pub fn Draft.moved_to(self, row: Int, column: Int) -> Draft {
+  claim result.chart == @chart
+
+  cursor_near(@chart, row, column)
+}
+
+fn cursor_near(take chart: Chart, row: Int, column: Int) -> Draft {
+  nearest_row = row.clamp(0, chart.rows.size - 1)
+  nearest_column = column.clamp(0, chart.rows[nearest_row].value.size)
+  Draft { chart, row: nearest_row, column: nearest_column }
+}
+
+// Puts the stitches at the cursor, and moves it past them.
+pub fn Draft.with_stitches(self, stitches: [Stitch], mode: Mode) -> Draft {
+  @splice(@column, if mode == :insert { 0 } else { stitches.size }, stitches)
+}
+
+pub fn Draft.without_next(self, count: Size) -> Draft { @splice(@column, count, []) }
+
+pub fn Draft.without_previous(self, count: Size) -> Draft {
+  start = max(@column - count, 0)
+  @splice(start, @column - start, [])
+}
+
+// Replaces up to `count` cells of the cursor's row.
+fn Draft.splice(self, start: Size, count: Size, stitches: [Stitch]) -> Draft {
+  cells = @stitches()
+  var chart = @chart
+  chart.rows[@row] =
+    Frozen.of(cells[..start].list() + stitches + cells[min(start + count, cells.size)..])
+  Draft { chart, row: @row, column: start + stitches.size }
+}
+
+// Adds a row above the cursor that knits every loop of the cursor's row.
+pub fn Draft.with_plain_row(self) -> Draft {
+  plain = @stitches().flat_map(stitch => {
+    if stitch == :no_stitch { [stitch] } else { List.filled(stitch.leaves, Stitch.knit) }
+  })
+
+  @with_row(Frozen.of(plain), 0)
+}
+
+pub fn Draft.with_row_copied(self) -> Draft { @with_row(@chart.rows[@row], @column) }
+
+fn Draft.with_row(self, take added: Row, column: Size) -> Draft {
+  var chart = @chart
+  chart.rows.insert(@row + 1, added)
+  Draft { chart, row: @row + 1, column }
+}
+
+// The only row of a chart is emptied instead.
+pub fn Draft.without_row(self) -> Draft {
+  if @chart.rows.size == 1 { return @splice(0, @stitches().size, []) }
+  var chart = @chart
+  _ = chart.rows.remove(@row)
+  cursor_near(chart, @row, @column)
+}
+
+pub fn Draft.with_next_knitting(self) -> Draft {
+  knitting = Knitting.all[(Int(@chart.knitting) + 1) % Knitting.all.size]
+  Draft { ..self, chart: Chart { ..@chart, knitting } }
+}
+
+// Moves to the next flagged row above the cursor, or else to the lowest one.
+pub fn Draft.at_next_flag(self) -> Draft? {
+  flagged = @chart.flagged_rows()
+  @moved_to(flagged.first_where(row => row > @row) else try flagged.first(), @column)
+}
