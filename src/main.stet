@@ -6,7 +6,9 @@ import io
 import screen_io { ScreenIo }
 import terminal
 import extra/term_ui as ui
-import ./view { App }
+import ./app { App }
+import ./charts { Chart }
+import ./view
 
 // Edits a lace knitting chart.
 data Options is cli.Cli {}
@@ -29,7 +31,7 @@ fn run_on_screen(edit app: App) -> ui.Ending {
 
 fn main() -> u8 {
   _ = cli.read<Options>("lace") catch e { return cli.report(e) }
-  var app = App {}
+  var app = App.new(Chart.new())
   ending = run_on_screen(edit app) catch e {
     return io.report(1, "lace: can't use the terminal: {e}")
   }

@@ -1,16 +1,59 @@
-// What the screen shows, and what each key does.
+// Lays out the screen, and passes keys on to the editor.
 import extra/term_ui as ui
-import ./stitches { Stitch, loops_left, loops_used }
-
-pub data App { row: List<Stitch> = [] }
+import extra/tui { Event, Style }
+import ./actions
+import ./app { App }
+import ./chart_view { flag_style }
+import ./drafts { Draft }
+import ./keys
 
 // This runs again after every key, so the state changes only inside a handler.
-pub fn show(edit app: App) {
-  ui.label(app.row.reversed().map(stitch => stitch.symbol).join(" "), align: :right)
-  ui.label("uses {loops_used(app.row)}, leaves {loops_left(app.row)}", align: :right)
-  for stitch in Stitch.all {
-    if ui.is_pressed(:char(stitch.key)) { app.row.push(stitch) }
-  }
+pub fn show(edit state: App) {
+  title_bar(state)
+  ui.canvas((edit frame) => chart_view.draw(edit frame, state.history.now))
+  status_line(state)
 
   if ui.is_pressed(:char('q')) { ui.quit() }
+  ui.on_event(event => edit_with(edit state, event))
+}
+
+fn edit_with(edit state: App, event: Event) -> Bool {
+  :key(key, :plain) = event else return false
+  state.perform(keys.command_for(key) else return false)
+  true
+}
+
+// The count of flags is here because a flagged row may have scrolled out of sight.
+fn title_bar(state: App) {
+  chart = state.history.now.chart
+  flags = chart.flagged_rows().size
+  ui.row(gap: 2, padding: (1, 0), style: Style { reverse: true }, () => {
+    ui.label(chart.knitting.title)
+    ui.label(state.mode.name)
+    ui.spacer()
+    if flags > 0 {
+      ui.label("! {flags.with_noun("row", "rows")} flagged", style: flag_style)
+    } else {
+      ui.label("all rows add up")
+    }
+  })
+}
+
+fn status_line(state: App) {
+  draft = state.history.now
+  if not state.notice.is_empty() {
+    ui.text(state.notice, style: Style { bold: true })
+  } else if draft.chart.mismatch(draft.row) is some(mismatch) {
+    ui.label("! Row {draft.row + 1} {mismatch.explanation()}.", style: flag_style)
+  } else {
+    ui.label(cursor_text(draft))
+  }
+}
+
+fn cursor_text(draft: Draft) -> Text {
+  place = "Row {draft.row + 1}, column {draft.column + 1}"
+  stitch = draft.stitch() else return place
+  action =
+    actions.action_for(stitch, draft.chart.side(draft.row)) else return "{place}: {stitch.title}"
+  "{place}: {stitch.title} ({action.abbreviation()}), uses {stitch.uses}, leaves {stitch.leaves}"
 }

@@ -1,13 +1,87 @@
 // A Session runs the view with no terminal.
+import extra/tui { Frame }
+import ./charts { Chart }
 
-fn screen_after(keys: Str) -> Text {
-  var app = App {}, session = ui.Session.new((40, 10))
-  session.send_keys(keys)
-  frame = session.render((edit provider) => with ui.View = edit provider { show(edit app) })
-  frame.text()
+const up = "\x1b[A"
+const down = "\x1b[B"
+const right = "\x1b[C"
+const left = "\x1b[D"
+const home = "\x1b[H"
+const delete = "\x1b[3~"
+
+fn frame_after(typed: Str, size: (Int, Int) = (80, 24)) -> Frame {
+  var state = App.new(Chart.new()), session = ui.Session.new(size)
+  session.send_keys(typed)
+  session.render((edit provider) => with ui.View = edit provider { show(edit state) })
 }
 
-test "stitches are charted from right to left, and their loops are counted" {
-  screen = screen_after("koo/")
-  expect screen.contains("/ ○ ○ ·") and screen.contains("uses 3, leaves 4")
+fn screen_after(typed: Str) -> Text { frame_after(typed).text() }
+
+// Returns the symbols that are lit up on each line, from the top down.
+fn lit_after(typed: Str) -> List<Text> {
+  frame_after(typed)
+    .runs()
+    .map(
+      line => line
+        .filter(run => run.style.reverse and run.style.color == :yellow)
+        .map(run => run.text)
+        .join("")
+    )
+    .filter(text => not text.is_empty())
+}
+
+test "rows go up and stitches go left, with their counts in the margin" {
+  screen = screen_after("kkp\rko/")
+  expect screen.contains("/ ○ ·    2→    3      3")
+  expect screen.contains("– · ·    1←    3      3")
+  expect screen.contains("all rows add up")
+}
+
+test "a row that doesn't add up is flagged until it's mended" {
+  screen = screen_after("kkk\r/")
+  expect screen.contains("· · / !  2→    4      3") and screen.contains("! 1 row flagged")
+  expect screen.contains("Row 2 needs 4 loops, but the row below leaves 3.")
+  expect not screen_after("kkk\r/o").contains("!")
+}
+
+test "a flag that has scrolled away is still counted, and n finds it" {
+  typed = "kk\r/" + "\r".repeat(60)
+  expect screen_after(typed).contains("! 1 row flagged")
+    and not screen_after(typed).contains("!  2")
+  expect screen_after(typed + "n").contains("!  2→")
+}
+
+test "the cursor lights up what its stitch grew from" {
+  chart = "kptkk\r/xo\\k\rkac"
+  expect lit_after(chart + right) == ["· \\ ○ ", "· · Ω "]
+  expect lit_after(chart + right + right) == ["/ ", "– · "]
+  expect lit_after(chart).is_empty()
+}
+
+test "the status line says what the hands do at the cursor" {
+  expect screen_after("kk\r/o" + home)
+    .contains("Row 2, column 1: right decrease (p2tog), uses 2, leaves 1")
+}
+
+test "the editing keys" {
+  expect screen_after("kpo{home}it").contains("○ – · Ω    1←")
+  expect screen_after("kpo{home}{left}{delete}").contains("  ○ ·    1←")
+  expect screen_after("kpo\x7f").contains("  – ·    1←")
+  expect screen_after("kpd").contains("– ·    2→")
+  expect screen_after("kpdo{down}D{up}").contains("○ – ·    1←")
+  expect screen_after("kdff").contains("·    2←")
+  expect screen_after("kpouur").contains("  – ·    1←")
+  expect screen_after("u").contains("nothing to undo")
+}
+
+test "a wide chart scrolls to the cursor" {
+  typed = "p" + "k".repeat(99) + "o"
+  expect screen_after(typed).contains("○ · ·") and screen_after(typed).contains("100")
+  expect screen_after(typed + home).contains("‹")
+    and screen_after(typed + home).contains("· –    1←")
+}
+
+test "any size of terminal will do" {
+  size = (each(1, 2, 19, 21, 300), each(1, 2, 3, 4, 90))
+  expect frame_after("kko/\r\r" + left, size).rows == size.1
 }
