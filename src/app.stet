@@ -8,6 +8,7 @@ import ./stitches { Stitch }
 pub data App {
   history: History,
   mode: Mode = :overwrite,
+  shows_instructions: Bool = true,
   // What came of the last command. It's shown until the next one.
   notice: Text = "",
 }
@@ -26,6 +27,7 @@ pub type Command =
   | remove_row
   | switch_mode
   | switch_knitting
+  | switch_instructions
   | undo
   | redo
 
@@ -48,6 +50,7 @@ pub fn App.perform(edit self, command: Command) {
     :remove_row => @history.go_to(now.without_row())
     :switch_mode => @mode = if @mode == :insert { :overwrite } else { :insert }
     :switch_knitting => @history.go_to(now.with_next_knitting())
+    :switch_instructions => @shows_instructions = not @shows_instructions
     :undo => if not @history.undo() { @notice.add("There's nothing to undo.") }
     :redo => if not @history.redo() { @notice.add("There's nothing to redo.") }
   }

@@ -9,7 +9,7 @@ import ./stitches { Stitch, loops_left, loops_used }
 const cell_width = 2
 
 // Highlights use `reverse`, so that they still show with no colors.
-const cursor_style = Style { color: :cyan, reverse: true, bold: true }
+pub const cursor_style = Style { color: :cyan, reverse: true, bold: true }
 const lineage_style = Style { color: :yellow, reverse: true }
 pub const flag_style = Style { color: :red, bold: true }
 pub const muted = Style { dim: true }
@@ -65,7 +65,7 @@ pub fn draw(edit frame: Frame, draft: Draft) {
 
 // Returns which of `total` rows or columns to show. The cursor stays in the middle if they don't
 // all fit.
-fn window(cursor: Int, total: Int, room: Int) -> Span {
+pub fn window(cursor: Int, total: Int, room: Int) -> Span {
   size = min(max(room, 1), total)
   start = (cursor - size / 2).clamp(0, total - size)
   Span { start, end: start + size }

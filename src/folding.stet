@@ -7,6 +7,13 @@ const bracket_levels = 2
 
 pub type Phrase = once(Action) | repeat(body: List<Phrase>, times: Size)
 
+pub fn Phrase.action_count(self) -> Int {
+  match self {
+    :once(_) => 1
+    :repeat(body, times) => times * body.sum(inner => inner.action_count())
+  }
+}
+
 // What a knitter does when she follows a phrase.
 spec fn unfolded(phrase: Phrase) -> List<Action> {
   match phrase {

@@ -2,10 +2,11 @@
 import ./actions { Action }
 import ./charts { Chart }
 import ./folding { Phrase, fold }
+import ./lineage { Span }
 import ./repeats { is_counted }
 import ./stitches { loops_left }
 
-// One row's instructions, in parts that the screen can style.
+// One row's instructions.
 pub data Line { heading: Text, phrases: List<Phrase>, count: Text, warning: Text? }
 
 pub fn line(chart: Chart, row: Size) -> Line {
@@ -38,11 +39,25 @@ pub fn phrase_text(phrase: Phrase) -> Text {
   }
 }
 
-pub fn Line.text(self) -> Text {
-  work = if @phrases.is_empty() { "no stitches" } else { @phrases.map(phrase_text).join(", ") }
-  text = "{@heading} {work}. {@count}"
-  if @warning is some(warning) { "{text} {warning}" } else { text }
+// A phrase's `actions` are the positions, in the order of work, of those that it stands for.
+pub type Part = heading | phrase(actions: Span) | plain | warning
+
+pub fn Line.parts(self) -> List<(Part, Text)> {
+  var parts: List<(Part, Text)> = [(:heading, @heading)], start = 0
+  for index, phrase in @phrases {
+    end = start + phrase.action_count()
+    parts.push((:plain, if index == 0 { " " } else { ", " }))
+    parts.push((:phrase(Span { start, end }), phrase_text(phrase)))
+    start = end
+  }
+
+  if @phrases.is_empty() { parts.push((:plain, " no stitches")) }
+  parts.push((:plain, ". {@count}"))
+  if @warning is some(warning) { parts.push((:warning, " {warning}")) }
+  parts
 }
+
+pub fn Line.text(self) -> Text { @parts().map(((_, text)) => text).join("") }
 
 pub fn cast_on(chart: Chart) -> Text {
   stitches = chart.cast_on().with_noun("stitch", "stitches")

@@ -29,6 +29,7 @@ table editing_command(key: Key) -> Command? {
   :char('D')            => :remove_row
   :char('i') or :insert => :switch_mode
   :char('f')            => :switch_knitting
+  :tab                  => :switch_instructions
   :char('u')            => :undo
   :char('r')            => :redo
   else                  => none

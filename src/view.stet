@@ -3,14 +3,23 @@ import extra/term_ui as ui
 import extra/tui { Event, Style }
 import ./actions
 import ./app { App }
-import ./chart_view { flag_style }
+import ./chart_view { flag_style, muted }
 import ./drafts { Draft }
+import ./instructions_view
 import ./keys
 
 // This runs again after every key, so the state changes only inside a handler.
 pub fn show(edit state: App) {
   title_bar(state)
-  ui.canvas((edit frame) => chart_view.draw(edit frame, state.history.now))
+  ui.row(height: :fill, () => {
+    ui.canvas((edit frame) => chart_view.draw(edit frame, state.history.now))
+    if state.shows_instructions {
+      ui.panel("Instructions", width: :percent(36), border_style: muted, () => {
+        ui.canvas((edit frame) => instructions_view.draw(edit frame, state.history.now))
+      })
+    }
+  })
+
   status_line(state)
 
   if ui.is_pressed(:char('q')) { ui.quit() }

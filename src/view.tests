@@ -85,3 +85,35 @@ test "any size of terminal will do" {
   size = (each(1, 2, 19, 21, 300), each(1, 2, 3, 4, 90))
   expect frame_after("kko/\r\r" + left, size).rows == size.1
 }
+
+// Returns what's highlighted as the cursor: its cell, and its phrase in the instructions.
+fn cursor_after(typed: Str) -> List<Text> {
+  frame_after(typed)
+    .runs()
+    .flatten()
+    .filter(run => run.style == chart_view.cursor_style)
+    .map(run => run.text)
+}
+
+test "the instructions follow each change, and Tab hides them" {
+  expect screen_after("kkk").contains("Cast on 3 stitches")
+  expect screen_after("kkk\rp").contains("Row 2 (WS): p2, k1.")
+  expect screen_after("kkk\rpu").contains("Row 2 (WS): p3.")
+  expect not screen_after("kkk\t").contains("Cast on")
+}
+
+test "the phrase at the cursor is highlighted, on either side" {
+  expect cursor_after("kkxpo{right}{right}") == ["p1", "– "]
+  expect cursor_after("kkkk\rpkkk{home}") == ["k1", "– "]
+  expect cursor_after("kkxpo{home}{left}{left}") == ["░ "]
+}
+
+test "the instructions scroll to the cursor's row, and to its phrase in a long row" {
+  tall = "k" + "\r".repeat(80)
+  expect screen_after(tall).contains("Row 81 (RS)") and not screen_after(tall).contains("Cast on")
+  expect screen_after(tall + down.repeat(40)).contains("Row 41 (RS)")
+
+  var long = ""
+  for count in 1..25 { long.add("k".repeat(count) + "o><ao[]mtv") }
+  expect cursor_after(long + "w" + right).has("kyok")
+}
