@@ -3,11 +3,21 @@
 import ./charts { Chart }
 import ./drafts { Mode }
 import ./history { History }
+import ./lineage { Span }
 import ./stitches { Stitch }
+
+// This keeps a slip of the fingers from filling the memory. A row can be any length.
+const most_at_once = 9999
+
+type Count = Int where 1 <= it <= most_at_once
 
 pub data App {
   history: History,
   mode: Mode = :overwrite,
+  // The number that's been typed for the next command.
+  count: Count? = none,
+  // The column of the cursor's row where an open repeat begins.
+  repeat_start: Size? = none,
   shows_instructions: Bool = true,
   // What came of the last command. It's shown until the next one.
   notice: Text = "",
@@ -15,6 +25,10 @@ pub data App {
 
 pub type Command =
   | place(Stitch)
+  | digit(Int)
+  | open_repeat
+  | close_repeat
+  | cancel
   | move(rows: Int, columns: Int)
   | row_start
   | row_end
@@ -36,14 +50,21 @@ pub fn App.new(take chart: Chart) -> App { App { history: History.new(chart) } }
 pub fn App.perform(edit self, command: Command) {
   @notice.clear()
   now = @history.now
+  count = @count.take()
+  times = count else 1
   match command {
-    :place(stitch) => @history.go_to(now.with_stitches([stitch], @mode))
-    :move(rows, columns) => @history.go_to(now.moved_to(now.row + rows, now.column + columns))
+    :place(stitch) => @history.go_to(now.with_stitches(List.filled(times, stitch), @mode))
+    :digit(digit) => @set_count((count else 0) * 10 + digit)
+    :open_repeat => @repeat_start = now.column
+    :close_repeat => @close_repeat(count else 2)
+    :cancel => @repeat_start = none
+    :move(rows, columns) =>
+      @history.go_to(now.moved_to(now.row + rows * times, now.column + columns * times))
     :row_start => @history.go_to(now.moved_to(now.row, 0))
     :row_end => @history.go_to(now.moved_to(now.row, now.stitches().size))
     :next_flag => @history.go_to(now.at_next_flag() else return @notice.add("Every row adds up."))
-    :erase_next => @history.go_to(now.without_next(1))
-    :erase_previous => @history.go_to(now.without_previous(1))
+    :erase_next => @history.go_to(now.without_next(times))
+    :erase_previous => @history.go_to(now.without_previous(times))
     :erase_rest => @history.go_to(now.without_next(now.stitches().size))
     :add_row => @history.go_to(now.with_plain_row())
     :copy_row => @history.go_to(now.with_row_copied())
@@ -53,5 +74,32 @@ pub fn App.perform(edit self, command: Command) {
     :switch_instructions => @shows_instructions = not @shows_instructions
     :undo => if not @history.undo() { @notice.add("There's nothing to undo.") }
     :redo => if not @history.redo() { @notice.add("There's nothing to redo.") }
+  }
+
+  if @history.now.row != now.row or command is :remove_row | :undo | :redo { @repeat_start = none }
+}
+
+fn App.set_count(edit self, number: Int) {
+  @count = Count.of(number)
+  if number > most_at_once { @notice = "A count can't be more than {most_at_once}." }
+}
+
+// Returns the cells that closing the repeat would repeat.
+pub fn App.marked(self) -> Span {
+  cursor = @history.now.column
+  Span { start: min(@repeat_start else cursor, cursor), end: cursor }
+}
+
+// The marked stitches are already there once, so they're placed one time fewer.
+fn App.close_repeat(edit self, times: Count) {
+  now = @history.now
+  body = now.stitches()[@marked().start..@marked().end]
+  if body.is_empty() {
+    @notice = "To repeat, type ( and some stitches, then how many times and )."
+  } else if body.size * (times - 1) > most_at_once {
+    @notice = "That would place more than {most_at_once} stitches at once."
+  } else {
+    @history.go_to(now.with_stitches(body.repeat(times - 1), @mode))
+    @repeat_start = none
   }
 }

@@ -11,10 +11,12 @@ const cell_width = 2
 // Highlights use `reverse`, so that they still show with no colors.
 pub const cursor_style = Style { color: :cyan, reverse: true, bold: true }
 const lineage_style = Style { color: :yellow, reverse: true }
+const marked_style = Style { color: :cyan, underline: true }
 pub const flag_style = Style { color: :red, bold: true }
 pub const muted = Style { dim: true }
 
-pub fn draw(edit frame: Frame, draft: Draft) {
+// `marked` is the cells of the cursor's row that are about to be repeated.
+pub fn draw(edit frame: Frame, draft: Draft, marked: Span) {
   chart = draft.chart
   heading = margin(draft, " ", "row ", "uses", "leaves")
   right_edge = frame.columns - heading.size
@@ -44,6 +46,8 @@ pub fn draw(edit frame: Frame, draft: Draft) {
       if row == draft.row and column == draft.column {
         frame.put(x, y, "{cell?.symbol else " "} ", cursor_style)
         frame.cursor = (x, y)
+      } else if cell is some(stitch) and row == draft.row and marked.has(column) {
+        frame.put(x, y, "{stitch.symbol} ", marked_style)
       } else if cell is some(stitch) {
         is_lit = stitch != :no_stitch and origins.get(row) is some(span) and span.has(column)
         frame.put(

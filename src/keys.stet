@@ -7,6 +7,7 @@ const page_rows = 10
 
 pub fn command_for(key: Key) -> Command? {
   if key is :char(char) and Stitch.from_key(char) is some(stitch) { return :place(stitch) }
+  if key is :char(char) and char.to_digit(10) is some(digit) { return :digit(digit) }
   editing_command(key)
 }
 
@@ -20,6 +21,9 @@ table editing_command(key: Key) -> Command? {
   :page_down            => :move(-page_rows, 0)
   :home                 => :row_start
   :end                  => :row_end
+  :char('(')            => :open_repeat
+  :char(')')            => :close_repeat
+  :escape               => :cancel
   :char('n')            => :next_flag
   :delete               => :erase_next
   :backspace            => :erase_previous

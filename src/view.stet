@@ -12,7 +12,7 @@ import ./keys
 pub fn show(edit state: App) {
   title_bar(state)
   ui.row(height: :fill, () => {
-    ui.canvas((edit frame) => chart_view.draw(edit frame, state.history.now))
+    ui.canvas((edit frame) => chart_view.draw(edit frame, state.history.now, state.marked()))
     if state.shows_instructions {
       ui.panel("Instructions", width: :percent(36), border_style: muted, () => {
         ui.canvas((edit frame) => instructions_view.draw(edit frame, state.history.now))
@@ -39,6 +39,8 @@ fn title_bar(state: App) {
   ui.row(gap: 2, padding: (1, 0), style: Style { reverse: true }, () => {
     ui.label(chart.knitting.title)
     ui.label(state.mode.name)
+    if state.repeat_start is not none { ui.label("( repeat") }
+    if state.count is some(count) { ui.label("× {count}") }
     ui.spacer()
     if flags > 0 {
       ui.label("! {flags.with_noun("row", "rows")} flagged", style: flag_style)

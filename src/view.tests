@@ -117,3 +117,8 @@ test "the instructions scroll to the cursor's row, and to its phrase in a long r
   for count in 1..25 { long.add("k".repeat(count) + "o><ao[]mtv") }
   expect cursor_after(long + "w" + right).has("kyok")
 }
+
+test "a count and an open repeat show in the title bar" {
+  expect screen_after("(ko12").contains("( repeat  × 12")
+  expect screen_after("9k4{right}").contains("column 6")
+}

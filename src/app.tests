@@ -1,0 +1,62 @@
+import ./keys
+import ./samples { chart_of }
+
+fn after_typing(typed: Str) -> App {
+  var state = App.new(Chart.new())
+  for char in typed.chars {
+    state.perform(
+      keys.command_for(if char == '\r' { :enter } else { :char(char) }) else panic("no such key")
+    )
+  }
+
+  state
+}
+
+fn charted(typed: Str) -> Chart { after_typing(typed).history.now.chart }
+
+test "a count places that many of one stitch, as one change" {
+  expect charted("12kp") == chart_of(["kkkkkkkkkkkkp"])
+  expect charted("p12ku") == chart_of(["p"])
+  expect charted("0k") == chart_of(["k"])
+}
+
+test "brackets repeat the stitches between them" {
+  expect charted("p(o/3)k") == chart_of(["po/o/o/k"])
+  expect charted("(2ko)") == chart_of(["kkokko"])
+  expect charted("(ko1)") == chart_of(["ko"])
+  expect charted("6k\r(o/)") == chart_of(["kkkkkk", "o/o/kk"])
+}
+
+test "a repeat doesn't carry over to another row" {
+  state = after_typing("(kk\rp)")
+  expect state.history.now.chart == chart_of(["kk", "pk"]) and state.notice.starts_with("To repeat")
+}
+
+test "too many stitches at once are refused" {
+  expect after_typing("10000").notice == "A count can't be more than 9999."
+  expect after_typing("(9999k)").history.now.stitches().size == 19998
+  expect after_typing("(5000k3)").history.now.stitches().size == 5000
+}
+
+test "whatever is typed, undo goes back through every version of the chart" (choices: List<u8>) {
+  chars = "ko/xw3()cdDifn\r".char_list()
+  var state = App.new(Chart.new()), versions: List<Chart> = [Chart.new()]
+  for choice in choices.first_items(40) {
+    state.perform(match choice % 5 {
+      0 => [Command.erase_next, :erase_previous, :move(-1, 0), :move(0, -2), :row_end][choice / 5
+        % 5]
+      else => keys.command_for(:char(chars[choice / 5 % chars.size])) else :add_row
+    })
+
+    if state.history.now.chart != versions[versions.size - 1] {
+      versions.push(state.history.now.chart)
+    }
+  }
+
+  for version in reverse versions {
+    expect state.history.now.chart == version
+    state.perform(:undo)
+  }
+
+  expect state.notice == "There's nothing to undo."
+}
