@@ -1,4 +1,5 @@
 // A chart, and whether its counts add up.
+import json { Json }
 import ./actions { Action, Side, work }
 import ./stitches { Stitch, loops_left, loops_used }
 
@@ -15,6 +16,8 @@ pub table Knitting     | title: Str {
 // `rows[0]` is row 1, at the bottom.
 pub data Chart { knitting: Knitting, rows: List<Row> }
   where rows.size > 0, "a chart needs at least one row"
+
+pub Chart is Json { is_saved = true }
 
 // A row that doesn't use exactly the loops that the row below leaves.
 pub data Mismatch { needed: Int, provided: Int }

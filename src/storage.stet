@@ -1,0 +1,43 @@
+// Reads and writes files, without replacing anything that the knitter hasn't seen.
+import io
+import json
+import ./charts { Chart }
+
+// A file, and what it held when it was last read or written here. That's none if it was missing.
+pub data Known { path: Path, contents: Frozen<List<u8>>? = none }
+
+pub data NotAChart { path: Text, reason: Text }
+
+NotAChart is Shown {
+  fn text(self) -> Text { "{@path} isn't a chart: {@reason}" }
+}
+
+// The file holds something other than what was expected.
+pub data WouldReplace {}
+
+pub fn encode(chart: Chart) -> Text { json.encode(chart) }
+
+// An unknown field is refused, since the next save would drop it.
+fn decode(contents: [u8]) -> Chart { json.decode_strict<Chart>(contents) }
+
+pub proof fn reopens_the_same(chart: Chart) { claim decode(encode(chart)) == chart }
+
+pub fn read_chart(path: Path) -> (Chart, Known) {
+  contents = io.read(path)
+  chart = decode(contents) catch e { fail NotAChart { path: path.display(), reason: "{e}" } }
+  (chart, Known { path, contents: Frozen.of(contents) })
+}
+
+// Writes the whole file or none of it. Unless `may_replace` is set, it fails if the file holds
+// anything but what `target` says.
+pub fn write(target: Known, text: Str, may_replace: Bool) -> Known {
+  io.update(target.path, had => {
+    is_expected = had is none
+      or had == text.bytes
+      or (target.contents is some(known) and had == known.value[..])
+    if not (is_expected or may_replace) { fail WouldReplace {} }
+    copy text.bytes
+  })
+
+  Known { path: target.path, contents: Frozen.of(copy text.bytes) }
+}

@@ -1,0 +1,46 @@
+import system { FakeDisk }
+import ./samples { chart_of }
+
+with Fs, Disk, FileInfo, FileControl = FakeDisk.new()
+
+test "a saved chart is plain JSON, which reads back the same" {
+  chart = chart_of(["ko", ""], :round)
+  _ = write(Known { path: "a.lace" }, encode(chart), false)
+  expect io.read_text("a.lace") == `{"knitting":"round","rows":[["knit","yarn_over"],[]]}`
+  expect read_chart("a.lace").0 == chart
+}
+
+test "a file that isn't a chart is refused" {
+  io.save(
+    "a.lace",
+    each(
+      "",
+      "shopping list",
+      `{"knitting":"flat","rows":[]}`,
+      `{"knitting":"flat","rows":[["bobble"]]}`,
+      `{"knitting":"flat","rows":[[]],"notes":"mine"}`,
+    ),
+  )
+  expect read_chart("a.lace") fails NotAChart { .. }
+}
+
+test "a file that has changed is replaced only if that is allowed" {
+  first = write(Known { path: "a" }, "one", false)
+  second = write(first, "two", false)
+  expect write(first, "three", false) fails WouldReplace {}
+  expect write(Known { path: "a" }, "three", false) fails WouldReplace {}
+  expect io.read_text("a") == "two"
+
+  io.remove("a")
+  _ = write(second, "three", false)
+  _ = write(first, "four", true)
+  expect io.read_text("a") == "four"
+}
+
+test "a power cut during a save leaves the old file or the new one" {
+  known = write(Known { path: "a" }, "old", false)
+  Disk.power_loss_after = each(0..10)
+  is_saved = (write(known, "new", false).contents is not none) catch _ { false }
+  Disk.restart(each(0..10))
+  expect io.read_text("a") == "new" or (not is_saved and io.read_text("a") == "old")
+}
