@@ -8,8 +8,8 @@ import ./stitches { Stitch, loops_left, loops_used }
 pub type Row = Frozen<List<Stitch>>
 
 pub table Knitting     | title: Str {
-  flat                 | "flat, from the right side"
-  flat_from_wrong_side | "flat, from the wrong side"
+  flat                 | "flat, RS first"
+  flat_from_wrong_side | "flat, WS first"
   round                | "in the round"
 }
 

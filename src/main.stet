@@ -1,4 +1,4 @@
-// lace
+// lace [FILE]
 //
 // Edits a lace knitting chart on the terminal.
 import cli
@@ -6,20 +6,30 @@ import io
 import screen_io { ScreenIo }
 import terminal
 import extra/term_ui as ui
-import ./app { App }
-import ./charts { Chart }
+import ./storage { Known }
 import ./view
+import ./workspace { Workspace }
 
-// Edits a lace knitting chart.
-data Options is cli.Cli {}
+// Edits the knitting chart in FILE, or begins one.
+data Options { file: cli.File? }
+
+Options is cli.Cli { file as "FILE" }
 
 // How long the program has to finish after a signal such as SIGTERM.
 const time_to_stop = 5s
 
+fn open_or_begin(path: Path) -> Workspace {
+  Workspace.from_file(path) catch io.Error { reason: :missing, .. } {
+    Workspace { ..Workspace.new(), file: Known { path } }
+  }
+}
+
 // Takes over the terminal, runs the view until it ends, and then puts the terminal back.
-fn run_on_screen(edit app: App) -> ui.Ending {
+fn run_on_screen(edit state: Workspace) -> ui.Ending {
+  // With the mouse off, the instructions can be selected and copied.
+  options = ui.Options { uses_mouse: false, uses_alt: false }
   (ending, received) = terminal.full_screen(time_to_stop, screen => with ScreenIo = screen.io() {
-    ui.run(edit app, (edit draft, edit provider) => with ui.View = edit provider {
+    ui.run(edit state, options, (edit draft, edit provider) => with ui.View = edit provider {
       view.show(edit draft)
     })
   })
@@ -30,13 +40,16 @@ fn run_on_screen(edit app: App) -> ui.Ending {
 }
 
 fn main() -> u8 {
-  _ = cli.read<Options>("lace") catch e { return cli.report(e) }
-  var app = App.new(Chart.new())
-  ending = run_on_screen(edit app) catch e {
+  options = cli.read<Options>("lace") catch e { return cli.report(e) }
+  var state = Workspace.new()
+  if options.file is some(file) {
+    state = open_or_begin(file.path()) catch e { return io.report(1, "lace: {e}") }
+  }
+
+  ending = run_on_screen(edit state) catch e {
     return io.report(1, "lace: can't use the terminal: {e}")
   }
 
-  // Save the user's work however it ended, but act on what they chose only after a quit.
   match ending {
     :quit => 0
     :interrupted => 130  // as a shell reports Ctrl-C

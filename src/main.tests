@@ -1,38 +1,124 @@
-// These tests run the real main on a fake terminal. Time is simulated, so waiting takes no time.
-import sockets { FakeSignals }
-import system { FakeEnv, FakeLog, FakeStdin, FakeStdout }
-import unix { FakeTerminal }
-
-with Env = FakeEnv.new(),
-  Log = FakeLog.new(),
-  Signals = FakeSignals.new(),
-  Stdin = FakeStdin { input: [], stays_open: true },
-  Stdout, Console = FakeStdout.new(),
-  Terminal = FakeTerminal.new()
-
-test "q quits, and the terminal is put back" {
-  // If the q were lost, the program would rightly keep running.
-  run_as_written()
-  Stdin.after(1s, "k")
-  Stdin.after(2s, "q")
-  expect main() == 0 and Terminal.mode is :normal
-  expect Stdout.out.contains("leaves")
+// These tests run the real main on a simulated machine.
+import extra/tui
+import server/scenarios {
+  HostProcess, becomes_true, read_file, run_command, start_command, write_file,
 }
 
-test "Ctrl-C isn't a success" {
-  run_as_written()
-  Stdin.after(1s, "\x03")
-  expect main() == 130
+const escape = "\x1b"
+const clear_line = "\x15"
+const one_knit = `{"knitting":"flat","rows":[["knit"]]}`
+const one_purl = `{"knitting":"flat","rows":[["purl"]]}`
+
+fn screen(lace: HostProcess) -> Text {
+  var pane = tui.Pane.new(80, 24, 0)
+  _ = pane.push(lace.terminal_output().bytes)
+  pane.frame(0).text()
 }
 
-test "the terminal is put back after SIGTERM" {
-  run_as_written()  // If the signal were lost, the program would rightly keep running.
-  Signals.after(1s, :term)
-  _ = main()
-  expect Terminal.mode is :normal and Signals.exit_signal == :term
+fn start(arguments: Str) -> HostProcess {
+  lace = start_command(arguments, has_terminal: true)
+  press(lace, "", "uses leaves")
+  lace
 }
 
-test "it says so if there's no terminal" {
-  Terminal.attached = false
-  expect main() == 1 and Log.lines.any(line => line.contains("can't use the terminal"))
+// Types the keys, and waits for the screen to show the text.
+fn press(lace: HostProcess, keys: Str, expected: Str) {
+  lace.type_text(keys)
+  expect becomes_true(2s, () => screen(lace).contains(expected))
+}
+
+fn finish(lace: HostProcess, keys: Str) {
+  lace.type_text(keys)
+  expect lace.wait_for_exit(2s) == 0
+}
+
+test "a chart is saved, and reopens" with scenarios {
+  scenarios.run(main, autostart: false, () => {
+    first = start("shawl.lace")
+    press(first, "ko/\rf", "shawl.lace*")
+    press(first, "s", "Saved shawl.lace.")
+    finish(first, "q")
+
+    second = start("shawl.lace")
+    press(second, "", "/ ○ ·    1→")
+    finish(second, "q")
+  })
+}
+
+test "quitting asks about unsaved changes" with scenarios {
+  scenarios.run(main, autostart: false, () => {
+    discarded = start("a.lace")
+    press(discarded, "k\x03", "Unsaved changes")
+    press(discarded, escape + "p", "k1, p1")
+    finish(discarded, "qy")
+    expect read_file("a.lace") is none
+
+    finish(start("a.lace"), "kqs")
+    expect read_file("a.lace") == one_knit
+    finish(start("a.lace"), "puq")
+  })
+}
+
+test "a chart is named as it's saved, and another is opened" with scenarios {
+  scenarios.run(main, autostart: false, () => {
+    write_file("b.lace", one_purl)
+    lace = start("")
+    press(lace, "ks{clear_line}../a.lace\r", "Type a name inside the working folder")
+    press(lace, "{clear_line}a.lace\r", "Saved a.lace.")
+    expect read_file("a.lace") == one_knit
+
+    press(lace, "oOymissing\r", "Not opened")
+    press(lace, "", "k1, yo")
+    press(lace, "Oyb.lace\r", "Row 1 (RS): p1.")
+    finish(lace, "q")
+    expect read_file("a.lace") == one_knit
+  })
+}
+
+test "saving under another file's name asks first" with scenarios {
+  scenarios.run(main, autostart: false, () => {
+    write_file("b.lace", one_purl)
+    lace = start("a.lace")
+    press(lace, "kS{clear_line}b.lace\r", "Replace b.lace?")
+    expect read_file("b.lace") == one_purl
+    press(lace, "y", "Saved b.lace.")
+    expect read_file("b.lace") == one_knit and read_file("a.lace") is none
+  })
+}
+
+test "of two editors that save one file at once, the later is asked" with scenarios {
+  scenarios.run(main, autostart: false, () => {
+    editors = [start("a.lace"), start("a.lace")]
+    editors[0].type_text("ks")
+    editors[1].type_text("ps")
+    expect becomes_true(2s, () => editors.any(lace => screen(lace).contains("Replace a.lace?")))
+    winner = if read_file("a.lace") == one_knit { 0 } else { 1 }
+    press(editors[winner], "", "Saved a.lace.")
+    press(editors[1 - winner], "", "Replace a.lace?")
+  })
+}
+
+test "if the save fails, the chart stays open" with scenarios {
+  scenarios.run(main, autostart: false, () => {
+    lace = start("missing/a.lace")
+    press(lace, "kqs", "Not saved")
+    press(lace, "S\r", "Saved a.lace.")
+    finish(lace, "q")
+  })
+}
+
+test "a file that isn't a chart is left alone" with scenarios {
+  scenarios.run(main, autostart: false, () => {
+    write_file("list", "milk")
+    outcome = run_command("list")
+    expect outcome.exit_code == 1 and outcome.stderr.contains("list isn't a chart")
+    expect read_file("list") == "milk"
+  })
+}
+
+test "it says so if there's no terminal" with scenarios {
+  scenarios.run(main, autostart: false, () => {
+    outcome = run_command("")
+    expect outcome.exit_code == 1 and outcome.stderr.contains("can't use the terminal")
+  })
 }

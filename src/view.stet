@@ -4,13 +4,25 @@ import extra/tui { Event, Style }
 import ./actions
 import ./app { App }
 import ./chart_view { flag_style, muted }
+import ./dialogs
 import ./drafts { Draft }
 import ./instructions_view
 import ./keys
+import ./workspace { Workspace }
 
 // This runs again after every key, so the state changes only inside a handler.
-pub fn show(edit state: App) {
+pub fn show(edit state: Workspace) {
   title_bar(state)
+  chart_and_instructions(state.app)
+  status_line(state.app)
+
+  file_keys(edit state)
+  ui.on_event(event => edit_with(edit state.app, event))
+  if state.question is some(question) { dialogs.show(edit state, question) }
+  if state.has_quit { ui.quit() }
+}
+
+fn chart_and_instructions(state: App) {
   ui.row(height: :fill, () => {
     ui.canvas((edit frame) => chart_view.draw(edit frame, state.history.now, state.marked()))
     if state.shows_instructions {
@@ -19,11 +31,15 @@ pub fn show(edit state: App) {
       })
     }
   })
+}
 
-  status_line(state)
-
-  if ui.is_pressed(:char('q')) { ui.quit() }
-  ui.on_event(event => edit_with(edit state, event))
+fn file_keys(edit state: Workspace) {
+  if ui.is_pressed(:char('s')) or ui.is_pressed(:char('s'), mods: :ctrl) { state.save() }
+  if ui.is_pressed(:char('S')) { state.ask_name(:save) }
+  if ui.is_pressed(:char('O')) { state.ask_to_leave(:open) }
+  if ui.is_pressed(:char('q')) or ui.is_pressed(:char('c'), mods: :ctrl) {
+    state.ask_to_leave(:quit)
+  }
 }
 
 fn edit_with(edit state: App, event: Event) -> Bool {
@@ -33,14 +49,18 @@ fn edit_with(edit state: App, event: Event) -> Bool {
 }
 
 // The count of flags is here because a flagged row may have scrolled out of sight.
-fn title_bar(state: App) {
-  chart = state.history.now.chart
+fn title_bar(state: Workspace) {
+  chart = state.app.history.now.chart
   flags = chart.flagged_rows().size
   ui.row(gap: 2, padding: (1, 0), style: Style { reverse: true }, () => {
+    ui.label(
+      tui.truncate(state.name(), 24) + if state.has_changes() { "*" } else { "" },
+      style: Style { bold: true },
+    )
     ui.label(chart.knitting.title)
-    ui.label(state.mode.name)
-    if state.repeat_start is not none { ui.label("( repeat") }
-    if state.count is some(count) { ui.label("× {count}") }
+    ui.label(state.app.mode.name)
+    if state.app.repeat_start is not none { ui.label("( repeat") }
+    if state.app.count is some(count) { ui.label("× {count}") }
     ui.spacer()
     if flags > 0 {
       ui.label("! {flags.with_noun("row", "rows")} flagged", style: flag_style)

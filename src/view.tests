@@ -1,6 +1,8 @@
 // A Session runs the view with no terminal.
+import system { FakeDisk }
 import extra/tui { Frame }
-import ./charts { Chart }
+
+with Fs, Disk, FileInfo, FileControl = FakeDisk.new()
 
 const up = "\x1b[A"
 const down = "\x1b[B"
@@ -10,7 +12,7 @@ const home = "\x1b[H"
 const delete = "\x1b[3~"
 
 fn frame_after(typed: Str, size: (Int, Int) = (80, 24)) -> Frame {
-  var state = App.new(Chart.new()), session = ui.Session.new(size)
+  var state = Workspace.new(), session = ui.Session.new(size)
   session.send_keys(typed)
   session.render((edit provider) => with ui.View = edit provider { show(edit state) })
 }

@@ -1,0 +1,33 @@
+// The boxes that ask the knitter a question.
+import extra/term_ui as ui
+import ./workspace { Purpose, Question, Workspace, name_of }
+
+table name_title(purpose: Purpose) -> Str {
+  :save => "Save the chart as"
+  :open => "Open a chart"
+}
+
+pub fn show(edit state: Workspace, question: Question) {
+  match question {
+    :name(purpose) => ui.dialog("name {purpose}", name_title(purpose), () => {
+      if ui.text_input("name", edit state.typed_name) { state.accept_name(purpose) }
+      close_on_escape(edit state)
+    })
+    :replace(path) => ui.dialog("replace", "Replace {name_of(path)}?", () => {
+      ui.text("That file holds something else, which would be lost.")
+      if ui.is_pressed(:char('y'), help: "replace it") { state.save_to(path, true) }
+      close_on_escape(edit state)
+    })
+    :unsaved(leaving) => ui.dialog("unsaved", "Unsaved changes", () => {
+      ui.text("{state.name()} has changes that aren't saved.")
+      if ui.is_pressed(:char('s'), help: "save") { state.save_and_leave(leaving) }
+      if ui.is_pressed(:char('y'), help: "discard them") { state.leave(leaving) }
+      close_on_escape(edit state)
+    })
+  }
+}
+
+fn close_on_escape(edit state: Workspace) {
+  if ui.is_pressed(:escape, help: "go back") { state.question = none }
+  ui.key_help()
+}
