@@ -3,8 +3,9 @@ import extra/term_ui as ui
 import ./workspace { Purpose, Question, Workspace, name_of }
 
 table name_title(purpose: Purpose) -> Str {
-  :save => "Save the chart as"
-  :open => "Open a chart"
+  :write(:chart)        => "Save the chart as"
+  :write(:instructions) => "Export the instructions to"
+  :open                 => "Open a chart"
 }
 
 pub fn show(edit state: Workspace, question: Question) {
@@ -13,9 +14,9 @@ pub fn show(edit state: Workspace, question: Question) {
       if ui.text_input("name", edit state.typed_name) { state.accept_name(purpose) }
       close_on_escape(edit state)
     })
-    :replace(path) => ui.dialog("replace", "Replace {name_of(path)}?", () => {
+    :replace(output, path) => ui.dialog("replace", "Replace {name_of(path)}?", () => {
       ui.text("That file holds something else, which would be lost.")
-      if ui.is_pressed(:char('y'), help: "replace it") { state.save_to(path, true) }
+      if ui.is_pressed(:char('y'), help: "replace it") { state.write(output, path, true) }
       close_on_escape(edit state)
     })
     :unsaved(leaving) => ui.dialog("unsaved", "Unsaved changes", () => {

@@ -107,6 +107,32 @@ test "if the save fails, the chart stays open" with scenarios {
   })
 }
 
+test "the instructions are exported, and a flag goes with them" with scenarios {
+  scenarios.run(main, autostart: false, () => {
+    lace = start("a.lace")
+    press(lace, "3k\re\r", "Exported a.txt.")
+    expect read_file("a.txt") is some(text) and text.contains("Row 2 (WS): p3. (3 sts)\n")
+    press(lace, "/e\r", "Exported a.txt, with 1 row flagged.")
+    expect read_file("a.txt") is some(text)
+      and text.starts_with("!! The counts don't add up in row 2.")
+
+    // An export isn't a save.
+    press(lace, "q", "Unsaved changes")
+  })
+}
+
+test "an export asks before replacing notes, and never replaces the chart" with scenarios {
+  scenarios.run(main, autostart: false, () => {
+    write_file("a.lace", one_knit)
+    write_file("a.txt", "my notes")
+    lace = start("a.lace")
+    press(lace, "e\r", "Replace a.txt?")
+    press(lace, "{escape}e{clear_line}a.lace\r", "a.lace is the chart itself")
+    expect read_file("a.txt") == "my notes" and read_file("a.lace") == one_knit
+    press(lace, "e\ry", "Exported a.txt.")
+  })
+}
+
 test "a file that isn't a chart is left alone" with scenarios {
   scenarios.run(main, autostart: false, () => {
     write_file("list", "milk")

@@ -35,7 +35,8 @@ fn chart_and_instructions(state: App) {
 
 fn file_keys(edit state: Workspace) {
   if ui.is_pressed(:char('s')) or ui.is_pressed(:char('s'), mods: :ctrl) { state.save() }
-  if ui.is_pressed(:char('S')) { state.ask_name(:save) }
+  if ui.is_pressed(:char('S')) { state.ask_name(:write(:chart)) }
+  if ui.is_pressed(:char('e')) { state.ask_name(:write(:instructions)) }
   if ui.is_pressed(:char('O')) { state.ask_to_leave(:open) }
   if ui.is_pressed(:char('q')) or ui.is_pressed(:char('c'), mods: :ctrl) {
     state.ask_to_leave(:quit)

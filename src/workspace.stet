@@ -2,14 +2,16 @@
 import io
 import ./app { App }
 import ./charts { Chart }
+import ./instructions
 import ./storage { Known }
 
-pub type Purpose = save | open
+pub type Output = chart | instructions
+pub type Purpose = write(Output) | open
 
 // What the knitter was about to do when she was asked about unsaved changes.
 pub type Leaving = quit | open
 
-pub type Question = name(Purpose) | replace(Path) | unsaved(Leaving)
+pub type Question = name(Purpose) | replace(Output, Path) | unsaved(Leaving)
 
 pub data Workspace {
   app: App,
@@ -17,6 +19,7 @@ pub data Workspace {
   file: Known? = none,
   // The chart as it was when it was last opened or saved.
   saved: Chart,
+  last_export: Known? = none,
   question: Question? = none,
   typed_name: Text = "",
   has_quit: Bool = false,
@@ -37,6 +40,8 @@ pub fn Workspace.name(self) -> Text {
   if @file is some(file) { name_of(file.path) } else { "untitled.lace" }
 }
 
+pub fn Workspace.stem(self) -> Text { @name().trim_suffix(".lace") }
+
 pub fn name_of(path: Path) -> Text {
   if path.name() is some(name) { "{name}" } else { path.display() }
 }
@@ -44,7 +49,8 @@ pub fn name_of(path: Path) -> Text {
 pub fn Workspace.ask_name(edit self, purpose: Purpose) {
   @question = :name(purpose)
   @typed_name = match purpose {
-    :save => @name()
+    :write(:chart) => @name()
+    :write(:instructions) => "{@stem()}.txt"
     :open => ""
   }
 }
@@ -59,29 +65,49 @@ pub fn Workspace.accept_name(edit self, purpose: Purpose) {
 
   @question = none
   match purpose {
-    :save => @save_to(path, false)
+    :write(output) => @write(output, path, false)
     :open => self = Workspace.from_file(path) catch e { return @report("Not opened: {e}") }
   }
 }
 
 pub fn Workspace.save(edit self) {
-  if @file is some(file) { @save_to(file.path, false) } else { @ask_name(:save) }
+  if @file is some(file) { @write(:chart, file.path, false) } else { @ask_name(:write(:chart)) }
 }
 
-pub fn Workspace.save_to(edit self, path: Path, may_replace: Bool) {
+pub fn Workspace.write(edit self, output: Output, path: Path, may_replace: Bool) {
   @question = none
-  chart = @chart()
-  @file = storage.write(known_at(path, @file), storage.encode(chart), may_replace) catch e {
+  match output {
+    :chart => @save_to(path, may_replace)
+    :instructions => @export_to(path, may_replace)
+  } catch e {
     match e {
-      storage.WouldReplace(_) => @question = :replace(path)
+      storage.WouldReplace(_) => @question = :replace(output, path)
       io.Error(problem) => @report("Not saved: {problem}")
     }
-
-    return
   }
+}
 
+fn Workspace.save_to(edit self, path: Path, may_replace: Bool) {
+  // A save that fails leaves the changes unsaved, so that quitting still asks about them.
+  claim if fails { @saved == old @saved }
+
+  chart = @chart()
+  @file = storage.write(known_at(path, @file), storage.encode(chart), may_replace)
   @saved = chart
   @report("Saved {name_of(path)}.")
+}
+
+fn Workspace.export_to(edit self, path: Path, may_replace: Bool) {
+  if @file is some(file) and io.is_same_file(file.path, path) {
+    return @report("Not exported: {name_of(path)} is the chart itself.")
+  }
+
+  chart = @chart()
+  @last_export =
+    storage.write(known_at(path, @last_export), instructions.document(chart), may_replace)
+  flags = chart.flagged_rows().size
+  warning = if flags > 0 { ", with {flags.with_noun("row", "rows")} flagged" } else { "" }
+  @report("Exported {name_of(path)}{warning}.")
 }
 
 fn known_at(path: Path, last: Known?) -> Known {
