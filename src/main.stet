@@ -39,6 +39,17 @@ fn run_on_screen(edit state: Workspace) -> ui.Ending {
   ending
 }
 
+// The knitter couldn't be asked about these changes, so her own file is left as it is.
+fn rescue_changes(state: Workspace) {
+  if not state.has_changes() { return }
+  name = storage.save_recovery(state.stem(), state.chart()) catch e {
+    Console.print(storage.encode(state.chart()))
+    return Log.line("lace: the chart is printed above, since it couldn't be saved: {e}")
+  }
+
+  Log.line("lace: the unsaved changes are in {name}")
+}
+
 fn main() -> u8 {
   options = cli.read<Options>("lace") catch e { return cli.report(e) }
   var state = Workspace.new()
@@ -47,11 +58,11 @@ fn main() -> u8 {
   }
 
   ending = run_on_screen(edit state) catch e {
+    rescue_changes(state)
     return io.report(1, "lace: can't use the terminal: {e}")
   }
 
-  match ending {
-    :quit => 0
-    :interrupted => 130  // as a shell reports Ctrl-C
-  }
+  if ending is :quit { return 0 }
+  rescue_changes(state)
+  130  // as a shell reports Ctrl-C
 }

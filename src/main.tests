@@ -1,7 +1,7 @@
 // These tests run the real main on a simulated machine.
 import extra/tui
 import server/scenarios {
-  HostProcess, becomes_true, read_file, run_command, start_command, write_file,
+  HostProcess, becomes_true, main_host, read_file, run_command, start_command, write_file,
 }
 
 const escape = "\x1b"
@@ -130,6 +130,40 @@ test "an export asks before replacing notes, and never replaces the chart" with 
     press(lace, "{escape}e{clear_line}a.lace\r", "a.lace is the chart itself")
     expect read_file("a.txt") == "my notes" and read_file("a.lace") == one_knit
     press(lace, "e\ry", "Exported a.txt.")
+  })
+}
+
+test "a signal leaves unsaved changes in a new file" with scenarios {
+  scenarios.run(main, autostart: false, () => {
+    write_file("a.lace", one_purl)
+    write_file("a.recovered-1.lace", "earlier")
+    lace = start("a.lace")
+    press(lace, "k", "a.lace*")
+    lace.signal(each(:term, :hup))
+    expect lace.wait_for_exit(2s) is some(code) and code != 0
+    expect read_file("a.recovered-2.lace") == one_knit
+    expect read_file("a.lace") == one_purl and read_file("a.recovered-1.lace") == "earlier"
+
+    // This leaves the terminal's alternate screen.
+    expect lace.terminal_output().contains("\x1b[?1049l")
+  })
+}
+
+test "a second Ctrl-C quits, and keeps the changes" with scenarios {
+  scenarios.run(main, autostart: false, () => {
+    lace = start("")
+    lace.type_text("k\x03\x03")
+    expect lace.wait_for_exit(2s) == 130 and read_file("untitled.recovered-1.lace") == one_knit
+  })
+}
+
+test "changes that can't be saved anywhere are printed" with scenarios {
+  scenarios.run(main, autostart: false, () => {
+    main_host().edit_disk(disk => disk.free_bytes = 0)
+    lace = start("a.lace")
+    press(lace, "ks", "Not saved")
+    lace.type_text("\x03\x03")
+    expect lace.wait_for_exit(2s) == 130 and lace.terminal_output().contains(one_knit)
   })
 }
 

@@ -41,3 +41,14 @@ pub fn write(target: Known, text: Str, may_replace: Bool) -> Known {
 
   Known { path: target.path, contents: Frozen.of(copy text.bytes) }
 }
+
+// Saves the chart in the working folder under a name that's free, and returns the name.
+pub fn save_recovery(stem: Str, chart: Chart) -> Text {
+  var attempt = 0
+  loop {
+    attempt += 1
+    name = "{stem}.recovered-{attempt}.lace"
+    io.save_new("./{name}", encode(chart)) catch io.Error { reason: :exists, .. } { continue }
+    return name
+  }
+}

@@ -16,9 +16,14 @@ pub fn show(edit state: Workspace) {
   chart_and_instructions(state.app)
   status_line(state.app)
 
-  file_keys(edit state)
-  ui.on_event(event => edit_with(edit state.app, event))
-  if state.question is some(question) { dialogs.show(edit state, question) }
+  // While a question is open nothing takes Ctrl-C, so it ends the program.
+  if state.question is some(question) {
+    dialogs.show(edit state, question)
+  } else {
+    file_keys(edit state)
+    ui.on_event(event => edit_with(edit state.app, event))
+  }
+
   if state.has_quit { ui.quit() }
 }
 
