@@ -76,7 +76,7 @@ pub fn window(cursor: Int, total: Int, room: Int) -> Span {
 }
 
 // The holes and the lines of the lace stand out from the plain stitches.
-fn stitch_style(stitch: Stitch) -> Style {
+pub fn stitch_style(stitch: Stitch) -> Style {
   if stitch is :knit | :no_stitch {
     muted
   } else if stitch.leaves > stitch.uses {

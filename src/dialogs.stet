@@ -1,6 +1,7 @@
-// The boxes that ask the knitter a question.
+// The boxes that ask the knitter a question, or list the keys.
 import extra/term_ui as ui
-import ./workspace { Purpose, Question, Workspace, name_of }
+import ./help
+import ./workspace { Purpose, Dialog, Workspace, name_of }
 
 table name_title(purpose: Purpose) -> Str {
   :write(:chart)        => "Save the chart as"
@@ -8,8 +9,8 @@ table name_title(purpose: Purpose) -> Str {
   :open                 => "Open a chart"
 }
 
-pub fn show(edit state: Workspace, question: Question) {
-  match question {
+pub fn show(edit state: Workspace, dialog: Dialog) {
+  match dialog {
     :name(purpose) => ui.dialog("name {purpose}", name_title(purpose), () => {
       if ui.text_input("name", edit state.typed_name) { state.accept_name(purpose) }
       close_on_escape(edit state)
@@ -25,10 +26,14 @@ pub fn show(edit state: Workspace, question: Question) {
       if ui.is_pressed(:char('y'), help: "discard them") { state.leave(leaving) }
       close_on_escape(edit state)
     })
+    :help => ui.dialog("help", "Keys", width: :fixed(78), () => {
+      help.all_keys()
+      close_on_escape(edit state)
+    })
   }
 }
 
 fn close_on_escape(edit state: Workspace) {
-  if ui.is_pressed(:escape, help: "go back") { state.question = none }
+  if ui.is_pressed(:escape, help: "go back") { state.dialog = none }
   ui.key_help()
 }

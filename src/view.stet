@@ -6,6 +6,7 @@ import ./app { App }
 import ./chart_view { flag_style, muted }
 import ./dialogs
 import ./drafts { Draft }
+import ./help
 import ./instructions_view
 import ./keys
 import ./workspace { Workspace }
@@ -15,12 +16,14 @@ pub fn show(edit state: Workspace) {
   title_bar(state)
   chart_and_instructions(state.app)
   status_line(state.app)
+  help.reminders()
 
-  // While a question is open nothing takes Ctrl-C, so it ends the program.
-  if state.question is some(question) {
-    dialogs.show(edit state, question)
+  // While a dialog is open nothing takes Ctrl-C, so it ends the program.
+  if state.dialog is some(dialog) {
+    dialogs.show(edit state, dialog)
   } else {
     file_keys(edit state)
+    if ui.is_pressed(:char('?')) { state.dialog = :help }
     ui.on_event(event => edit_with(edit state.app, event))
   }
 

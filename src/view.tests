@@ -1,6 +1,7 @@
 // A Session runs the view with no terminal.
 import system { FakeDisk }
 import extra/tui { Frame }
+import ./stitches { Stitch }
 
 with Fs, Disk, FileInfo, FileControl = FakeDisk.new()
 
@@ -123,4 +124,10 @@ test "the instructions scroll to the cursor's row, and to its phrase in a long r
 test "a count and an open repeat show in the title bar" {
   expect screen_after("(ko12").contains("( repeat  × 12")
   expect screen_after("9k4{right}").contains("column 6")
+}
+
+test "? lists every stitch, and takes no stitches while it's open" {
+  screen = screen_after("?k")
+  expect Stitch.all.all(stitch => screen.contains("{stitch.key} {stitch.symbol} {stitch.title}"))
+  expect screen.contains("go back") and not screen.contains("untitled.lace*")
 }

@@ -11,7 +11,7 @@ pub type Purpose = write(Output) | open
 // What the knitter was about to do when she was asked about unsaved changes.
 pub type Leaving = quit | open
 
-pub type Question = name(Purpose) | replace(Output, Path) | unsaved(Leaving)
+pub type Dialog = name(Purpose) | replace(Output, Path) | unsaved(Leaving) | help
 
 pub data Workspace {
   app: App,
@@ -20,7 +20,7 @@ pub data Workspace {
   // The chart as it was when it was last opened or saved.
   saved: Chart,
   last_export: Known? = none,
-  question: Question? = none,
+  dialog: Dialog? = none,
   typed_name: Text = "",
   has_quit: Bool = false,
 }
@@ -47,7 +47,7 @@ pub fn name_of(path: Path) -> Text {
 }
 
 pub fn Workspace.ask_name(edit self, purpose: Purpose) {
-  @question = :name(purpose)
+  @dialog = :name(purpose)
   @typed_name = match purpose {
     :write(:chart) => @name()
     :write(:instructions) => "{@stem()}.txt"
@@ -63,7 +63,7 @@ pub fn Workspace.accept_name(edit self, purpose: Purpose) {
     return
   }
 
-  @question = none
+  @dialog = none
   match purpose {
     :write(output) => @write(output, path, false)
     :open => self = Workspace.from_file(path) catch e { return @report("Not opened: {e}") }
@@ -75,13 +75,13 @@ pub fn Workspace.save(edit self) {
 }
 
 pub fn Workspace.write(edit self, output: Output, path: Path, may_replace: Bool) {
-  @question = none
+  @dialog = none
   match output {
     :chart => @save_to(path, may_replace)
     :instructions => @export_to(path, may_replace)
   } catch e {
     match e {
-      storage.WouldReplace(_) => @question = :replace(output, path)
+      storage.WouldReplace(_) => @dialog = :replace(output, path)
       io.Error(problem) => @report("Not saved: {problem}")
     }
   }
@@ -121,7 +121,7 @@ fn known_at(path: Path, last: Known?) -> Known {
 fn Workspace.report(edit self, take notice: Text) { @app.notice = notice }
 
 pub fn Workspace.ask_to_leave(edit self, leaving: Leaving) {
-  if @has_changes() { @question = :unsaved(leaving) } else { @leave(leaving) }
+  if @has_changes() { @dialog = :unsaved(leaving) } else { @leave(leaving) }
 }
 
 // If the save fails or has a question of its own, the chart stays open.
