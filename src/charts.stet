@@ -91,5 +91,5 @@ pub fn Chart.flagged_rows(self) -> List<Size> {
 }
 
 pub fn Mismatch.explanation(self) -> Text {
-  "needs {@needed.with_noun("loop", "loops")}, but the row below leaves {@provided}"
+  "needs {@needed.with_noun("loop", "loops")}, but the row below leaves {@provided.with_commas()}"
 }

@@ -131,3 +131,19 @@ test "? lists every stitch, and takes no stitches while it's open" {
   expect Stitch.all.all(stitch => screen.contains("{stitch.key} {stitch.symbol} {stitch.title}"))
   expect screen.contains("go back") and not screen.contains("untitled.lace*")
 }
+
+test "no keys can crash the editor, or hide a flag in the cursor's row" (choices: List<u8>) {
+  pool = "ko/awx\r\r2()cdDifnurysSeO?q\t\x7f\x1b".char_list().map(char => "{char}")
+    + [up, down, left, right, home, delete]
+  var state = Workspace.new(), session = ui.Session.new((70, 14))
+  for choice in choices.first_items(40) {
+    session.send_keys(pool[choice % pool.size])
+    screen =
+      session.render((edit provider) => with ui.View = edit provider { show(edit state) }).text()
+    now = state.app.history.now
+    if state.dialog is none and state.app.notice.is_empty() {
+      expect screen.contains("! Row {now.row + 1} needs")
+        == (now.chart.mismatch(now.row) is not none)
+    }
+  }
+}

@@ -1,0 +1,91 @@
+#!/usr/bin/env python3
+"""Opens a very large shawl in the built program, $PROGRAM, edits it, saves it and exports it."""
+import fcntl
+import json
+import os
+import pty
+import random
+import re
+import select
+import struct
+import subprocess
+import termios
+import time
+
+ROWS = 600
+RIGHT_SIDE = {"knit": "k", "purl": "p", "yarn_over": "yo", "right_decrease": "k2tog"}
+WRONG_SIDE = {"knit": "p", "purl": "k", "yarn_over": "yo", "right_decrease": "p2tog"}
+
+
+def triangle():
+    """Returns rows that each add two stitches around a random motif, and add up."""
+    rng = random.Random(1)
+    pieces = [["knit"], ["knit"], ["purl"], ["yarn_over", "right_decrease"]]
+    rows = []
+    for row in range(ROWS):
+        loops = 5 + 2 * row
+        motif = sum((rng.choice(pieces) * rng.randint(1, 4) for _ in range(rng.randint(1, 20))), [])
+        times, rest = divmod(loops, len(motif))
+        rows.append(["yarn_over"] + motif * times + ["knit"] * rest + ["yarn_over"])
+    return rows
+
+
+def unfold(words):
+    words = re.sub(r"\b([kp])(\d+)\b", lambda run: ", ".join([run[1]] * int(run[2])), words)
+    words = words.replace("twice", "2 times")
+    for repeat in (r"\((.*?)\) (\d+) times", r"\[(.*?)\] (\d+) times"):
+        words = re.sub(repeat, lambda group: ", ".join([group[1]] * int(group[2])), words)
+    return words.split(", ")
+
+
+def press(keys, expected):
+    """Types the keys, and reads the screen until the text is drawn."""
+    start, screen = time.monotonic(), b""
+    os.write(keyboard, keys)
+    while expected not in screen:
+        assert select.select([keyboard], [], [], 60)[0], f"it didn't show {expected}"
+        screen += os.read(keyboard, 1 << 16)
+    print(f"{keys[:12]}: {time.monotonic() - start:.3f} s")
+
+
+# The chart is outside the working folder, where only its own name may be written.
+rows = triangle()
+os.mkdir("work")
+with open("shawl.lace", "w") as file:
+    json.dump({"knitting": "flat", "rows": rows}, file)
+
+keyboard, terminal = pty.openpty()
+fcntl.ioctl(terminal, termios.TIOCSWINSZ, struct.pack("4H", 60, 200, 0, 0))
+command = [os.path.abspath(os.environ["PROGRAM"]), "../shawl.lace"]
+program = subprocess.Popen(command, cwd="work", stdin=terminal, stdout=terminal)
+os.close(terminal)
+try:
+    press(b"", b"all rows add up")
+    press(b"999\x1b[A600\x1b[D", b"600")
+    press(b"i" + b"p" * 20, b"flagged")
+    press(b"u" * 20 + b"\rs", b"Saved")
+    press(b"e\r", b"Exported")
+    os.write(keyboard, b"q")
+    try:
+        while os.read(keyboard, 1 << 16):
+            pass
+    except OSError:
+        pass  # On Linux, this is how a read says that the program has closed the terminal.
+    assert program.wait(30) == 0
+finally:
+    program.kill()
+
+rows.append(["knit"] * len(rows[-1]))
+with open("shawl.lace") as file:
+    assert json.load(file) == {"knitting": "flat", "rows": rows}
+
+with open("work/shawl.txt") as file:
+    text = file.read()
+written = re.findall(r"^Row \d+ \((RS|WS)\): (.*)\. \(([\d,]+) sts\)$", text, re.MULTILINE)
+assert "!!" not in text and len(written) == len(rows)
+for index, (row, (side, words, count)) in enumerate(zip(rows, written)):
+    if index % 2 == 0:
+        assert (side, unfold(words)) == ("RS", [RIGHT_SIDE[stitch] for stitch in row]), index
+    else:
+        assert (side, unfold(words)) == ("WS", [WRONG_SIDE[stitch] for stitch in row[::-1]]), index
+    assert count == f"{len(row):,}"
