@@ -17,3 +17,21 @@
 6. A chart that I save reopens as the same chart.
 7. I don't lose work without being asked: not by quitting, by a closed terminal, or by a save or an
    export that replaces another file.
+
+## Other rules
+- Every row is charted, including plain wrong-side rows. Adding or deleting one in flat knitting
+  changes the side of all the rows above it.
+- In a flagged row, loops are linked from the edge where the hands begin. So those that are missing
+  or left over are at the left on the right side, and at the right on the wrong side.
+- A yarn over or a make one takes no loop, so it grew from nothing.
+- Each yarn over of a double one is a loop of its own. It's for the designer to chart a knit and a
+  purl above the pair.
+- A plain row keeps the no-stitch cells of the row below. They're never written or lit up.
+- Written repeats nest two deep, and the part that's repeated is at most 100 stitches.
+- One count or repeat places at most 9,999 stitches. A chart has no limit on its size.
+- A change of flat or round is saved with the chart, and can be undone. Opening a chart clears undo.
+- A save or an export asks before it replaces a file, unless the file is as this editor last opened,
+  saved or exported it. An export never replaces the open chart's file.
+- Ctrl-S saves too. Ctrl-C asks as `q` does, and in a dialog it quits and keeps unsaved changes in a
+  recovery file. If that can't be written, the chart is printed.
+- A file with an unknown stitch or field is refused whole.

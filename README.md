@@ -1,3 +1,89 @@
 # Lace
+A knitting chart editor for the terminal. It traces every loop from row to row, flags counts that
+don't add up, and writes compact instructions as you chart.
 
-A knitting chart editor for the terminal.
+    stet build
+    tmp/main leaf.lace
+
+That opens leaf.lace, or begins it if there's no such file. It needs a terminal that shows Unicode.
+
+## A first chart
+Type these lines. Press Enter twice after each of the first two, and once after the third. Enter adds
+a plain row, and what you type goes over it.
+
+    k(o\3k/ok)
+    k(ko\k/okk)
+    k(kkoao3k)
+    /
+
+That last decrease has no yarn over to make up for it, so its row is flagged:
+
+    · · · · · · · · · · · · · · · · / !  6→   18     17 │Row 4 (WS): p17. (17 sts)         │
+    · · · ○ ▲ ○ · · · · · ○ ▲ ○ · · ·    5←   17     17 │Row 5 (RS): (k3, yo, cdd, yo,     │
+    · · · · · · · · · · · · · · · · ·    4→   17     17 │  k2) twice, k1. (17 sts)         │
+    · · ○ / · \ ○ · · · ○ / · \ ○ · ·    3←   17     17 │Row 6 (WS): p16, p2tog. (17       │
+    · · · · · · · · · · · · · · · · ·    2→   17     17 │  sts) !! This row needs 18 loops,│
+    · ○ / · · · \ ○ · ○ / · · · \ ○ ·    1←   17     17 │  but the row below leaves 17.    │
+       15        10         5       1  row  uses leaves ╰──────────────────────────────────╯
+
+Press `u` to undo it. Move onto a ▲ with the arrows, and everything that it grew from lights up. `s`
+saves the chart, and `e` and Enter export it to leaf.txt.
+
+## Keys
+The chart shows the right side of the fabric, and grows up and to the left. The arrow beside a row's
+number is the way that it's worked. `?` lists the keys on the screen.
+
+| Key | Symbol | Right side | Wrong side | | Key | Symbol | Right side | Wrong side |
+|-|-|-|-|-|-|-|-|-|
+| `k` | · | k | p | | `]` | ◿ | p2tog | k2tog |
+| `p` | – | p | k | | `[` | ◺ | ssp | ssk |
+| `o` | ○ | yo | yo | | `t` | Ω | ktbl | ptbl |
+| `/` | / | k2tog | p2tog | | `v` | V | sl wyib | sl wyif |
+| `\` | \ | ssk | ssp | | `m` | M | m1 | m1p |
+| `a` | ▲ | cdd | cddp | | `w` | Ψ | kyok | pyop |
+| `>` | ◢ | k3tog | p3tog | | `x` | ░ | no stitch | no stitch |
+| `<` | ◣ | sssk | sssp | | | | | |
+
+| Key | What it does |
+|-|-|
+| Arrows, Home, End, PgUp, PgDn | Move |
+| A number first, as in `12k` | Places, moves or erases that many |
+| `(` … `)`, as in `(o/6)` | Repeats the stitches 6 times in all, or twice with no number. Esc cancels |
+| `i` | Switches between overwriting and inserting |
+| Delete, Backspace, `c` | Erase this stitch, the one before, or the rest of the row |
+| Enter, `d`, `D` | Add a plain row above, duplicate the row, delete it |
+| `n` | Goes to the next flagged row |
+| `f` | Switches between flat from the right side, flat from the wrong side, and in the round |
+| Tab | Hides or shows the instructions |
+| `u`, `r` | Undo, redo |
+| `s`, `S`, `O`, `e`, `q` | Save, save as, open, export, quit |
+
+A name that you type is inside the folder where you started the editor. If the terminal closes with
+changes unsaved, they're kept in that folder too, as leaf.recovered-1.lace.
+
+## What's proved
+- **Flags.** A row above the first has a flag exactly when it uses more or fewer loops than the row
+  below leaves, and its instructions then have a warning. Showing them is only tested.
+- **Repeats.** The repeats that are picked for a row unfold to exactly what the hands do in it.
+  Putting them into words is only tested, by reading the words back. So is how short they are.
+- **Wrong-side rows.** Flat work changes sides at every row, and work in the round never does. A
+  wrong-side row is worked from the chart's left edge, and takes and leaves the loops that the chart
+  counts. Which stitch goes with each symbol, in the table above, is only tested.
+- **Tracing.** In each row below the cursor, the traced stitches are exactly those whose loops are
+  taken by the traced stitches above them. Lighting them up is only tested.
+- **Undo** gives back the chart from before the last change, and redo the one from before the undo.
+- **Saving.** The text that's made for a chart's file reads back as the same chart.
+
+The editing keys, the screen, the files on disk, the questions before losing work and the recovery
+after a signal are only tested. test/shawl.py runs the built program on a shawl of 600 rows, up to
+1,205 stitches wide. Indexes and arithmetic that aren't proved safe are checked at run time.
+
+## The source
+| In src/ | What it has |
+|-|-|
+| stitches, actions, charts | Symbols, what the hands do for them, and counts |
+| lineage | Tracing |
+| repeats, folding, instructions | The search for repeats, the proved folding, and the words |
+| drafts, history, app | Edits, undo and commands |
+| storage, workspace | Files, and the questions about them |
+| keys, view, chart_view, instructions_view, dialogs, help | The keys and the screen |
