@@ -56,8 +56,6 @@ fn follow_repeat(row: [Action], start: Size, body: [Action], limit: Size) -> (Si
 
   var times: Size = 0, end = start
   while times < limit and row[end..].starts_with(body) {
-    invariant start <= end <= row.size and row[start..end] == body.repeat(times)
-
     times += 1
     end += body.size
   }

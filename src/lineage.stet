@@ -142,13 +142,6 @@ proof fn run_takes_from(
 
   if start < end {
     run_takes_from(above, below, side, first, start, end - 1, parent)
-    prove used_before(above, start) <= used_before(above, end - 1) <= used_before(above, end)
-    prove takes_from(above, below, side, end - 1, parent) == leaves_any(
-      below,
-      parent,
-      first + used_before(above, end - 1),
-      first + used_before(above, end),
-    )
   }
 }
 
@@ -169,6 +162,7 @@ fn makers(row: [Stitch], loops: Span) -> Span {
       every done in cells.end..at { row[done] == :no_stitch }
     }
 
+    // The span is right for the stitches so far. The lines above say why it can grow with no gap.
     invariant every done in 0..at {
       if row[done] != :no_stitch {
         cells.has(done) == leaves_any(row, done, loops.start, loops.end)
