@@ -1,6 +1,6 @@
 // A chart, and whether its counts add up.
 import json { Json }
-import ./actions { Action, Side, work }
+import ./actions { Action, Side, action_for, work }
 import ./stitches { Stitch, loops_left, loops_used }
 
 // The stitches of a row from right to left, as a chart is read. Versions of a chart share the rows
@@ -24,8 +24,35 @@ pub data Mismatch { needed: Int, provided: Int }
 
 pub fn Chart.new() -> Chart { Chart { knitting: :flat, rows: [Frozen.of(List<Stitch>())] } }
 
+// Flat work has been turned once for each row below this one.
+pub spec fn is_wrong_side(chart: Chart, row: Int) -> Bool {
+  turns = if chart.knitting == :flat_from_wrong_side { row + 1 } else { row }
+  chart.knitting != :round and turns % 2 == 1
+}
+
+// What a row takes off the needle, and what it puts on.
+pub spec fn used_by(chart: Chart, row: Int) -> Int {
+  require 0 <= row < chart.rows.size
+
+  chart.rows[row].value.sum(stitch => Int(stitch.uses))
+}
+
+pub spec fn left_by(chart: Chart, row: Int) -> Int {
+  require 0 <= row < chart.rows.size
+
+  chart.rows[row].value.sum(stitch => Int(stitch.leaves))
+}
+
+// Whether the knitter would run out of loops in this row, or have some left over.
+pub spec fn needs_flag(chart: Chart, row: Int) -> Bool {
+  require 0 <= row < chart.rows.size
+
+  row > 0 and used_by(chart, row) != left_by(chart, row - 1)
+}
+
 // Returns the side that faces the knitter in this row.
 pub fn Chart.side(self, row: Size) -> Side {
+  claim (result == :wrong) == is_wrong_side(self, row)
   claim if row == 0 { (result == :wrong) == (@knitting == :flat_from_wrong_side) }
 
   is_wrong = match @knitting {
@@ -46,6 +73,12 @@ pub proof fn turns_only_when_flat(chart: Chart, row: Size) {
 // Returns what the hands do in this row, in order.
 pub fn Chart.actions(self, row: Size) -> List<Action> {
   require row < @rows.size
+  claim result
+    == if is_wrong_side(self, row) {
+      @rows[row].value.reversed().filter_map(stitch => action_for(stitch, :wrong))
+    } else {
+      @rows[row].value.filter_map(stitch => action_for(stitch, :right))
+    }
 
   work(@rows[row].value, @side(row))
 }

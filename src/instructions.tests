@@ -1,5 +1,5 @@
 import ./charts { Knitting }
-import ./samples { chart_of }
+import ./samples { chart_of, random_chart, typed }
 import ./stitches { Stitch }
 
 fn written(keys: Str) -> Text {
@@ -59,6 +59,91 @@ test "the words unfold to the charted stitches" (
   (_, some(after_heading)) = line(chart, 0).text().cut_text(": ") else panic("no heading")
   expect read_back(after_heading.cut('.').0)
     == chart.actions(0).map(action => action.abbreviation())
+}
+
+// What each abbreviation charts as on the right side and on the wrong side, by the stitch's key,
+// and the loops that it takes and makes. This is from README.md, and not from the program's tables.
+table meaning_of(word: Str) -> (Str, Str, Int, Int) {
+  "k"       => ("k", "p", 1, 1)
+  "p"       => ("p", "k", 1, 1)
+  "yo"      => ("o", "o", 0, 1)
+  "k2tog"   => ("/", "]", 2, 1)
+  "p2tog"   => ("]", "/", 2, 1)
+  "ssk"     => ("\\", "[", 2, 1)
+  "ssp"     => ("[", "\\", 2, 1)
+  "cdd"     => ("a", "", 3, 1)
+  "cddp"    => ("", "a", 3, 1)
+  "k3tog"   => (">", "", 3, 1)
+  "p3tog"   => ("", ">", 3, 1)
+  "sssk"    => ("<", "", 3, 1)
+  "sssp"    => ("", "<", 3, 1)
+  "ktbl"    => ("t", "", 1, 1)
+  "ptbl"    => ("", "t", 1, 1)
+  "sl wyib" => ("v", "", 1, 1)
+  "sl wyif" => ("", "v", 1, 1)
+  "m1"      => ("m", "", 0, 1)
+  "m1p"     => ("", "m", 0, 1)
+  "kyok"    => ("w", "", 1, 3)
+  "pyop"    => ("", "w", 1, 3)
+  else      => ("", "", 0, 0)
+}
+
+fn between(text: Str, before: Str, after: Str) -> Text {
+  (_, some(rest)) = text.cut_text(before) else panic("no {before} in {text}")
+  rest.cut_text(after).0
+}
+
+test "a knitter who has only the export makes the chart, and is warned where it fails" (seed: u64) {
+  chart = random_chart(seed, 12, 30)
+  pattern = document(chart)
+  is_round = pattern.contains("join to work in the round")
+  rows = pattern.lines().filter(text => text.starts_with(if is_round { "Rnd " } else { "Row " }))
+  expect is_round == (chart.knitting == :round) and rows.size == chart.rows.size
+
+  var needle = between(pattern, "Cast on ", " ").to_int() else panic("no cast-on")
+  var is_wrong = chart.knitting == :flat_from_wrong_side
+  var stuck = List<Text>(), words_used = Set<Text>()
+  for row, text in rows {
+    expect text.contains(" {row + 1}{if is_round { ":" } else { " (" }}")
+    expect text.contains("(WS)") == is_wrong and text.contains("(RS)") == not (is_wrong or is_round)
+
+    phrases = between(text, ": ", ".")
+    words = if phrases == "no stitches" { List<Text>() } else { read_back(phrases) }
+    var made = List<Stitch>(), taken = 0, left = 0
+    for word in words {
+      (on_right, on_wrong, takes, makes) = meaning_of(word)
+      made.append(typed(if is_wrong { on_wrong } else { on_right }))
+      taken += takes
+      left += makes
+    }
+
+    if is_wrong { made.reverse() }
+    expect made == chart.rows[row].value.filter(stitch => stitch != :no_stitch)
+    expect between(text, ". (", " ") == "{left}"
+    expect text.contains("!! This row needs {taken} ") == (taken != needle)
+    expect text.ends_with("leaves {needle}.") == (taken != needle)
+
+    if taken != needle { stuck.push("{row + 1}") }
+    words_used.extend(words)
+    needle = left
+    is_wrong = not (is_wrong or is_round)
+  }
+
+  expect pattern.starts_with("Cast on") == stuck.is_empty()
+  if not stuck.is_empty() { expect pattern.lines()[0].ends_with(" {stuck.join(", ")}.") }
+
+  explained = between(pattern, "when it's done.\n", "\n\n").lines().map(text => "{text.cut(':').0}")
+  expect Set.of(explained) == words_used
+}
+
+test "the cast-on is what row 1 uses, and a chart can begin on the wrong side" {
+  expect document(chart_of(["okko", "k/p", "w/"], :flat_from_wrong_side)).starts_with("""
+    Cast on 2 stitches, and work flat.
+
+    Row 1 (WS): yo, p2, yo. (4 sts)
+    Row 2 (RS): k1, k2tog, p1. (3 sts)
+    Row 3 (WS): p2tog, pyop. (4 sts)
+    """)
 }
 
 test "well-known patterns read as they do in books" {

@@ -1,4 +1,5 @@
 // Charts for tests, written with the stitches' keys.
+import random
 import ./charts { Chart, Knitting }
 import ./stitches { Stitch }
 
@@ -9,4 +10,26 @@ pub fn typed(keys: Str) -> List<Stitch> {
 // The rows go from the bottom up, and each from right to left.
 pub fn chart_of(rows: [Str], knitting: Knitting = :flat) -> Chart {
   Chart { knitting, rows: rows.map(keys => Frozen.of(typed(keys))) }
+}
+
+// Returns a chart of any stitches that's large enough to scroll. Most of its rows add up, as a real
+// one's do, so that a lineage goes a long way down.
+pub fn random_chart(seed: u64, most_rows: Int, most_loops: Int) -> Chart {
+  var rng = random.new(seed), rows = List<Frozen<List<Stitch>>>()
+  var loops = rng.below(most_loops + 1)
+  for _ in 0..=rng.below(most_rows) {
+    if loops > most_loops or rng.below(6) == 0 { loops = rng.below(most_loops + 1) }
+    var row = List<Stitch>()
+    while loops > 0 {
+      stitch = if rng.below(2) == 0 { :knit } else { Stitch.all[rng.below(Stitch.all.size)] }
+      if stitch.uses > loops { continue }
+      row.push(stitch)
+      loops -= stitch.uses
+    }
+
+    loops = row.sum(stitch => Int(stitch.leaves))
+    rows.push(Frozen.of(row))
+  }
+
+  Chart { knitting: Knitting.all[rng.below(Knitting.all.size)], rows }
 }
