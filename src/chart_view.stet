@@ -1,6 +1,7 @@
 // Draws the chart as a knitter reads it, from the bottom right corner, with its counts in the
 // margin.
 import extra/tui { Frame, Style }
+import ./charts { Chart, is_wrong_side, left_by, needs_flag, used_by }
 import ./drafts { Draft }
 import ./lineage { Span }
 import ./stitches { Stitch, loops_left, loops_used }
@@ -15,61 +16,171 @@ const marked_style = Style { color: :cyan, underline: true }
 pub const flag_style = Style { color: :red, bold: true }
 pub const muted = Style { dim: true }
 
-// `marked` is the cells of the cursor's row that are about to be repeated.
-pub fn draw(edit frame: Frame, draft: Draft, marked: Span) {
-  chart = draft.chart
-  heading = margin(draft, " ", "row ", "uses", "leaves")
-  right_edge = frame.columns - heading.size
-  widest = chart.rows.map(row => row.value.size).max() else panic("a chart has a row")
+// The part of the chart that fits on the screen. The margin begins at `right_edge`, and the
+// headings are on the line `bottom`.
+data Viewport { rows: Span, columns: Span, right_edge: Int, bottom: Int }
 
-  // One line is for the headings, and one column for the mark on a row that's cut off.
-  rows = window(draft.row, chart.rows.size, frame.rows - 1)
-  columns = window(draft.column, widest + 1, (right_edge - 1) / cell_width)
-  origins = if draft.stitch() is none {
-    List<Span>()
-  } else {
-    lineage.trace_back(chart, draft.row, draft.column)
+fn viewport(draft: Draft, width: Size, height: Size) -> Viewport {
+  claim 0 <= result.rows.start <= draft.row < result.rows.end <= draft.chart.rows.size
+  claim 0 <= result.columns.start <= draft.column < result.columns.end
+
+  // As many rows are shown as there's room for, and none falls off the top or the left.
+  claim result.bottom == height - 1
+  claim if height > 1 {
+    result.rows.end - result.rows.start == min(height - 1, draft.chart.rows.size)
   }
 
-  bottom = frame.rows - 1
-  frame.put(right_edge, bottom, heading, muted)
-  for column in columns.start..columns.end {
-    x = right_edge - (column - columns.start + 1) * cell_width
-    number = "{column + 1}"
-    if column == 0 or (column + 1) % 5 == 0 {
-      frame.put(x + 1 - number.size, bottom, number, muted)
-    }
+  claim if result.right_edge > cell_width { result.x(result.columns.end - 1) > 0 }
 
-    for row in rows.start..rows.end {
-      y = bottom - 1 - (row - rows.start)
-      cell = chart.rows[row].value.get(column)
-      if row == draft.row and column == draft.column {
-        frame.put(x, y, "{cell?.symbol else " "} ", cursor_style)
-        frame.cursor = (x, y)
-      } else if cell is some(stitch) and row == draft.row and marked.has(column) {
-        frame.put(x, y, "{stitch.symbol} ", marked_style)
-      } else if cell is some(stitch) {
-        is_lit = stitch != :no_stitch and origins.get(row) is some(span) and span.has(column)
-        frame.put(
-          x,
-          y,
-          "{stitch.symbol} ",
-          if is_lit { lineage_style } else { stitch_style(stitch) },
-        )
+  right_edge = width - heading(draft.chart).size
+  widest = draft.chart.rows.map(row => row.value.size).max() else panic("a chart has a row")
+
+  // One line is for the headings, and one column for the mark on a row that's cut off.
+  Viewport {
+    rows: window(draft.row, draft.chart.rows.size, height - 1),
+    columns: window(draft.column, widest + 1, (right_edge - 1) / cell_width),
+    right_edge,
+    bottom: height - 1,
+  }
+}
+
+fn Viewport.x(self, column: Int) -> Int { @right_edge - (column - @columns.start + 1) * cell_width }
+
+fn Viewport.y(self, row: Int) -> Int { @bottom - 1 - (row - @rows.start) }
+
+// Whether a stitch is one of those that the cursor's stitch grew from.
+spec fn is_origin(draft: Draft, row: Int, column: Int) -> Bool {
+  draft.column < draft.chart.rows[draft.row].value.size
+    and 0 <= row < draft.row
+    and 0 <= column < draft.chart.rows[row].value.size
+    and draft.chart.rows[row].value[column] != :no_stitch
+    and lineage.trace_back(draft.chart, draft.row, draft.column)[row].has(column)
+}
+
+// Whether each of a row's stitches that's in view has been drawn in its place, and lit up just if
+// the cursor's stitch grew from it.
+spec fn shows_stitches(view: Viewport, draft: Draft, row: Int) -> Bool {
+  0 <= row < draft.chart.rows.size and every column, stitch in draft.chart.rows[row].value {
+    if view.columns.has(column) {
+      any Frame.put(_, x, y, text, style) returned _ {
+        (x, y) == (view.x(column), view.y(row))
+          and text == stitch.symbol + " "
+          and (style == lineage_style) == is_origin(draft, row, column)
+      }
+    }
+  }
+}
+
+// `marked` is the cells of the cursor's row that are about to be repeated.
+pub fn draw(edit frame: Frame, draft: Draft, marked: Span) {
+  spec view = viewport(draft, old frame.columns, old frame.rows)
+
+  // Each row in view has its margin, in red just if the row needs a flag.
+  claim every row in view.rows.start..view.rows.end {
+    any Frame.put(_, x, y, text, style) returned _ {
+      x == view.right_edge
+        and y == view.y(row)
+        and text == margin_text(draft.chart, row)
+        and (style == flag_style) == needs_flag(draft.chart, row)
+    }
+  }
+
+  claim every row in view.rows.start..view.rows.end { shows_stitches(view, draft, row) }
+
+  // Nothing else is lit up, or drawn as a flag.
+  claim before Frame.put(_, x, y, _, style) {
+    if style == lineage_style {
+      any row in view.rows.start..view.rows.end {
+        y == view.y(row) and any column in view.columns.start..view.columns.end {
+          x == view.x(column) and is_origin(draft, row, column)
+        }
       }
     }
   }
 
-  for row in rows.start..rows.end {
-    y = bottom - 1 - (row - rows.start)
-    if chart.rows[row].value.size > columns.end { frame.put(0, y, "‹", muted) }
-    draw_margin(edit frame, right_edge, y, draft, row)
+  claim before Frame.put(_, _, y, _, style) {
+    if style == flag_style {
+      any row in view.rows.start..view.rows.end {
+        y == view.y(row) and needs_flag(draft.chart, row)
+      }
+    }
   }
+
+  shown = viewport(draft, frame.columns, frame.rows)
+  origins = if draft.stitch() is none {
+    List<Span>()
+  } else {
+    lineage.trace_back(draft.chart, draft.row, draft.column)
+  }
+
+  draw_headings(edit frame, shown, draft)
+  for row in shown.rows.start..shown.rows.end {
+    invariant every done in shown.rows.start..row { shows_stitches(shown, draft, done) }
+
+    draw_cells(edit frame, shown, draft, row, origins.get(row), marked)
+    frame.put(
+      shown.right_edge,
+      shown.y(row),
+      margin_text(draft.chart, row),
+      margin_style(draft, row),
+    )
+  }
+}
+
+fn draw_headings(edit frame: Frame, shown: Viewport, draft: Draft) {
+  frame.put(shown.right_edge, shown.bottom, heading(draft.chart), muted)
+  for column in shown.columns.start..shown.columns.end {
+    number = "{column + 1}"
+    if column == 0 or (column + 1) % 5 == 0 {
+      frame.put(shown.x(column) + 1 - number.size, shown.bottom, number, muted)
+    }
+  }
+}
+
+fn draw_cells(
+  edit frame: Frame,
+  shown: Viewport,
+  draft: Draft,
+  row: Size,
+  lit: Span?,
+  marked: Span,
+) {
+  require row < draft.chart.rows.size and shown.columns.start >= 0
+  proved require every column, stitch in draft.chart.rows[row].value {
+    is_origin(draft, row, column)
+      == (stitch != :no_stitch
+        and lit is some(span)
+        and span.has(column)
+        and (row, column) != (draft.row, draft.column))
+  }
+
+  claim shows_stitches(shown, draft, row)
+
+  cells = draft.chart.rows[row].value
+  y = shown.y(row)
+  for column in shown.columns.start..shown.columns.end {
+    x = shown.x(column)
+    cell = cells.get(column)
+    if row == draft.row and column == draft.column {
+      frame.put(x, y, "{cell?.symbol else " "} ", cursor_style)
+      frame.cursor = (x, y)
+    } else if cell is some(stitch) and row == draft.row and marked.has(column) {
+      frame.put(x, y, "{stitch.symbol} ", marked_style)
+    } else if cell is some(stitch) {
+      is_lit = stitch != :no_stitch and lit is some(span) and span.has(column)
+      frame.put(x, y, "{stitch.symbol} ", if is_lit { lineage_style } else { stitch_style(stitch) })
+    }
+  }
+
+  if cells.size > shown.columns.end { frame.put(0, y, "‹", muted) }
 }
 
 // Returns which of `total` rows or columns to show. The cursor stays in the middle if they don't
 // all fit.
 pub fn window(cursor: Int, total: Int, room: Int) -> Span {
+  claim if 0 <= cursor < total { 0 <= result.start <= cursor < result.end <= total }
+  claim result.end - result.start == min(max(room, 1), total)
+
   size = min(max(room, 1), total)
   start = (cursor - size / 2).clamp(0, total - size)
   Span { start, end: start + size }
@@ -88,22 +199,32 @@ pub fn stitch_style(stitch: Stitch) -> Style {
   }
 }
 
-fn draw_margin(edit frame: Frame, x: Int, y: Int, draft: Draft, row: Size) {
-  cells = draft.chart.rows[row].value
-  is_flagged = draft.chart.mismatch(row) is not none
-  direction = if draft.chart.side(row) == :right { "←" } else { "→" }
-  flag = if is_flagged { "!" } else { " " }
-  text = margin(draft, flag, "{row + 1}{direction}", "{loops_used(cells)}", "{loops_left(cells)}")
-  style = if is_flagged {
-    flag_style
-  } else {
-    Style { bold: row == draft.row, dim: row != draft.row }
-  }
+fn margin_text(chart: Chart, row: Size) -> Text {
+  require row < chart.rows.size
+  claim result.starts_with(if needs_flag(chart, row) { "!" } else { " " })
+  claim result.contains(signed_decimal(row + 1) + if is_wrong_side(chart, row) { "→" } else { "←" })
+  claim result.ends_with(
+    " "
+      + signed_decimal(used_by(chart, row)).pad_start(4, ' ')
+      + " "
+      + signed_decimal(left_by(chart, row)).pad_start(6, ' ')
+      + " "
+  )
 
-  frame.put(x, y, text, style)
+  cells = chart.rows[row].value
+  direction = if chart.side(row) == :right { "←" } else { "→" }
+  flag = if chart.mismatch(row) is none { " " } else { "!" }
+  margin(chart, flag, "{row + 1}{direction}", "{loops_used(cells)}", "{loops_left(cells)}")
 }
 
-fn margin(draft: Draft, flag: Str, row: Str, used: Str, left: Str) -> Text {
-  row_width = max("{draft.chart.rows.size}".size + 1, 4)
+fn margin_style(draft: Draft, row: Size) -> Style {
+  if draft.chart.mismatch(row) is not none { return flag_style }
+  Style { bold: row == draft.row, dim: row != draft.row }
+}
+
+fn heading(chart: Chart) -> Text { margin(chart, " ", "row ", "uses", "leaves") }
+
+fn margin(chart: Chart, flag: Str, row: Str, used: Str, left: Str) -> Text {
+  row_width = max("{chart.rows.size}".size + 1, 4)
   "{flag}{row.pad_start(row_width)} {used.pad_start(4)} {left.pad_start(6)} "
 }

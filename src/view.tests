@@ -1,6 +1,11 @@
 // A Session runs the view with no terminal.
+import random
 import system { FakeDisk }
 import extra/tui { Frame }
+import ./charts { Chart, Knitting }
+import ./needles { knitted }
+import ./samples { chart_of, random_chart }
+import ./screens { chart_lines, text_of }
 import ./stitches { Stitch }
 
 with Fs, Disk, FileInfo, FileControl = FakeDisk.new()
@@ -146,4 +151,92 @@ test "no keys can crash the editor, or hide a flag in the cursor's row" (choices
         == (now.chart.mismatch(now.row) is not none)
     }
   }
+}
+
+fn frame_of(draft: Draft, size: (Int, Int)) -> Frame {
+  var state = Workspace { app: App.new(draft.chart), saved: draft.chart }
+  var session = ui.Session.new(size)
+  state.app.history.go_to(draft)
+  session.render((edit provider) => with ui.View = edit provider { show(edit state) })
+}
+
+// Returns a chart with the cursor anywhere in it, and the size of a terminal.
+fn random_scene(seed: u64, most_rows: Int, most_loops: Int) -> (Draft, (Int, Int)) {
+  var rng = random.new(seed +% 1)
+  chart = random_chart(seed, most_rows, most_loops)
+  row = rng.below(chart.rows.size)
+  column = rng.below(chart.rows[row].value.size + 1)
+  (Draft { chart, row, column }, (50 + rng.below(50), 8 + rng.below(16)))
+}
+
+// Returns the counts of a row that doesn't add up: what it needs, and what the row below leaves.
+fn shortfall(chart: Chart, row: Int) -> (Int, Int)? {
+  if row == 0 { return none }
+  needed = chart.rows[row].value.sum(stitch => Int(stitch.uses))
+  provided = chart.rows[row - 1].value.sum(stitch => Int(stitch.leaves))
+  if needed == provided { none } else { (needed, provided) }
+}
+
+fn is_worked_from_left(chart: Chart, row: Int) -> Bool {
+  chart.knitting == if row % 2 == 0 { :flat_from_wrong_side } else { :flat }
+}
+
+// Checks every cell and margin on the screen. They're located from the terminal's cursor alone.
+fn expect_chart_shown(draft: Draft, size: (Int, Int)) {
+  chart = draft.chart
+  frame = frame_of(draft, size)
+  (cursor_x, cursor_y) = frame.cursor else panic("the cursor is out of sight")
+  origins = knitted(chart).get(key_of(draft)) else Set()
+  lines = chart_lines(frame)
+  expect lines.size - 1 == min(chart.rows.size, size.1 - 5)
+
+  for line in lines[1..] {
+    row = draft.row + cursor_y - line.y
+    stitches = chart.rows[row].value
+    is_flagged = shortfall(chart, row) is not none
+    expect (line.margin[0].char == '!') == is_flagged
+    expect (line.margin[0].style.color == :red) == is_flagged
+    expect text_of(line.margin[1..]).words().list() == [
+      "{row + 1}{if is_worked_from_left(chart, row) { "→" } else { "←" }}",
+      "{stitches.sum(stitch => Int(stitch.uses))}",
+      "{stitches.sum(stitch => Int(stitch.leaves))}",
+    ]
+
+    // The first cell of a line is kept for the mark on a row that's cut off.
+    var last_column = draft.column
+    for x in reverse 1..line.cells.size {
+      if (cursor_x - x) % 2 != 0 { continue }
+      column = draft.column + (cursor_x - x) / 2
+      glyph = line.cells[x]
+      expect column >= 0 and "{glyph.char}" == (stitches.get(column)?.symbol else " ")
+      expect glyph.is_lit() == origins.has((row, column))
+      expect glyph.is_cursor() == ((row, column) == key_of(draft))
+      last_column = column
+    }
+
+    expect (line.cells[0].char == '‹') == (stitches.size > last_column + 1)
+  }
+
+  // Each number along the bottom ends under its column.
+  numbers = text_of(lines[0].cells)
+  for x in 3..numbers.size - 1 {
+    if numbers[x] == ' ' or numbers[x + 1] != ' ' { continue }
+    expect numbers[..x + 1].ends_with(" {draft.column + (cursor_x - x) / 2 + 1}")
+  }
+}
+
+fn key_of(draft: Draft) -> (Int, Int) { (draft.row, draft.column) }
+
+test "wherever the chart has scrolled, its stitches, lineage, counts and flags are right" (
+  seed: u64,
+) {
+  (draft, size) = random_scene(seed, 30, 40)
+  expect_chart_shown(draft, size)
+}
+
+test "a shawl that has scrolled both ways lights up the right stitches, and flags other rows" {
+  var rows = List.filled(40, "ko/kaoo".repeat(9))
+  for row in [17, 24] { rows[row].add("k") }
+  chart = chart_of(rows.map(row => row[..]), each(Knitting.all))
+  expect_chart_shown(Draft { chart, row: each(20, 39), column: each(3, 32, 60) }, (80, 24))
 }
