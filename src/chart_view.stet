@@ -16,9 +16,16 @@ const marked_style = Style { color: :cyan, underline: true }
 pub const flag_style = Style { color: :red, bold: true }
 pub const muted = Style { dim: true }
 
+// No stitch uses or leaves more loops than this.
+const most_loops = 3
+claim every stitch: Stitch { stitch.uses <= most_loops and stitch.leaves <= most_loops }
+
+// The widths of the margin's columns.
+data Margin { row: Int, used: Int, left: Int }
+
 // The part of the chart that fits on the screen. The margin begins at `right_edge`, and the
 // headings are on the line `bottom`.
-data Viewport { rows: Span, columns: Span, right_edge: Int, bottom: Int }
+data Viewport { rows: Span, columns: Span, margin: Margin, right_edge: Int, bottom: Int }
 
 fn viewport(draft: Draft, width: Size, height: Size) -> Viewport {
   claim 0 <= result.rows.start <= draft.row < result.rows.end <= draft.chart.rows.size
@@ -32,13 +39,15 @@ fn viewport(draft: Draft, width: Size, height: Size) -> Viewport {
 
   claim if result.right_edge > cell_width { result.x(result.columns.end - 1) > 0 }
 
-  right_edge = width - heading(draft.chart).size
   widest = draft.chart.rows.map(row => row.value.size).max() else panic("a chart has a row")
+  margin = Margin(draft.chart.rows.size, widest)
+  right_edge = width - margin.heading().size
 
   // One line is for the headings, and one column for the mark on a row that's cut off.
   Viewport {
     rows: window(draft.row, draft.chart.rows.size, height - 1),
     columns: window(draft.column, widest + 1, (right_edge - 1) / cell_width),
+    margin,
     right_edge,
     bottom: height - 1,
   }
@@ -80,7 +89,7 @@ pub fn draw(edit frame: Frame, draft: Draft, marked: Span) {
     any Frame.put(_, x, y, text, style) returned _ {
       x == view.right_edge
         and y == view.y(row)
-        and text == margin_text(draft.chart, row)
+        and text == view.margin.for_row(draft.chart, row)
         and (style == flag_style) == needs_flag(draft.chart, row)
     }
   }
@@ -113,7 +122,7 @@ pub fn draw(edit frame: Frame, draft: Draft, marked: Span) {
     lineage.trace_back(draft.chart, draft.row, draft.column)
   }
 
-  draw_headings(edit frame, shown, draft)
+  draw_headings(edit frame, shown)
   for row in shown.rows.start..shown.rows.end {
     invariant every done in shown.rows.start..row { shows_stitches(shown, draft, done) }
 
@@ -121,14 +130,14 @@ pub fn draw(edit frame: Frame, draft: Draft, marked: Span) {
     frame.put(
       shown.right_edge,
       shown.y(row),
-      margin_text(draft.chart, row),
+      shown.margin.for_row(draft.chart, row),
       margin_style(draft, row),
     )
   }
 }
 
-fn draw_headings(edit frame: Frame, shown: Viewport, draft: Draft) {
-  frame.put(shown.right_edge, shown.bottom, heading(draft.chart), muted)
+fn draw_headings(edit frame: Frame, shown: Viewport) {
+  frame.put(shown.right_edge, shown.bottom, shown.margin.heading(), muted)
   for column in shown.columns.start..shown.columns.end {
     number = "{column + 1}"
     if column == 0 or (column + 1) % 5 == 0 {
@@ -199,32 +208,36 @@ pub fn stitch_style(stitch: Stitch) -> Style {
   }
 }
 
-fn margin_text(chart: Chart, row: Size) -> Text {
+fn Margin.new(rows: Size, widest: Size) -> Margin {
+  digits = "{widest * most_loops}".size
+  Margin { row: max("{rows}".size + 1, 4), used: max(digits, 4), left: max(digits, 6) }
+}
+
+fn Margin.for_row(self, chart: Chart, row: Size) -> Text {
   require row < chart.rows.size
   claim result.starts_with(if needs_flag(chart, row) { "!" } else { " " })
   claim result.contains(signed_decimal(row + 1) + if is_wrong_side(chart, row) { "→" } else { "←" })
   claim result.ends_with(
     " "
-      + signed_decimal(used_by(chart, row)).pad_start(4, ' ')
+      + signed_decimal(used_by(chart, row)).pad_start(@used, ' ')
       + " "
-      + signed_decimal(left_by(chart, row)).pad_start(6, ' ')
+      + signed_decimal(left_by(chart, row)).pad_start(@left, ' ')
       + " "
   )
 
   cells = chart.rows[row].value
   direction = if chart.side(row) == :right { "←" } else { "→" }
   flag = if chart.mismatch(row) is none { " " } else { "!" }
-  margin(chart, flag, "{row + 1}{direction}", "{loops_used(cells)}", "{loops_left(cells)}")
+  @line(flag, "{row + 1}{direction}", "{loops_used(cells)}", "{loops_left(cells)}")
+}
+
+fn Margin.heading(self) -> Text { @line(" ", "row ", "uses", "leaves") }
+
+fn Margin.line(self, flag: Str, row: Str, used: Str, left: Str) -> Text {
+  "{flag}{row.pad_start(@row)} {used.pad_start(@used)} {left.pad_start(@left)} "
 }
 
 fn margin_style(draft: Draft, row: Size) -> Style {
   if draft.chart.mismatch(row) is not none { return flag_style }
   Style { bold: row == draft.row, dim: row != draft.row }
-}
-
-fn heading(chart: Chart) -> Text { margin(chart, " ", "row ", "uses", "leaves") }
-
-fn margin(chart: Chart, flag: Str, row: Str, used: Str, left: Str) -> Text {
-  row_width = max("{chart.rows.size}".size + 1, 4)
-  "{flag}{row.pad_start(row_width)} {used.pad_start(4)} {left.pad_start(6)} "
 }

@@ -240,3 +240,16 @@ test "a shawl that has scrolled both ways lights up the right stitches, and flag
   chart = chart_of(rows.map(row => row[..]), each(Knitting.all))
   expect_chart_shown(Draft { chart, row: each(20, 39), column: each(3, 32, 60) }, (80, 24))
 }
+
+test "counts of any length fit in the margin" {
+  wide = "w".repeat(each(3400, 34_000))
+  chart = chart_of([wide, "a".repeat(wide.size)])
+  lines = chart_lines(frame_of(Draft { chart }, (80, 24)))
+  expect text_of(lines[2].margin).words().list() == ["2→", "{3 * wide.size}", "{wide.size}"]
+
+  // The counts line up under their headings.
+  expect lines.all(
+    line => line.margin[line.margin.size - 2].char != ' '
+      and line.margin[line.margin.size - 1].char == ' '
+  )
+}
