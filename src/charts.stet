@@ -114,6 +114,7 @@ pub fn Chart.mismatch(self, row: Size) -> Mismatch? {
 pub fn Chart.flagged_rows(self) -> List<Size> {
   claim every row in result { row < @rows.size }
   claim every row in 0..@rows.size { result.has(row) == (@mismatch(row) is not none) }
+  claim result.size == range_list(0, @rows.size).count(row => needs_flag(self, row))
 
   var flagged = List<Size>()
   for row in 0..@rows.size {

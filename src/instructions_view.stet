@@ -1,6 +1,7 @@
 // Draws the written instructions for the rows around the cursor.
 import extra/tui { Frame, Run, Style }
 import ./chart_view { cursor_style, flag_style, window }
+import ./charts { needs_flag }
 import ./drafts { Draft }
 import ./instructions
 
@@ -37,9 +38,25 @@ pub fn draw(edit frame: Frame, draft: Draft) {
 }
 
 fn row_lines(draft: Draft, row: Size, columns: Size) -> List<TextLine> {
+  require row < draft.chart.rows.size
+
+  // What's wrapped is the row word for word as it's exported, in red just where it warns.
+  claim any wrapped(runs, _) returned lines {
+    lines == result
+      and runs.flat_map(run => run.text.bytes)
+        == instructions.line(draft.chart, row).parts().flat_map(part => part.1.bytes)
+      and runs.any(run => run.style == flag_style) == needs_flag(draft.chart, row)
+  }
+
   is_current = row == draft.row
   cursor = if is_current { action_at_cursor(draft) } else { none }
-  runs = instructions.line(draft.chart, row).parts().map(((part, text)) => {
+  parts = instructions.line(draft.chart, row).parts()
+  var runs = List<Run>()
+  for index, (part, text) in parts {
+    invariant runs.flat_map(run => run.text.bytes) == parts[..index].flat_map(done => done.1.bytes)
+    invariant runs.any(run => run.style == flag_style)
+      == parts[..index].any(done => done.0 == :warning)
+
     style = match part {
       :heading => Style { bold: true, color: if is_current { :cyan } else { :usual } }
       :phrase(actions) if cursor is some(at) and actions.has(at) => cursor_style
@@ -47,8 +64,8 @@ fn row_lines(draft: Draft, row: Size, columns: Size) -> List<TextLine> {
       :warning => flag_style
     }
 
-    Run { text, style }
-  })
+    runs.push(Run { text, style })
+  }
 
   wrapped(runs, columns)
 }

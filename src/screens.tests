@@ -24,6 +24,14 @@ fn position_of(word: Str, line: [Glyph]) -> Int? {
   before.char_count()
 }
 
+// Returns what's inside the box of instructions, a line at a time.
+pub fn instruction_lines(frame: Frame) -> List<List<Glyph>> {
+  glyphs(frame).filter_map(line => {
+    start = try position_of("│", line)
+    line[start + 1..line.size - 1].list()
+  })
+}
+
 // A line of the chart, which is split where its margin begins.
 pub data ChartLine { y: Int, cells: List<Glyph>, margin: List<Glyph> }
 

@@ -3,9 +3,11 @@ import random
 import system { FakeDisk }
 import extra/tui { Frame }
 import ./charts { Chart, Knitting }
+import ./folding { Phrase }
+import ./instructions
 import ./needles { knitted }
 import ./samples { chart_of, random_chart }
-import ./screens { chart_lines, text_of }
+import ./screens { chart_lines, instruction_lines, text_of }
 import ./stitches { Stitch }
 
 with Fs, Disk, FileInfo, FileControl = FakeDisk.new()
@@ -252,4 +254,70 @@ test "counts of any length fit in the margin" {
     line => line.margin[line.margin.size - 2].char != ' '
       and line.margin[line.margin.size - 1].char == ' '
   )
+}
+
+// Spaces are dropped wherever a line wraps, so they aren't compared.
+fn squeezed(text: Str) -> Text { text.replace(" ", "").replace("\n", "") }
+
+fn stitch_count(phrase: Phrase) -> Int {
+  match phrase {
+    :once(_) => 1
+    :repeat(body, times) => times * body.sum(stitch_count)
+  }
+}
+
+// Returns the words of the phrase in which the knitter makes the cursor's stitch, if there is one.
+fn phrase_at_cursor(draft: Draft) -> Text {
+  cells = draft.stitches()
+  var order = List.filled_by(cells.size, at => at).filter(at => cells[at] != :no_stitch)
+  if is_worked_from_left(draft.chart, draft.row) { order.reverse() }
+  var ahead = order.find(draft.column) else return ""
+  for phrase in instructions.line(draft.chart, draft.row).phrases {
+    ahead -= stitch_count(phrase)
+    if ahead < 0 { return instructions.phrase_text(phrase) }
+  }
+
+  panic("the phrases end before the cursor")
+}
+
+test "the instructions beside the chart are a stretch of the export, warnings and all" (seed: u64) {
+  (draft, size) = random_scene(seed, each(3, 20), 12)
+  lines = instruction_lines(frame_of(draft, (size.0, size.1 + 6)))
+  shown = squeezed(text_of(lines.flatten()))
+  (_, some(rest)) = instructions.document(draft.chart).cut_text("Cast on") else panic("no cast-on")
+  pattern = squeezed("Cast on" + rest.cut_text("Work what's").0)
+  expect pattern.contains(shown)
+
+  // Something is left out only if there's no room for it, and never the cursor's phrase.
+  expect shown == pattern or lines.all(line => not text_of(line).is_blank())
+  expect squeezed(text_of(lines.flatten().filter(glyph => glyph.is_cursor())))
+    == squeezed(phrase_at_cursor(draft))
+}
+
+test "a flagged row's warning is beside the chart, in red, wherever the cursor is" {
+  chart = chart_of(["kk", "kkk", "kkk"])
+  lines = instruction_lines(frame_of(Draft { chart, row: each(0..3) }, (80, 24)))
+  expect squeezed(text_of(lines.flatten().filter(glyph => glyph.style.color == :red)))
+    == squeezed("!! This row needs 3 loops, but the row below leaves 2.")
+}
+
+test "the title bar counts every flag, and the status line explains the cursor's" (seed: u64) {
+  (draft, size) = random_scene(seed, 30, 12)
+  lines = frame_of(draft, (80, size.1)).text().lines().map(line => "{line.trim()}")
+  flags = List
+    .filled_by(draft.chart.rows.size, row => shortfall(draft.chart, row))
+    .count(counts => counts is not none)
+  expect lines[0].ends_with(match flags {
+    0 => "  all rows add up"
+    1 => "  ! 1 row flagged"
+    else => "  ! {flags} rows flagged"
+  })
+
+  status = lines[size.1 - 3]
+  if shortfall(draft.chart, draft.row) is some((needed, provided)) {
+    expect status.starts_with("! Row {draft.row + 1} needs {needed} ")
+      and status.ends_with(" leaves {provided}.")
+  } else {
+    expect status.starts_with("Row {draft.row + 1}, column {draft.column + 1}")
+  }
 }
