@@ -6,9 +6,12 @@ import io
 import screen_io { ScreenIo }
 import terminal
 import extra/term_ui as ui
-import ./storage { Known }
+import ./storage
 import ./view
 import ./workspace { Workspace }
+
+// The claims on `view.show` say when it may quit.
+claim never uses ui.quit except [view.show]
 
 // Edits the knitting chart in FILE, or begins one.
 data Options { file: cli.File? }
@@ -19,9 +22,7 @@ Options is cli.Cli { file as "FILE" }
 const time_to_stop = 5s
 
 fn open_or_begin(path: Path) -> Workspace {
-  Workspace.from_file(path) catch io.Error { reason: :missing, .. } {
-    Workspace { ..Workspace.new(), file: Known { path } }
-  }
+  Workspace.from_file(path) catch io.Error { reason: :missing, .. } { Workspace.named(path) }
 }
 
 // Takes over the terminal, runs the view until it ends, and then puts the terminal back.
@@ -41,6 +42,11 @@ fn run_on_screen(edit state: Workspace) -> ui.Ending {
 
 // The knitter couldn't be asked about these changes, so her own file is left as it is.
 fn rescue_changes(state: Workspace) {
+  claim if state.chart() != state.saved {
+    (any storage.save_recovery(_, chart) returned _ { chart == state.chart() })
+      or any Console.print(text) returned _ { text == storage.encode(state.chart()) }
+  }
+
   if not state.has_changes() { return }
   name = storage.save_recovery(state.stem(), state.chart()) catch e {
     Console.print(storage.encode(state.chart()))
@@ -51,6 +57,10 @@ fn rescue_changes(state: Workspace) {
 }
 
 fn main() -> u8 {
+  // Unless the knitter chose to quit, her changes are rescued.
+  claim after run_on_screen(_) returned :interrupted { rescue_changes called }
+  claim after run_on_screen(_) failed _ { rescue_changes called }
+
   options = cli.read<Options>("lace") catch e { return cli.report(e) }
   var state = Workspace.new()
   if options.file is some(file) {

@@ -59,6 +59,22 @@ test "quitting asks about unsaved changes" with scenarios {
   })
 }
 
+test "every kind of change is asked about before quitting or opening" with scenarios {
+  scenarios.run(main, autostart: false, () => {
+    write_file("a.lace", `{"knitting":"flat","rows":[["knit"],["knit"]]}`)
+    lace = start("a.lace")
+    for change in ["f", "ff", "p", "x", "c", "\r", "d", "D"] {
+      for leave in ["q", "O"] {
+        press(lace, change + leave, "Unsaved changes")
+        press(lace, escape + "uuu", "nothing to undo")
+      }
+    }
+
+    // This goes all the way around, to the chart that's in the file.
+    finish(lace, "fffq")
+  })
+}
+
 test "a chart is named as it's saved, and another is opened" with scenarios {
   scenarios.run(main, autostart: false, () => {
     write_file("b.lace", one_purl)
@@ -154,6 +170,18 @@ test "a second Ctrl-C quits, and keeps the changes" with scenarios {
     lace = start("")
     lace.type_text("k\x03\x03")
     expect lace.wait_for_exit(2s) == 130 and read_file("untitled.recovered-1.lace") == one_knit
+  })
+}
+
+test "a change between flat and round is saved, or else recovered" with scenarios {
+  scenarios.run(main, autostart: false, () => {
+    write_file("a.lace", one_knit)
+    finish(start("a.lace"), "ffqs")
+    expect read_file("a.lace") == one_knit.replace("flat", "round")
+
+    lace = start("a.lace")
+    lace.type_text("f\x03\x03")
+    expect lace.wait_for_exit(2s) == 130 and read_file("a.recovered-1.lace") == one_knit
   })
 }
 

@@ -44,6 +44,11 @@ pub fn write(target: Known, text: Str, may_replace: Bool) -> Known {
 
 // Saves the chart in the working folder under a name that's free, and returns the name.
 pub fn save_recovery(stem: Str, chart: Chart) -> Text {
+  claim never uses files except [io.save_new]
+  claim if succeeds {
+    any io.save_new(_, contents, _) returned _ { contents == encode(chart) }
+  }
+
   var attempt = 0
   loop {
     attempt += 1

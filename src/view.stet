@@ -9,10 +9,37 @@ import ./drafts { Draft }
 import ./help
 import ./instructions_view
 import ./keys
+import ./storage
 import ./workspace { Workspace }
 
 // This runs again after every key, so the state changes only inside a handler.
 pub fn show(edit state: Workspace) {
+  // Unsaved changes are left behind only by a y, in answer to the question about them.
+  claim before Workspace.leave(workspace, leaving) {
+    workspace.chart() == workspace.saved
+      or (old state.dialog is some(:unsaved(asked))
+        and asked == leaving
+        and last ui.is_pressed(:char('y'), _, _) returned true)
+  }
+
+  // There's no other way to quit, or to get to where another chart is opened.
+  claim before ui.quit() { old state.has_quit or Workspace.leave(_, :quit) called }
+  claim if state.has_quit { old state.has_quit or Workspace.leave(_, :quit) called }
+  claim before Workspace.from_file(_) { old state.dialog is some(:name(:open)) }
+  claim if state.dialog is some(:name(:open)) {
+    old state.dialog is some(:name(:open)) or Workspace.leave(_, :open) called
+  }
+
+  // No dialog touches the chart, unless it opens another.
+  claim if old state.dialog is not none {
+    state.chart() == (old state).chart() or Workspace.from_file returned _
+  }
+
+  // A chart counts as saved only once it has been written, or read from a file.
+  claim state.saved == old state.saved
+    or (any storage.write(_, text, _) returned _ { text == storage.encode(state.saved) })
+    or any storage.read_chart(_) returned opened { opened.0 == state.saved }
+
   title_bar(state)
   chart_and_instructions(state.app)
   status_line(state.app)

@@ -156,8 +156,7 @@ test "no keys can crash the editor, or hide a flag in the cursor's row" (choices
 }
 
 fn frame_of(draft: Draft, size: (Int, Int)) -> Frame {
-  var state = Workspace { app: App.new(draft.chart), saved: draft.chart }
-  var session = ui.Session.new(size)
+  var state = Workspace.new(), session = ui.Session.new(size)
   state.app.history.go_to(draft)
   session.render((edit provider) => with ui.View = edit provider { show(edit state) })
 }

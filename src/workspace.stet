@@ -13,28 +13,44 @@ pub type Leaving = quit | open
 
 pub type Dialog = name(Purpose) | replace(Output, Path) | unsaved(Leaving) | help
 
-pub data Workspace {
-  app: App,
+// Only this module says what's saved, or that it's time to quit.
+pub type Workspace {
+  pub app: App,
   // None until the chart has a name.
   file: Known? = none,
   // The chart as it was when it was last opened or saved.
-  saved: Chart,
+  pub readonly saved: Chart,
   last_export: Known? = none,
-  dialog: Dialog? = none,
-  typed_name: Text = "",
-  has_quit: Bool = false,
+  pub dialog: Dialog? = none,
+  pub typed_name: Text = "",
+  pub readonly has_quit: Bool = false,
 }
 
 pub fn Workspace.new() -> Workspace { Workspace { app: App.new(Chart.new()), saved: Chart.new() } }
 
+// A new chart, for a file that doesn't exist yet.
+pub fn Workspace.named(path: Path) -> Workspace {
+  Workspace { ..Workspace.new(), file: Known { path } }
+}
+
 pub fn Workspace.from_file(path: Path) -> Workspace {
+  claim if succeeds {
+    not result.has_changes()
+      and any storage.read_chart(_) returned opened { opened.0 == result.chart() }
+  }
+
   (chart, file) = storage.read_chart(path)
   Workspace { app: App.new(chart), file, saved: chart }
 }
 
 pub fn Workspace.chart(self) -> Chart { @app.history.now.chart }
 
-pub fn Workspace.has_changes(self) -> Bool { @app.history.now.chart != @saved }
+pub fn Workspace.has_changes(self) -> Bool {
+  // A change between flat and round is as much work as a stitch.
+  claim result == (@chart().rows != @saved.rows or @chart().knitting != @saved.knitting)
+
+  @app.history.now.chart != @saved
+}
 
 pub fn Workspace.name(self) -> Text {
   if @file is some(file) { name_of(file.path) } else { "untitled.lace" }
