@@ -10,8 +10,10 @@ import ./storage
 import ./view
 import ./workspace { Workspace }
 
-// The claims on `view.show` say when it may quit.
+// The claims on `view.show` say when it may quit or replace a file.
 claim never uses ui.quit except [view.show]
+claim never uses storage.write except [view.show]
+claim never uses files except [files.read, storage.write, storage.save_recovery]
 
 // Edits the knitting chart in FILE, or begins one.
 data Options { file: cli.File? }

@@ -149,6 +149,18 @@ test "an export asks before replacing notes, and never replaces the chart" with 
   })
 }
 
+test "an earlier export doesn't let a later one replace anything else" with scenarios {
+  scenarios.run(main, autostart: false, () => {
+    write_file("notes", "my notes")
+    lace = start("a.lace")
+    press(lace, "ke\r", "Exported a.txt.")
+    press(lace, "e{clear_line}notes\r", "Replace notes?")
+    write_file("a.txt", "my corrections")
+    press(lace, "{escape}e\r", "Replace a.txt?")
+    expect read_file("notes") == "my notes" and read_file("a.txt") == "my corrections"
+  })
+}
+
 test "a signal leaves unsaved changes in a new file" with scenarios {
   scenarios.run(main, autostart: false, () => {
     write_file("a.lace", one_purl)

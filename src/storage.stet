@@ -23,6 +23,16 @@ fn decode(contents: [u8]) -> Chart { json.decode_strict<Chart>(contents) }
 pub proof fn reopens_the_same(chart: Chart) { claim decode(encode(chart)) == chart }
 
 pub fn read_chart(path: Path) -> (Chart, Known) {
+  claim if succeeds {
+    any io.read(from, _) returned contents {
+      from.display() == path.display()
+        and decode(contents) == result.0
+        and result.1.path.display() == path.display()
+        and result.1.contents is some(known)
+        and known.value == contents
+    }
+  }
+
   contents = io.read(path)
   chart = decode(contents) catch e { fail NotAChart { path: path.display(), reason: "{e}" } }
   (chart, Known { path, contents: Frozen.of(contents) })
@@ -31,7 +41,25 @@ pub fn read_chart(path: Path) -> (Chart, Known) {
 // Writes the whole file or none of it. Unless `may_replace` is set, it fails if the file holds
 // anything but what `target` says.
 pub fn write(target: Known, text: Str, may_replace: Bool) -> Known {
+  claim never uses files except [io.update]
+  claim before io.update(path, _, _, _) { path.display() == target.path.display() }
+  claim if succeeds { io.update returned _ }
+  claim if succeeds {
+    result.path.display() == target.path.display()
+      and result.contents is some(known)
+      and known.value == text.bytes
+  }
+
   io.update(target.path, had => {
+    claim if succeeds { result == text.bytes }
+
+    // The only things written over are what the file was known to hold, and the same text again.
+    claim fails
+      == (not may_replace
+        and had is some(held)
+        and held != text.bytes
+        and not (target.contents is some(known) and held == known.value))
+
     is_expected = had is none
       or had == text.bytes
       or (target.contents is some(known) and had == known.value[..])

@@ -30,6 +30,15 @@ pub fn show(edit state: Workspace) {
     old state.dialog is some(:name(:open)) or Workspace.leave(_, :open) called
   }
 
+  // A file is replaced regardless of what it holds only by a y, in answer to a question about it.
+  claim before storage.write(target, _, may_replace) {
+    if may_replace {
+      old state.dialog is some(:replace(_, asked))
+        and asked.display() == target.path.display()
+        and last ui.is_pressed(:char('y'), _, _) returned true
+    }
+  }
+
   // No dialog touches the chart, unless it opens another.
   claim if old state.dialog is not none {
     state.chart() == (old state).chart() or Workspace.from_file returned _

@@ -106,6 +106,8 @@ pub fn Workspace.write(edit self, output: Output, path: Path, may_replace: Bool)
 fn Workspace.save_to(edit self, path: Path, may_replace: Bool) {
   // A save that fails leaves the changes unsaved, so that quitting still asks about them.
   claim if fails { @saved == old @saved }
+  claim if succeeds { not @has_changes() }
+  claim before storage.write(target, _, _) { expects_only(target, path, old @file) }
 
   chart = @chart()
   @file = storage.write(known_at(path, @file), storage.encode(chart), may_replace)
@@ -114,6 +116,20 @@ fn Workspace.save_to(edit self, path: Path, may_replace: Bool) {
 }
 
 fn Workspace.export_to(edit self, path: Path, may_replace: Bool) {
+  claim before storage.write(target, text, _) {
+    expects_only(target, path, old @last_export)
+      and text == instructions.document((old self).chart())
+  }
+
+  // Not even a y lets an export replace the chart's own file.
+  claim before storage.write(_, _, _) {
+    if old @file is some(file) {
+      last io.is_same_file(first, second) returned false
+        and first.display() == file.path.display()
+        and second.display() == path.display()
+    }
+  }
+
   if @file is some(file) and io.is_same_file(file.path, path) {
     return @report("Not exported: {name_of(path)} is the chart itself.")
   }
@@ -124,6 +140,15 @@ fn Workspace.export_to(edit self, path: Path, may_replace: Bool) {
   flags = chart.flagged_rows().size
   warning = if flags > 0 { ", with {flags.with_noun("row", "rows")} flagged" } else { "" }
   @report("Exported {name_of(path)}{warning}.")
+}
+
+// Whether `target` is the file at `path`, and is expected to hold nothing but what was left there.
+spec fn expects_only(target: Known, path: Path, last: Known?) -> Bool {
+  target.path.display() == path.display()
+    and (target.contents is none
+      or (last is some(known)
+        and known.path.display() == path.display()
+        and known.contents == target.contents))
 }
 
 fn known_at(path: Path, last: Known?) -> Known {
