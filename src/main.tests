@@ -102,6 +102,15 @@ test "saving under another file's name asks first" with scenarios {
   })
 }
 
+test "saving under the chart's own name doesn't ask, however that was spelled" with scenarios {
+  scenarios.run(main, autostart: false, () => {
+    write_file("a.lace", one_purl)
+    lace = start(each("a.lace", "./a.lace"))
+    press(lace, "kS\r", "Saved a.lace.")
+    expect read_file("a.lace") == one_knit
+  })
+}
+
 test "of two editors that save one file at once, the later is asked" with scenarios {
   scenarios.run(main, autostart: false, () => {
     editors = [start("a.lace"), start("a.lace")]

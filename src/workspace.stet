@@ -124,9 +124,9 @@ fn Workspace.export_to(edit self, path: Path, may_replace: Bool) {
   // Not even a y lets an export replace the chart's own file.
   claim before storage.write(_, _, _) {
     if old @file is some(file) {
-      last io.is_same_file(first, second) returned false
-        and first.display() == file.path.display()
-        and second.display() == path.display()
+      any io.is_same_file(first, second) returned false {
+        first.display() == file.path.display() and second.display() == path.display()
+      }
     }
   }
 
@@ -147,16 +147,22 @@ spec fn expects_only(target: Known, path: Path, last: Known?) -> Bool {
   target.path.display() == path.display()
     and (target.contents is none
       or (last is some(known)
-        and known.path.display() == path.display()
-        and known.contents == target.contents))
+        and known.contents == target.contents
+        and was_same_file(known.path, path)))
 }
 
-fn known_at(path: Path, last: Known?) -> Known {
-  if last is some(known) and known.path.display() == path.display() {
-    known
-  } else {
-    Known { path }
+spec fn was_same_file(first: Path, second: Path) -> Bool {
+  any io.is_same_file(one, other) returned true {
+    one.display() == first.display() and other.display() == second.display()
   }
+}
+
+// A typed name is spelled differently from the same one on the command line. If the last file can't
+// be looked at, it's taken to be another, so the worst that can follow is a question.
+fn known_at(path: Path, last: Known?) -> Known {
+  known = last else return Known { path }
+  is_same = io.is_same_file(known.path, path) catch _ { false }
+  if is_same { Known { path, contents: known.contents } } else { Known { path } }
 }
 
 fn Workspace.report(edit self, take notice: Text) { @app.notice = notice }

@@ -1,0 +1,200 @@
+// Saves, exports, opens and quits with the real keys, beside a plain model of the folder.
+import io
+import system { FakeDisk }
+import ./charts { Chart }
+import ./instructions
+import ./samples { chart_of }
+import ./storage
+import ./view
+
+with Fs, Disk, FileInfo, FileControl = FakeDisk.new()
+
+// There are so few names that steps often use the same one.
+type Name = a | b | c
+type Answer = yes | escape
+type Choice = save | discard | go_back
+
+table Change | key: Str {
+  knit       | "k"
+  add_row    | "\r"
+  knitting   | "f"
+  undo       | "u"
+}
+
+// What another program may do to a file.
+type Meddling = write_notes | write_chart | copy_from(Name) | remove
+
+type Step =
+  | change(Change)
+  | save(Answer)
+  | save_as(Name, Answer)
+  | export(Name, Answer)
+  | open(Name, Choice)
+  | quit(Choice)
+  | meddle(Name, Meddling)
+
+type Steps = List<Step> where it.size <= 30
+
+type Editor { state: Workspace, session: ui.Session = ui.Session.new((60, 12)), screen: Text = "" }
+
+fn Editor.press(edit self, keys: Str) {
+  @session.send_keys(keys, uses_alt: false)
+  edit state = @state
+  @screen = @session
+    .render((edit provider) => with ui.View = edit provider { view.show(edit state) })
+    .text()
+}
+
+fn Editor.enter_name(edit self, name: Name) { @press("\x15{name.name}\r") }
+
+// `own` is the chart's file, and `exported` the latest export, each with what the editor left
+// there.
+type Model {
+  files: Map<Name, Text>,
+  saved: Chart,
+  own: (Name, Text?),
+  exported: (Name, Text?)? = none,
+}
+
+// Expects a question just if something would be lost, and answers it. Returns true if it's written.
+fn Model.write(
+  edit self,
+  edit editor: Editor,
+  name: Name,
+  text: Str,
+  known: (Name, Text?)?,
+  answer: Answer,
+) -> Bool {
+  would_lose = @files.get(name) is some(held)
+    and held != text
+    and not (known is some((file, some(left))) and file == name and left == held)
+  expect editor.screen.contains("Replace {name.name}?") == would_lose
+  if would_lose {
+    @expect_on_disk()
+    editor.press(if answer == :yes { "y" } else { "\x1b" })
+    if answer != :yes { return false }
+  }
+
+  @files[name] = text
+  true
+}
+
+fn Model.save(edit self, edit editor: Editor, name: Name, answer: Answer) -> Bool {
+  chart = editor.state.chart()
+  text = storage.encode(chart)
+  if not @write(edit editor, name, text, @own, answer) { return false }
+  @saved = chart
+  @own = (name, text)
+  true
+}
+
+// Expects a question just if there are changes, and answers it. Returns true if the chart is left.
+fn Model.leave(edit self, edit editor: Editor, choice: Choice) -> Bool {
+  has_changes = editor.state.chart() != @saved
+  expect editor.screen.contains("Unsaved changes") == has_changes
+  if not has_changes { return true }
+  expect not editor.session.has_quit()
+  editor.press(match choice {
+    :save => "s"
+    :discard => "y"
+    :go_back => "\x1b"
+  })
+
+  if choice == :save { @save(edit editor, @own.0, :escape) } else { choice == :discard }
+}
+
+fn Model.meddle(edit self, name: Name, meddling: Meddling) {
+  text: Text? = match meddling {
+    :write_notes => "my notes"
+    :write_chart => storage.encode(chart_of(["pp"], :round))
+    :copy_from(other) => @files.get(other)
+    :remove => none
+  }
+
+  if text is some(contents) {
+    io.save("./{name.name}", contents)
+    @files[name] = contents
+  } else {
+    io.remove("./{name.name}")
+    _ = @files.swap_remove(name)
+  }
+}
+
+fn Model.expect_on_disk(self) {
+  expect io.list_names(".").size == @files.size
+  for name, text in @files { expect io.read_text("./{name.name}") == text }
+}
+
+fn follow(steps: [Step]) {
+  first = chart_of(["kk"])
+  text = storage.encode(first)
+  io.save("a", text)
+  io.save("c", "my notes")
+  var editor = Editor { state: Workspace.from_file("a") }
+  var model = Model {
+    files: Map.of_pairs([(Name.a, text), (Name.c, "my notes")]),
+    saved: first,
+    own: (:a, text),
+  }
+
+  for step in steps {
+    var chart = editor.state.chart()
+    match step {
+      :change(change) => {
+        editor.press(change.key)
+        chart = editor.state.chart()
+      }
+      :save(answer) => {
+        editor.press("s")
+        _ = model.save(edit editor, model.own.0, answer)
+      }
+      :save_as(name, answer) => {
+        editor.press("S")
+        editor.enter_name(name)
+        _ = model.save(edit editor, name, answer)
+      }
+      :export(name, answer) => {
+        editor.press("e")
+        editor.enter_name(name)
+        pattern = instructions.document(chart)
+        if name == model.own.0 and model.files.has(name) {
+          expect editor.screen.contains("is the chart itself")
+        } else if model.write(edit editor, name, pattern, model.exported, answer) {
+          model.exported = (name, pattern)
+        }
+      }
+      :open(name, choice) => {
+        editor.press("O")
+        if model.leave(edit editor, choice) {
+          editor.enter_name(name)
+          if model.files.get(name) is some(held) and held.starts_with("\{") {
+            chart = editor.state.chart()
+            expect storage.encode(chart) == held and not editor.state.app.history.undo()
+            model = Model { files: model.files, saved: chart, own: (name, held) }
+          } else {
+            expect editor.screen.contains("Not opened")
+          }
+        }
+      }
+      :quit(choice) => {
+        editor.press("q")
+        expect model.leave(edit editor, choice) == editor.session.has_quit()
+        if editor.session.has_quit() { return model.expect_on_disk() }
+      }
+      :meddle(name, meddling) => model.meddle(name, meddling)
+    }
+
+    model.expect_on_disk()
+    editor.press("")
+    expect editor.state.chart() == chart and editor.state.dialog is none
+    expect editor.screen.starts_with(
+      " {model.own.0.name}{if chart == model.saved { " " } else { "*" }}"
+    )
+  }
+}
+
+test "it asks just when work would be lost, and changes only the file that was named" (
+  steps: Steps,
+) {
+  follow(steps)
+}
