@@ -48,6 +48,34 @@ pub type Command =
 pub fn App.new(take chart: Chart) -> App { App { history: History.new(chart) } }
 
 pub fn App.perform(edit self, command: Command) {
+  spec before = old @history
+
+  // Whichever command changes the chart, one undo takes all of that back, and one redo repeats it.
+  claim if command is :undo and before.past().size > 0 {
+    @history.past() + [@history.now.chart] == before.past()
+      and @history.future() == [before.now.chart] + before.future()
+  } else if command is :redo and before.future().size > 0 {
+    @history.past() == before.past() + [before.now.chart]
+      and [@history.now.chart] + @history.future() == before.future()
+  } else if @history.now.chart != before.now.chart {
+    @history.past() == before.past() + [before.now.chart] and not command is :undo | :redo
+  } else {
+    @history.past() == before.past() and @history.future() == before.future()
+  }
+
+  // Looking around never changes a stitch.
+  claim if command is :move(_, _)
+      | :row_start
+      | :row_end
+      | :next_flag
+      | :digit(_)
+      | :open_repeat
+      | :cancel
+      | :switch_mode
+      | :switch_instructions {
+    @history.now.chart == before.now.chart
+  }
+
   @notice.clear()
   now = @history.now
   count = @count.take()

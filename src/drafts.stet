@@ -26,14 +26,43 @@ fn cursor_near(take chart: Chart, row: Int, column: Int) -> Draft {
   Draft { chart, row: nearest_row, column: nearest_column }
 }
 
+// Whether the cursor's row now has these cells, and the rest of the chart is as it was.
+spec fn only_row_changed(before: Draft, after: Draft, cells: [Stitch]) -> Bool {
+  after.row == before.row
+    and after.stitches() == cells
+    and after.chart.knitting == before.chart.knitting
+    and after.chart.rows == before.chart.rows.with_item_at(before.row, after.chart.rows[after.row])
+}
+
+// Whether the cursor is on a new row above its old one, and the rest of the chart is as it was.
+spec fn only_row_added(before: Draft, after: Draft) -> Bool {
+  after.row == before.row + 1
+    and after.chart.knitting == before.chart.knitting
+    and after.chart.rows.without(after.row) == before.chart.rows
+}
+
 // Puts the stitches at the cursor, and moves it past them.
 pub fn Draft.with_stitches(self, stitches: [Stitch], mode: Mode) -> Draft {
+  spec rest = if mode == :insert { @column } else { min(@column + stitches.size, @stitches().size) }
+  claim only_row_changed(self, result, @stitches()[..@column] + stitches + @stitches()[rest..])
+
   @splice(@column, if mode == :insert { 0 } else { stitches.size }, stitches)
 }
 
-pub fn Draft.without_next(self, count: Size) -> Draft { @splice(@column, count, []) }
+pub fn Draft.without_next(self, count: Size) -> Draft {
+  spec rest = min(@column + count, @stitches().size)
+  claim only_row_changed(self, result, @stitches()[..@column] + @stitches()[rest..])
+
+  @splice(@column, count, [])
+}
 
 pub fn Draft.without_previous(self, count: Size) -> Draft {
+  claim only_row_changed(
+    self,
+    result,
+    @stitches()[..max(@column - count, 0)] + @stitches()[@column..],
+  )
+
   start = max(@column - count, 0)
   @splice(start, @column - start, [])
 }
@@ -49,6 +78,8 @@ fn Draft.splice(self, start: Size, count: Size, stitches: [Stitch]) -> Draft {
 
 // Adds a row above the cursor that knits every loop of the cursor's row.
 pub fn Draft.with_plain_row(self) -> Draft {
+  claim only_row_added(self, result)
+
   plain = @stitches().flat_map(stitch => {
     if stitch == :no_stitch { [stitch] } else { List.filled(stitch.leaves, Stitch.knit) }
   })
@@ -56,7 +87,11 @@ pub fn Draft.with_plain_row(self) -> Draft {
   @with_row(Frozen.of(plain), 0)
 }
 
-pub fn Draft.with_row_copied(self) -> Draft { @with_row(@chart.rows[@row], @column) }
+pub fn Draft.with_row_copied(self) -> Draft {
+  claim only_row_added(self, result) and result.stitches() == @stitches()
+
+  @with_row(@chart.rows[@row], @column)
+}
 
 fn Draft.with_row(self, take added: Row, column: Size) -> Draft {
   var chart = @chart
@@ -66,6 +101,12 @@ fn Draft.with_row(self, take added: Row, column: Size) -> Draft {
 
 // The only row of a chart is emptied instead.
 pub fn Draft.without_row(self) -> Draft {
+  claim if @chart.rows.size == 1 {
+    only_row_changed(self, result, [])
+  } else {
+    result.chart.rows == @chart.rows.without(@row) and result.chart.knitting == @chart.knitting
+  }
+
   if @chart.rows.size == 1 { return @splice(0, @stitches().size, []) }
   var chart = @chart
   _ = chart.rows.remove(@row)
@@ -73,6 +114,8 @@ pub fn Draft.without_row(self) -> Draft {
 }
 
 pub fn Draft.with_next_knitting(self) -> Draft {
+  claim result.chart.rows == @chart.rows and result.chart.knitting != @chart.knitting
+
   knitting = Knitting.all[(Int(@chart.knitting) + 1) % Knitting.all.size]
   Draft { ..self, chart: Chart { ..@chart, knitting } }
 }

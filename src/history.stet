@@ -13,12 +13,18 @@ pub type History { pub readonly now: Draft, changes: List<Frozen<Change>>, done:
   claim if @done < @changes.size { @now.chart == @changes[@done].before.chart }
 
 // The charts that undo goes back through, oldest first.
-spec fn History.past(self) -> List<Chart> { @changes[..@done].map(change => change.before.chart) }
+pub spec fn History.past(self) -> List<Chart> {
+  @changes[..@done].map(change => change.before.chart)
+}
 
 // The charts that redo goes on through.
-spec fn History.future(self) -> List<Chart> { @changes[@done..].map(change => change.after.chart) }
+pub spec fn History.future(self) -> List<Chart> {
+  @changes[@done..].map(change => change.after.chart)
+}
 
 pub fn History.new(take chart: Chart) -> History {
+  claim result.now.chart == old chart and result.past().size == 0 and result.future().size == 0
+
   History { now: Draft { chart }, changes: [], done: 0 }
 }
 
