@@ -198,3 +198,17 @@ test "it asks just when work would be lost, and changes only the file that was n
 ) {
   follow(steps)
 }
+
+test "wherever the disk fails during a save, it quits only if the chart is safely written" {
+  before = storage.encode(chart_of(["k"]))
+  after = storage.encode(chart_of(["p"]))
+  io.save("a", before)
+  var editor = Editor { state: Workspace.from_file("a") }
+  Fs.failing_changes = [each(0..10)]
+  editor.press("pqs")
+  has_quit = editor.session.has_quit()
+  expect has_quit or (editor.screen.contains("Not saved") and editor.screen.starts_with(" a*"))
+
+  Disk.restart(each(0..10))
+  expect io.read_text("a") == after or (not has_quit and io.read_text("a") == before)
+}
