@@ -48,8 +48,26 @@ pub fn line(chart: Chart, row: Size) -> Line {
   }
 }
 
+// A phrase's words name each of its actions in order, and give the number of each repeat.
+spec fn worded(phrase: Phrase) -> [u8] {
+  match phrase {
+    :once(:k) => "k1"
+    :once(:p) => "p1"
+    :once(action) => action.abbreviation().bytes
+    :repeat([:once(:k)], times) => "k" + signed_decimal(times)
+    :repeat([:once(:p)], times) => "p" + signed_decimal(times)
+    :repeat(body, times) => {
+      inside = body.map(inner => worded(inner)).join(", ")
+      (if inside.contains("(") { "[" + inside + "]" } else { "(" + inside + ")" })
+        + if times == 2 { " twice".bytes } else { " " + signed_decimal(times) + " times" }
+    }
+  }
+}
+
 // A repeat has round brackets, or square ones if there are round ones inside it.
 pub fn phrase_text(phrase: Phrase) -> Text {
+  claim result == worded(phrase)
+
   match phrase {
     :once(action) if is_counted(action) => "{action.abbreviation()}1"
     :once(action) => action.abbreviation()

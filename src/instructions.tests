@@ -155,6 +155,17 @@ test "well-known patterns read as they do in books" {
     == "[(k2tog) 3 times, (yo, k1) 6 times, (k2tog) 3 times] 4 times"
 }
 
+test "a large count is written in full" {
+  expect written("k".repeat(1200) + "o/".repeat(1002)) == "k1200, (yo, k2tog) 1002 times"
+}
+
+test "brackets go only two deep, around at most 100 stitches" {
+  nested = written((("o/".repeat(3) + "p").repeat(3) + "t").repeat(3))
+  expect nested.count("[") == 1 and nested.count("]") == 1
+  expect written(("k".repeat(99) + "o").repeat(3)) == "(k99, yo) 3 times"
+  expect written(("k".repeat(100) + "o").repeat(3)) == "k100, yo, k100, yo, k100, yo"
+}
+
 test "a repeat that saves nothing isn't used" { expect written("kkokokk") == "k2, yo, k1, yo, k2" }
 
 test "a cell with no stitch doesn't break a run" { expect written("kkxxkoo") == "k3, (yo) twice" }

@@ -8,3 +8,8 @@ test "a yarn over makes up for a decrease" {
   row: List<Stitch> = [:knit, :yarn_over, :right_decrease, :no_stitch]
   expect loops_used(row) == 3 and loops_left(row) == 3
 }
+
+test "the keys and symbols are those in README.md" {
+  expect Stitch.all.map(stitch => "{stitch.key}{stitch.symbol}").join(" ")
+    == `k· p– o○ // \\ a▲ >◢ <◣ ]◿ [◺ tΩ vV mM wΨ x░`
+}
