@@ -6,6 +6,7 @@ import server/scenarios {
 
 const escape = "\x1b"
 const clear_line = "\x15"
+const control_s = "\x13"
 const one_knit = `{"knitting":"flat","rows":[["knit"]]}`
 const one_purl = `{"knitting":"flat","rows":[["purl"]]}`
 
@@ -36,7 +37,7 @@ test "a chart is saved, and reopens" with scenarios {
   scenarios.run(main, autostart: false, () => {
     first = start("shawl.lace")
     press(first, "ko/\rf", "shawl.lace*")
-    press(first, "s", "Saved shawl.lace.")
+    press(first, each("s", control_s), "Saved shawl.lace.")
     finish(first, "q")
 
     second = start("shawl.lace")

@@ -71,6 +71,7 @@ test "the cursor lights up what its stitch grew from" {
 test "the status line says what the hands do at the cursor" {
   expect screen_after("kk\r/o" + home)
     .contains("Row 2, column 1: right decrease (p2tog), uses 2, leaves 1")
+  expect screen_after("w" + home).contains("three from one (kyok), uses 1, leaves 3")
 }
 
 test "the editing keys" {
@@ -131,6 +132,17 @@ test "the instructions scroll to the cursor's row, and to its phrase in a long r
 test "a count and an open repeat show in the title bar" {
   expect screen_after("(ko12").contains("( repeat  × 12")
   expect screen_after("9k4{right}").contains("column 6")
+}
+
+test "the title bar says how the chart is knitted, and how stitches are placed" {
+  expect screen_after("").contains("untitled.lace  flat, RS first  overwrite")
+  expect screen_after("fi").contains("untitled.lace*  flat, WS first  insert")
+  expect screen_after("ff").contains("untitled.lace*  in the round")
+}
+
+test "the stitches of an open repeat are underlined" {
+  runs = frame_after("kk\rp(o/").runs().flatten()
+  expect runs.filter(run => run.style.underline).map(run => run.text) == ["/ ○ "]
 }
 
 test "? lists every stitch, and takes no stitches while it's open" {

@@ -1,0 +1,202 @@
+// Types on the real screen, beside a plain model of the keys in README.md.
+import io
+import system { FakeDisk }
+import extra/term_ui as ui
+import ./charts { Chart, Knitting }
+import ./samples { chart_of, random_chart }
+import ./storage
+import ./view
+import ./workspace { Workspace }
+
+with Fs, Disk, FileInfo, FileControl = FakeDisk.new()
+
+table Press    | keys: Str {
+  knit         | "k"
+  yarn_over    | "o"
+  decrease     | "/"
+  increase     | "w"
+  no_stitch    | "x"
+  two          | "2"
+  three        | "3"
+  open_repeat  | "("
+  close_repeat | ")"
+  escape       | "\x1b"
+  up           | "\x1b[A"
+  down         | "\x1b[B"
+  right        | "\x1b[C"
+  left         | "\x1b[D"
+  page_up      | "\x1b[5~"
+  page_down    | "\x1b[6~"
+  home         | "\x1b[H"
+  end          | "\x1b[F"
+  insert       | "\x1b[2~"
+  letter_i     | "i"
+  delete       | "\x1b[3~"
+  backspace    | "\x7f"
+  clear        | "c"
+  enter        | "\r"
+  duplicate    | "d"
+  delete_row   | "D"
+  knitting     | "f"
+  undo         | "u"
+  redo         | "r"
+  control_k    | "\x0b"
+}
+
+data Version { rows: List<List<Stitch>>, knitting: Knitting, row: Int = 0, column: Int = 0 }
+
+type Model {
+  now: Version,
+  is_inserting: Bool = false,
+  count: Int = 0,
+  repeat_start: Int? = none,
+  // Each change has the version before it, and the one after.
+  done: List<(Version, Version)> = [],
+  undone: List<(Version, Version)> = [],
+}
+
+fn Version.place(edit self, stitches: [Stitch], is_inserting: Bool) {
+  for stitch in stitches {
+    if not is_inserting { @erase() }
+    @rows[@row].insert(@column, stitch)
+    @column += 1
+  }
+}
+
+fn Version.erase(edit self) {
+  if @column < @rows[@row].size { _ = @rows[@row].remove(@column) }
+}
+
+fn Version.move(edit self, rows: Int, columns: Int) {
+  @row = (@row + rows).clamp(0, @rows.size - 1)
+  @column = (@column + columns).clamp(0, @rows[@row].size)
+}
+
+fn Model.press(edit self, press: Press) {
+  if press == :control_k { return }
+  before = copy @now
+  cells = before.rows[before.row]
+  count = replace(edit @count, 0)
+  times = max(count, 1)
+  match press {
+    :knit => @now.place(List.filled(times, Stitch.knit), @is_inserting)
+    :yarn_over => @now.place(List.filled(times, Stitch.yarn_over), @is_inserting)
+    :decrease => @now.place(List.filled(times, Stitch.right_decrease), @is_inserting)
+    :increase => @now.place(List.filled(times, Stitch.three_from_one), @is_inserting)
+    :no_stitch => @now.place(List.filled(times, Stitch.no_stitch), @is_inserting)
+    :two | :three => {
+      number = count * 10 + if press == :two { 2 } else { 3 }
+      if number <= 9999 { @count = number }
+    }
+    :open_repeat => @repeat_start = before.column
+    :close_repeat => if @repeat_start is some(start) and start < before.column {
+      copies = max(count, 2) - 1
+      if copies * (before.column - start) > 9999 { return }
+      @now.place(cells[start..before.column].repeat(copies), @is_inserting)
+      @repeat_start = none
+    }
+    :escape => @repeat_start = none
+    :up => @now.move(times, 0)
+    :down => @now.move(-times, 0)
+    :left => @now.move(0, times)
+    :right => @now.move(0, -times)
+    :page_up => @now.move(10 * times, 0)
+    :page_down => @now.move(-10 * times, 0)
+    :home => @now.column = 0
+    :end => @now.column = cells.size
+    :insert | :letter_i => @is_inserting = not @is_inserting
+    :delete => for _ in 0..times { @now.erase() }
+    :backspace => for _ in 0..min(times, before.column) {
+      @now.column -= 1
+      @now.erase()
+    }
+    :clear => @now.rows[before.row].truncate(before.column)
+    :enter => {
+      var plain = List<Stitch>()
+      for stitch in cells {
+        if stitch == :no_stitch { plain.push(stitch) } else { plain.grow_by(stitch.leaves, :knit) }
+      }
+
+      @now.rows.insert(before.row + 1, plain)
+      @now.move(1, -before.column)
+    }
+    :duplicate => {
+      @now.rows.insert(before.row + 1, cells)
+      @now.move(1, 0)
+    }
+    :delete_row => {
+      _ = @now.rows.remove(before.row)
+      if @now.rows.is_empty() { @now.rows.push([]) }
+      @now.move(0, 0)
+    }
+    :knitting => @now.knitting = match before.knitting {
+      :flat => :flat_from_wrong_side
+      :flat_from_wrong_side => :round
+      :round => :flat
+    }
+    :undo => if @done.pop() is some(change) {
+      @now = change.0
+      @undone.push(change)
+    }
+    :redo => if @undone.pop() is some(change) {
+      @now = change.1
+      @done.push(change)
+    }
+    :control_k => {}
+  }
+
+  if @now.row != before.row or press is :delete_row | :undo | :redo { @repeat_start = none }
+  if press is not :undo | :redo and (@now.rows != before.rows or @now.knitting != before.knitting) {
+    @done.push((before, @now))
+    @undone.clear()
+  }
+}
+
+fn version_of(chart: Chart, row: Int, column: Int) -> Version {
+  Version {
+    rows: chart.rows.map(each_row => each_row.value),
+    knitting: chart.knitting,
+    row,
+    column,
+  }
+}
+
+fn follow(chart: Chart, presses: [Press]) {
+  io.save("a", storage.encode(chart))
+  var state = Workspace.from_file("a"), session = ui.Session.new((30, 6))
+  var model = Model { now: version_of(chart, 0, 0) }
+  for press in presses {
+    model.press(press)
+    session.send_keys(press.keys, uses_alt: false)
+    _ = session.render((edit provider) => with ui.View = edit provider { view.show(edit state) })
+    now = state.app.history.now
+    expect version_of(now.chart, now.row, now.column) == model.now
+    expect state.app.repeat_start == model.repeat_start
+  }
+}
+
+test "the editing keys do what a plain model does" (seed: u64, presses: List<Press>) {
+  follow(random_chart(seed, 14, 14), presses.first_items(40))
+}
+
+test "every key does the same after a count, or in a repeat, and is undone and redone" {
+  rows = List.filled(25, "kpo/wx".repeat(4))
+  chart = chart_of(rows.map(row => row[..]))
+  var presses = List<Press>()
+  for press in Press.all {
+    presses.extend([
+      :page_down,
+      :page_down,
+      :page_up,
+      :home,
+      :three,
+      :left,
+      :open_repeat,
+      :two,
+      :left,
+    ])
+    presses.extend([:two, press, :close_repeat, :undo, :redo, :undo])
+  }
+
+  follow(chart, each([Press.escape], [Press.insert]) + presses)
+}
