@@ -195,6 +195,15 @@ test "a second Ctrl-C quits, and keeps the changes" with scenarios {
   })
 }
 
+test "a signal leaves no recovery file if everything is saved" with scenarios {
+  scenarios.run(main, autostart: false, () => {
+    lace = start("a.lace")
+    press(lace, "ks", "Saved a.lace.")
+    lace.signal(:hup)
+    expect lace.wait_for_exit(2s) is not none and read_file("a.recovered-1.lace") is none
+  })
+}
+
 test "a change between flat and round is saved, or else recovered" with scenarios {
   scenarios.run(main, autostart: false, () => {
     write_file("a.lace", one_knit)
@@ -223,6 +232,15 @@ test "a file that isn't a chart is left alone" with scenarios {
     outcome = run_command("list")
     expect outcome.exit_code == 1 and outcome.stderr.contains("list isn't a chart")
     expect read_file("list") == "milk"
+  })
+}
+
+test "a chart that can't be read isn't taken for a new one" with scenarios {
+  scenarios.run(main, autostart: false, () => {
+    write_file("a.lace", one_knit)
+    main_host().edit_disk(disk => disk.denied = ["a.lace"])
+    outcome = run_command("a.lace")
+    expect outcome.exit_code == 1 and outcome.stderr.contains("a.lace")
   })
 }
 
