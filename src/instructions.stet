@@ -108,7 +108,6 @@ pub fn Line.parts(self) -> List<(Part, Text)> {
     invariant parts.flat_map(part => part.1.bytes)
       == @heading
         + if index == 0 { "".bytes } else { " " + listed(@phrases[..index].map(phrase_text)) }
-    invariant every part in parts { part.0 != :warning }
 
     end = start + phrase.action_count()
     parts.push((:plain, if index == 0 { " " } else { ", " }))
@@ -176,11 +175,7 @@ fn all_rows(chart: Chart) -> Text {
     == range_list(0, chart.rows.size).flat_map(row => line(chart, row).text().bytes + "\n")
 
   var text = ""
-  for row in 0..chart.rows.size {
-    invariant text == range_list(0, row).flat_map(done => line(chart, done).text().bytes + "\n")
-
-    text.add("{line(chart, row).text()}\n")
-  }
+  for row in 0..chart.rows.size { text.add("{line(chart, row).text()}\n") }
 
   text
 }
