@@ -39,6 +39,12 @@ fn viewport(draft: Draft, width: Size, height: Size) -> Viewport {
 
   claim if result.right_edge > cell_width { result.x(result.columns.end - 1) > 0 }
 
+  // However far it has scrolled, the view begins in the corner by the margin and the headings.
+  claim result.x(result.columns.start) == result.right_edge - cell_width
+  claim every row in result.rows.start..result.rows.end {
+    result.y(row) + (row - result.rows.start) == height - 2
+  }
+
   widest = draft.chart.rows.map(row => row.value.size).max() else panic("a chart has a row")
   margin = Margin(draft.chart.rows.size, widest)
   right_edge = width - margin.heading().size
