@@ -30,8 +30,9 @@
 - Written repeats nest two deep, and the part that's repeated is at most 100 stitches.
 - One count or repeat places at most 9,999 stitches. A chart has no limit on its size.
 - A change of flat or round is saved with the chart, and can be undone. Opening a chart clears undo.
-- A save or an export asks before it replaces a file, unless the file is as this editor last opened,
-  saved or exported it. An export never replaces the open chart's file.
+- A save asks before it changes a file, unless that's the chart's own, by any name, and is as this
+  editor last opened or saved it. An export asks unless it's the file of the latest export, and is as
+  that left it. An export never replaces the open chart's file.
 - Ctrl-S saves too. Ctrl-C asks as `q` does, and in a dialog it quits and keeps unsaved changes in a
   recovery file. If that can't be written, the chart is printed.
 - A file with an unknown stitch or field is refused whole.

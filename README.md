@@ -63,20 +63,51 @@ changes unsaved, they're kept in that folder too, as leaf.recovered-1.lace.
 
 ## What's proved
 - **Flags.** A row above the first has a flag exactly when it uses more or fewer loops than the row
-  below leaves, and its instructions then have a warning. Showing them is only tested.
-- **Repeats.** The repeats that are picked for a row unfold to exactly what the hands do in it.
-  Putting them into words is only tested, by reading the words back. So is how short they are.
+  below leaves. Each row in view has its margin drawn with its number, direction and counts, and
+  with a red `!` just if it's flagged. Its instructions then have a warning with both counts, and the
+  export begins with one. The rows that this first warning lists, the count in the title bar and the
+  status line are only tested.
+- **Repeats.** The repeats that are picked for a row unfold to exactly what the hands do in it, and
+  are written with their actions in order and their numbers. That a reader gets the same stitches
+  back from those words is only tested. So is how short they are.
 - **Wrong-side rows.** Flat work changes sides at every row, and work in the round never does. A
-  wrong-side row is worked from the chart's left edge, and takes and leaves the loops that the chart
-  counts. Which stitch goes with each symbol, in the table above, is only tested.
+  wrong-side row is headed WS, is worked from the chart's left edge, and takes and leaves the loops
+  that the chart counts. Which stitch goes with each symbol, in the table above, is only tested, as
+  are the abbreviations and the glossary.
+- **The export** casts on what row 1 uses, and then has every row once, in order, with the count that
+  it leaves. A row beside the chart is given the same words, warning included. Wrapping them, choosing
+  the rows that fit and highlighting the cursor's phrase are only tested.
 - **Tracing.** In each row below the cursor, the traced stitches are exactly those whose loops are
-  taken by the traced stitches above them. Lighting them up is only tested.
-- **Undo** gives back the chart from before the last change, and redo the one from before the undo.
-- **Saving.** The text that's made for a chart's file reads back as the same chart.
+  taken by the traced stitches above them. Wherever the chart has scrolled, the cursor's cell is in
+  view, each stitch in view is drawn in its place, and it's lit up just if it's traced.
+- **Editing and undo.** Placing or erasing stitches changes only those cells, and adding or deleting
+  a row leaves the other rows' stitches alone. Whichever command changes the chart, undo gives back
+  the chart from before it, and redo the one from before the undo. Which key gives which command, and
+  what a count or a repeat does, are only tested.
+- **Saving.** The text that's made for a chart's file reads back as the same chart. A chart counts as
+  saved only once that text has been written, or the chart has been read from a file. Any difference
+  from it counts as unsaved, in the stitches or between flat and round.
+- **Leaving.** With changes unsaved, quitting or opening another chart goes ahead only after a `y` to
+  the question about them. If the screen ends without a quit, they're saved under a new name, or else
+  printed. That a signal or a closed terminal ends it that way is only tested.
+- **Replacing a file.** Without a `y` to the question about that file, a save or an export writes
+  over nothing but the same text, or what the editor remembers leaving in that file. An export first
+  checks that it isn't the chart's own file. Nothing else writes files, but for recovery. That the
+  editor remembers correctly, and that it asks and writes when it should, are only tested.
 
-The editing keys, the screen, the files on disk, the questions before losing work and the recovery
-after a signal are only tested. test/shawl.py runs the built program on a shawl of 600 rows, up to
-1,205 stitches wide. Indexes and arithmetic that aren't proved safe are checked at run time.
+The proofs about the screen stop at the calls that draw the chart on its part of it. They don't cover
+the layout around it, that nothing is drawn over it, or a terminal too narrow for the margin. Those
+about files stop at the calls to Stet's `io`. All of them are about calls that return: indexes and
+arithmetic that aren't proved safe are checked at run time, and so is that the cursor is on the chart.
+
+## What's tested
+- Random charts are knitted from their exported text alone, and read back from whole screens at
+  random sizes and places, beside a model with a pair of needles.
+- The editing keys run beside a plain model. So do saving, exporting, opening and quitting, while
+  another program changes the files.
+- A save meets a failing disk, a power cut and a second editor.
+- On the built program, test/hangup.py closes the terminal with changes unsaved, and test/shawl.py
+  edits, saves and exports a shawl of 600 rows, up to 1,205 stitches wide.
 
 ## The source
 | In src/ | What it has |
