@@ -82,7 +82,7 @@ changes unsaved, they're kept in that folder too, as leaf.recovered-1.lace.
   view, each stitch in view is drawn in its place, and it's lit up just if it's traced.
 - **Editing and undo.** Placing or erasing stitches changes only those cells, and adding or deleting
   a row leaves the other rows' stitches alone. Whichever command changes the chart, undo gives back
-  the chart from before it, and redo the one from before the undo. Which key gives which command, and
+  the chart from before it, and redo the one from before the undo. Which edit each key makes, and
   what a count or a repeat does, are only tested.
 - **Saving.** The text that's made for a chart's file reads back as the same chart. A chart counts as
   saved only once that text has been written, or the chart has been read from a file. Any difference

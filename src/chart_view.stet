@@ -37,13 +37,8 @@ fn viewport(draft: Draft, width: Size, height: Size) -> Viewport {
     result.rows.end - result.rows.start == min(height - 1, draft.chart.rows.size)
   }
 
+  claim if height > 1 { result.y(result.rows.end - 1) >= 0 }
   claim if result.right_edge > cell_width { result.x(result.columns.end - 1) > 0 }
-
-  // However far it has scrolled, the view begins in the corner by the margin and the headings.
-  claim result.x(result.columns.start) == result.right_edge - cell_width
-  claim every row in result.rows.start..result.rows.end {
-    result.y(row) + (row - result.rows.start) == height - 2
-  }
 
   widest = draft.chart.rows.map(row => row.value.size).max() else panic("a chart has a row")
   margin = Margin(draft.chart.rows.size, widest)
@@ -59,9 +54,18 @@ fn viewport(draft: Draft, width: Size, height: Size) -> Viewport {
   }
 }
 
-fn Viewport.x(self, column: Int) -> Int { @right_edge - (column - @columns.start + 1) * cell_width }
+// However far it has scrolled, the view begins in the corner by the margin and the headings.
+fn Viewport.x(self, column: Int) -> Int {
+  claim result + cell_width * (column - @columns.start) == @right_edge - cell_width
 
-fn Viewport.y(self, row: Int) -> Int { @bottom - 1 - (row - @rows.start) }
+  @right_edge - (column - @columns.start + 1) * cell_width
+}
+
+fn Viewport.y(self, row: Int) -> Int {
+  claim result + (row - @rows.start) == @bottom - 1
+
+  @bottom - 1 - (row - @rows.start)
+}
 
 // Whether a stitch is one of those that the cursor's stitch grew from.
 spec fn is_origin(draft: Draft, row: Int, column: Int) -> Bool {
@@ -221,15 +225,16 @@ fn Margin.new(rows: Size, widest: Size) -> Margin {
 
 fn Margin.for_row(self, chart: Chart, row: Size) -> Text {
   require row < chart.rows.size
-  claim result.starts_with(if needs_flag(chart, row) { "!" } else { " " })
-  claim result.contains(signed_decimal(row + 1) + if is_wrong_side(chart, row) { "→" } else { "←" })
-  claim result.ends_with(
-    " "
+  spec mark = if needs_flag(chart, row) { "!" } else { " " }
+  spec number = signed_decimal(row + 1) + if is_wrong_side(chart, row) { "→" } else { "←" }
+  claim result
+    == mark
+      + number.pad_start(@row, ' ')
+      + " "
       + signed_decimal(used_by(chart, row)).pad_start(@used, ' ')
       + " "
       + signed_decimal(left_by(chart, row)).pad_start(@left, ' ')
       + " "
-  )
 
   cells = chart.rows[row].value
   direction = if chart.side(row) == :right { "←" } else { "→" }
