@@ -1,62 +1,90 @@
 #!/usr/bin/env python3
-"""Closes the terminal under the built program, $PROGRAM, and looks for the unsaved changes."""
+"""Ends the built program, $PROGRAM, whatever it's doing, and looks for the unsaved changes."""
+import concurrent.futures
 import fcntl
+import itertools
 import json
 import os
-import pty
 import select
+import signal
 import struct
 import subprocess
+import sys
 import termios
 import time
 
+# This is large enough for a held key to get far ahead of the screen.
+ROWS = [["knit"] * 1200] * 200
 
-def take_terminal():
-    fcntl.ioctl(0, termios.TIOCSCTTY, 0)
+# Only a program that the terminal controls gets SIGHUP. Any other just finds its input closed.
+ENDINGS = ["hangup", "closed", "SIGTERM", "SIGINT", "SIGQUIT"]
+ACTIVITIES = ["editing", "asked", "behind", "stalled"]
+
+TAKE_TERMINAL = (
+    "import fcntl, os, sys, termios;"
+    "fcntl.ioctl(0, termios.TIOCSCTTY, 0);"
+    "os.execv(sys.argv[1], sys.argv[1:])"
+)
 
 
-def close_terminal(name, keys, expected, gets_signal, held=b""):
-    """Types the keys, closes the terminal once the text is drawn, and returns what's recovered."""
-    keyboard, terminal = pty.openpty()
+def press(keyboard, keys, expected):
+    """Types the keys, and reads the screen until the text is drawn and nothing more comes."""
+    os.write(keyboard, keys)
+    screen = b""
+    while expected not in screen or select.select([keyboard], [], [], 0.5)[0]:
+        assert select.select([keyboard], [], [], 60)[0], f"it didn't show {expected}"
+        screen += os.read(keyboard, 1 << 16)
+
+
+def end_editor(name, ending, activity):
+    """Changes the chart, and ends the editor without an answer from the knitter."""
+    keyboard, terminal = os.openpty()
     fcntl.ioctl(terminal, termios.TIOCSWINSZ, struct.pack("4H", 60, 200, 0, 0))
+    command = [os.path.abspath(os.environ["PROGRAM"]), f"{name}.lace"]
+    if ending != "closed":
+        command = [sys.executable, "-c", TAKE_TERMINAL] + command
     program = subprocess.Popen(
-        [os.path.abspath(os.environ["PROGRAM"]), f"{name}.lace"],
-        stdin=terminal,
-        stdout=terminal,
-        stderr=terminal,
-        start_new_session=True,
-        preexec_fn=take_terminal if gets_signal else None,
+        command, stdin=terminal, stdout=terminal, stderr=terminal, start_new_session=True
     )
-    os.close(terminal)
     try:
-        for typed, text in [(b"", b"all rows add up"), (keys, expected)]:
-            os.write(keyboard, typed)
-            screen = b""
-            while text not in screen:
-                assert select.select([keyboard], [], [], 30)[0], f"it didn't show {text}"
-                screen += os.read(keyboard, 1 << 16)
-        if held:
-            os.write(keyboard, held)
-            time.sleep(0.5)
+        press(keyboard, b"", b"all rows add up")
+        press(keyboard, b"ff", b"in the round")
+        if activity == "asked":
+            press(keyboard, b"q", b"Unsaved")
+        elif activity == "behind":
+            # With no signal to stop it, the editor works through every key before it ends.
+            os.write(keyboard, b"\x1b[A" * (20 if ending == "closed" else 1000))
+        elif activity == "stalled":
+            termios.tcflow(terminal, termios.TCOOFF)
+            os.write(keyboard, b"\x1b[A")
+        time.sleep(0.5)
+
+        if ending.startswith("SIG"):
+            program.send_signal(signal.Signals[ending])
+            time.sleep(7 if activity == "stalled" else 0.5)
+        os.close(terminal)
         os.close(keyboard)
-        assert program.wait(30) != 0
+        assert program.wait(30) != 0, name
     finally:
         program.kill()
 
+
+def check(case):
+    """Returns the case's name if its changes were lost."""
+    name = "-".join(case)
+    original = json.dumps({"knitting": "flat", "rows": ROWS})
+    with open(f"{name}.lace", "w") as file:
+        file.write(original)
+    end_editor(name, *case)
+
+    with open(f"{name}.lace") as file:
+        assert file.read() == original, name
+    if not os.path.exists(f"{name}.recovered-1.lace"):
+        return name
     with open(f"{name}.recovered-1.lace") as file:
-        return json.load(file)
+        assert json.load(file) == {"knitting": "round", "rows": ROWS}, name
 
 
-# Only a program that the terminal controls gets SIGHUP. Any other just finds its input closed.
-chart = {"knitting": "round", "rows": [["knit", "yarn_over"]]}
-for gets_signal in (True, False):
-    assert close_terminal(f"editing-{gets_signal}", b"koff", b"in the round", gets_signal) == chart
-    assert close_terminal(f"asked-{gets_signal}", b"koffq", b"Unsaved", gets_signal) == chart
-    assert not any(os.path.exists(f"{name}-{gets_signal}.lace") for name in ("editing", "asked"))
-
-# A held arrow gets far ahead of the screen on a large chart.
-rows = [["knit"] * 1200] * 200
-with open("busy.lace", "w") as file:
-    json.dump({"knitting": "flat", "rows": rows}, file)
-busy = close_terminal("busy", b"ff", b"in the round", True, held=b"\x1b[A" * 1000)
-assert busy == {"knitting": "round", "rows": rows}
+with concurrent.futures.ThreadPoolExecutor(4) as pool:
+    lost = [name for name in pool.map(check, itertools.product(ENDINGS, ACTIVITIES)) if name]
+assert not lost, f"the changes were lost: {lost}"
