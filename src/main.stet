@@ -4,6 +4,7 @@
 import cli
 import io
 import screen_io { ScreenIo }
+import tasks
 import terminal
 import extra/term_ui as ui
 import ./storage
@@ -20,8 +21,9 @@ data Options { file: cli.File? }
 
 Options is cli.Cli { file as "FILE" }
 
-// How long the program has to finish after a signal such as SIGTERM.
-const time_to_stop = 5s
+// The changes are rescued after the screen has ended, so a limit on how long that may take after a
+// signal would lose them.
+const time_to_stop = forever
 
 fn open_or_begin(path: Path) -> Workspace {
   Workspace.from_file(path) catch io.Error { reason: :missing, .. } { Workspace.named(path) }
@@ -33,7 +35,8 @@ fn run_on_screen(edit state: Workspace) -> ui.Ending {
   options = ui.Options { uses_mouse: false, uses_alt: false }
   (ending, received) = terminal.full_screen(time_to_stop, screen => with ScreenIo = screen.io() {
     ui.run(edit state, options, (edit draft, edit provider) => with ui.View = edit provider {
-      view.show(edit draft)
+      // After a signal, the keys that are still waiting would only hold up the rescue.
+      if tasks.yield_now() { view.show(edit draft) }
     })
   })
 
