@@ -187,6 +187,16 @@ test "a signal leaves unsaved changes in a new file" with scenarios {
   })
 }
 
+test "the changes to a chart with a long name are recovered too" with scenarios {
+  scenarios.run(main, autostart: false, () => {
+    lace = start("x".repeat(245) + ".lace")
+    press(lace, "k", "k1")
+    lace.signal(:hup)
+    expect lace.wait_for_exit(2s) is not none
+    expect lace.terminal_output().contains("the unsaved changes are in")
+  })
+}
+
 test "a second Ctrl-C quits, and keeps the changes" with scenarios {
   scenarios.run(main, autostart: false, () => {
     lace = start("")
