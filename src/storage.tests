@@ -44,3 +44,13 @@ test "a power cut during a save leaves the old file or the new one" {
   Disk.restart(each(0..10))
   expect io.read_text("a") == "new" or (not is_saved and io.read_text("a") == "old")
 }
+
+test "a chart is recovered whatever its name, however often that has happened" {
+  letter = each("x", "é", "編", "🧶")
+  stem = letter.repeat(each(0, 1, 100, 238, 239, 255) / letter.size)
+  charts = List.filled_by(11, count => chart_of(["k".repeat(count)]))
+  names = charts.map(chart => save_recovery(stem, chart))
+  for index, name in names {
+    expect read_chart("./{name}").0 == charts[index] and name.starts_with(stem.first_bytes(100))
+  }
+}
