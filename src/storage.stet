@@ -70,6 +70,9 @@ pub fn write(target: Known, text: Str, may_replace: Bool) -> Known {
   Known { path: target.path, contents: Frozen.of(copy text.bytes) }
 }
 
+// Most disks allow 255 bytes in a name, and the chart's own may have used them all.
+const longest_recovery_stem = 200
+
 // Saves the chart in the working folder under a name that's free, and returns the name.
 pub fn save_recovery(stem: Str, chart: Chart) -> Text {
   claim never uses files except [io.save_new]
@@ -80,7 +83,7 @@ pub fn save_recovery(stem: Str, chart: Chart) -> Text {
   var attempt = 0
   loop {
     attempt += 1
-    name = "{stem}.recovered-{attempt}.lace"
+    name = "{stem.first_bytes(longest_recovery_stem)}.recovered-{attempt}.lace"
     io.save_new("./{name}", encode(chart)) catch io.Error { reason: :exists, .. } { continue }
     return name
   }
