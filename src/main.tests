@@ -112,6 +112,16 @@ test "saving under the chart's own name doesn't ask, however that was spelled" w
   })
 }
 
+test "the name that save-as offers is the chart's own, in whatever folder" with scenarios {
+  scenarios.run(main, autostart: false, () => {
+    own = each("leaves/a.lace", "/tmp/a.lace")
+    write_file(own, one_purl)
+    lace = start(own)
+    press(lace, "kS\r", "Saved")
+    expect read_file(own) == one_knit and read_file("a.lace") is none
+  })
+}
+
 test "of two editors that save one file at once, the later is asked" with scenarios {
   scenarios.run(main, autostart: false, () => {
     editors = [start("a.lace"), start("a.lace")]
