@@ -9,8 +9,19 @@ import ./view
 
 with Fs, Disk, FileInfo, FileControl = FakeDisk.new()
 
-// There are so few names that steps often use the same one.
-type Name = a | b | c
+// There are so few names that steps often use the same one. Two of them differ only by folder.
+table Name | path: Str | title: Str {
+  a        | "a"       | "a"
+  b        | "b"       | "b"
+  c        | "c"       | "c"
+  other_a  | "old/a"   | "a"
+}
+
+fn Name.file(self) -> Path {
+  folder: Path = "."
+  folder.inside(@path) else panic("each name is inside the folder")
+}
+
 type Answer = yes | escape
 type Choice = save | discard | go_back
 
@@ -28,6 +39,7 @@ type Step =
   | change(Change)
   | save(Answer)
   | save_as(Name, Answer)
+  | save_as_offered(Answer)
   | export(Name, Answer)
   | open(Name, Choice)
   | quit(Choice)
@@ -45,7 +57,7 @@ fn Editor.press(edit self, keys: Str) {
     .text()
 }
 
-fn Editor.enter_name(edit self, name: Name) { @press("\x15{name.name}\r") }
+fn Editor.enter_name(edit self, name: Name) { @press("\x15{name.path}\r") }
 
 // `own` is the chart's file, and `exported` the latest export, each with what the editor left
 // there.
@@ -68,13 +80,15 @@ fn Model.write(
   would_lose = @files.get(name) is some(held)
     and held != text
     and not (known is some((file, some(left))) and file == name and left == held)
-  expect editor.screen.contains("Replace {name.name}?") == would_lose
+  expect editor.screen.contains("Replace {name.path}?") == would_lose
   if would_lose {
     @expect_on_disk()
     editor.press(if answer == :yes { "y" } else { "\x1b" })
     if answer != :yes { return false }
   }
 
+  expect editor.screen.contains("Saved {name.path}.")
+    or editor.screen.contains("Exported {name.path}")
   @files[name] = text
   true
 }
@@ -112,29 +126,30 @@ fn Model.meddle(edit self, name: Name, meddling: Meddling) {
   }
 
   if text is some(contents) {
-    io.save("./{name.name}", contents)
+    io.save(name.file(), contents)
     @files[name] = contents
   } else {
-    io.remove("./{name.name}")
+    io.remove(name.file())
     _ = @files.swap_remove(name)
   }
 }
 
 fn Model.expect_on_disk(self) {
-  expect io.list_names(".").size == @files.size
-  for name, text in @files { expect io.read_text("./{name.name}") == text }
+  expect io.list_names(".").count(name => name != "old") + io.list_names("old").size == @files.size
+  for name, text in @files { expect io.read_text(name.file()) == text }
 }
 
-fn follow(steps: [Step]) {
+fn follow(start: Name, steps: [Step]) {
   first = chart_of(["kk"])
   text = storage.encode(first)
-  io.save("a", text)
+  io.make_folders("old")
+  io.save(start.file(), text)
   io.save("c", "my notes")
-  var editor = Editor { state: Workspace.from_file("a") }
+  var editor = Editor { state: Workspace.from_file(start.file()) }
   var model = Model {
-    files: Map.of_pairs([(Name.a, text), (Name.c, "my notes")]),
+    files: Map.of_pairs([(start, text), (Name.c, "my notes")]),
     saved: first,
-    own: (:a, text),
+    own: (start, text),
   }
 
   for step in steps {
@@ -152,6 +167,10 @@ fn follow(steps: [Step]) {
         editor.press("S")
         editor.enter_name(name)
         _ = model.save(edit editor, name, answer)
+      }
+      :save_as_offered(answer) => {
+        editor.press("S\r")
+        _ = model.save(edit editor, model.own.0, answer)
       }
       :export(name, answer) => {
         editor.press("e")
@@ -188,15 +207,16 @@ fn follow(steps: [Step]) {
     editor.press("")
     expect editor.state.chart() == chart and editor.state.dialog is none
     expect editor.screen.starts_with(
-      " {model.own.0.name}{if chart == model.saved { " " } else { "*" }}"
+      " {model.own.0.title}{if chart == model.saved { " " } else { "*" }}"
     )
   }
 }
 
 test "it asks just when work would be lost, and changes only the file that was named" (
+  is_in_folder: Bool,
   steps: Steps,
 ) {
-  follow(steps)
+  follow(if is_in_folder { :other_a } else { :a }, steps)
 }
 
 test "wherever the disk fails during a save, it quits only if the chart is safely written" {
