@@ -58,8 +58,9 @@ number is the way that it's worked. `?` lists the keys on the screen.
 | `u`, `r` | Undo, redo |
 | `s`, `S`, `O`, `e`, `q` | Save, save as, open, export, quit |
 
-A name that you type is inside the folder where you started the editor. If the terminal closes with
-changes unsaved, they're kept in that folder too, as leaf.recovered-1.lace.
+Apart from the chart's own, which `S` offers, a name that you type is inside the folder where you
+started the editor. If the terminal closes with changes unsaved, they're kept in that folder too, as
+leaf.recovered-1.lace.
 
 ## What's proved
 - **Flags.** A row above the first has a flag exactly when it uses more or fewer loops than the row

@@ -16,7 +16,7 @@ pub fn show(edit state: Workspace, dialog: Dialog) {
       close_on_escape(edit state)
     })
     :replace(output, path) => ui.dialog("replace", "Replace {name_of(path)}?", () => {
-      ui.text("That file holds something else, which would be lost.")
+      ui.text("{name_of(path)} holds something else, which would be lost.")
       if ui.is_pressed(:char('y'), help: "replace it") { state.write(output, path, true) }
       close_on_escape(edit state)
     })

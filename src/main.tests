@@ -122,6 +122,19 @@ test "the name that save-as offers is the chart's own, in whatever folder" with 
   })
 }
 
+test "a typed name may be spelled in any way that stays inside the working folder" with scenarios {
+  scenarios.run(main, autostart: false, () => {
+    lace = start("")
+    for refused in ["", "..", "b/", "../a.lace", "/tmp/a.lace", "b/../../a.lace"] {
+      press(lace, "kS{clear_line}{refused}\r", "Type a name inside the working folder")
+      press(lace, escape + "u", "no stitches")
+    }
+
+    press(lace, "kS{clear_line}{each("./a.lace", "/here/a.lace")}\r", "Saved a.lace.")
+    expect read_file("a.lace") == one_knit and read_file("/tmp/a.lace") is none
+  })
+}
+
 test "of two editors that save one file at once, the later is asked" with scenarios {
   scenarios.run(main, autostart: false, () => {
     editors = [start("a.lace"), start("a.lace")]
@@ -138,7 +151,7 @@ test "if the save fails, the chart stays open" with scenarios {
   scenarios.run(main, autostart: false, () => {
     lace = start("missing/a.lace")
     press(lace, "kqs", "Not saved")
-    press(lace, "S\r", "Saved a.lace.")
+    press(lace, "S{clear_line}a.lace\r", "Saved a.lace.")
     finish(lace, "q")
   })
 }

@@ -99,7 +99,7 @@ fn title_bar(state: Workspace) {
   flags = chart.flagged_rows().size
   ui.row(gap: 2, padding: (1, 0), style: Style { reverse: true }, () => {
     ui.label(
-      tui.truncate(state.name(), 24) + if state.has_changes() { "*" } else { "" },
+      tui.truncate(state.name_without_folder(), 24) + if state.has_changes() { "*" } else { "" },
       style: Style { bold: true },
     )
     ui.label(chart.knitting.title)

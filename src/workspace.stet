@@ -56,11 +56,14 @@ pub fn Workspace.name(self) -> Text {
   if @file is some(file) { name_of(file.path) } else { "untitled.lace" }
 }
 
-pub fn Workspace.stem(self) -> Text { @name().trim_suffix(".lace") }
-
-pub fn name_of(path: Path) -> Text {
-  if path.name() is some(name) { "{name}" } else { path.display() }
+pub fn Workspace.name_without_folder(self) -> Text {
+  if @file is some(file) and file.path.name() is some(name) { "{name}" } else { @name() }
 }
+
+pub fn Workspace.stem(self) -> Text { @name_without_folder().trim_suffix(".lace") }
+
+// This keeps the folder, which may be all that tells two files apart.
+pub fn name_of(path: Path) -> Text { path.display().trim_prefix("./") }
 
 pub fn Workspace.ask_name(edit self, purpose: Purpose) {
   @dialog = :name(purpose)
@@ -71,10 +74,16 @@ pub fn Workspace.ask_name(edit self, purpose: Purpose) {
   }
 }
 
-// A typed name is always inside the working folder.
-pub fn Workspace.accept_name(edit self, purpose: Purpose) {
+// A typed name is inside the working folder, unless it's the chart's own.
+fn Workspace.typed_path(self) -> Path? {
+  if @file is some(file) and @typed_name == @name() { return file.path }
+  if @typed_name.ends_with("/") { return none }
   folder: Path = "."
-  path = folder.inside(@typed_name) else {
+  folder.resolve_inside(@typed_name) catch _ { none }
+}
+
+pub fn Workspace.accept_name(edit self, purpose: Purpose) {
+  path = @typed_path() else {
     @app.notice = "Type a name inside the working folder, such as shawl.lace."
     return
   }
