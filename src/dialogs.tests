@@ -176,7 +176,7 @@ fn follow(start: Name, steps: [Step]) {
         editor.press("e")
         editor.enter_name(name)
         pattern = instructions.document(chart)
-        if name == model.own.0 and model.files.has(name) {
+        if name == model.own.0 {
           expect editor.screen.contains("is the chart itself")
         } else if model.write(edit editor, name, pattern, model.exported, answer) {
           model.exported = (name, pattern)

@@ -182,6 +182,14 @@ test "an export asks before replacing notes, and never replaces the chart" with 
   })
 }
 
+test "an export doesn't take the name of a chart that isn't saved yet" with scenarios {
+  scenarios.run(main, autostart: false, () => {
+    lace = start("a.lace")
+    press(lace, "ke{clear_line}{each("a.lace", "./a.lace")}\r", "a.lace is the chart itself")
+    expect read_file("a.lace") is none
+  })
+}
+
 test "an earlier export doesn't let a later one replace anything else" with scenarios {
   scenarios.run(main, autostart: false, () => {
     write_file("notes", "my notes")
