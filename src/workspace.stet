@@ -133,13 +133,17 @@ fn Workspace.export_to(edit self, path: Path, may_replace: Bool) {
   // Not even a y lets an export replace the chart's own file.
   claim before storage.write(_, _, _) {
     if old @file is some(file) {
-      any io.is_same_file(first, second) returned false {
+      (any io.is_same_file(first, second) returned false {
         first.display() == file.path.display() and second.display() == path.display()
-      }
+      })
+        and any io.is_within(inner, outer) returned false {
+          inner.display() == path.display() and outer.display() == file.path.display()
+        }
     }
   }
 
-  if @file is some(file) and io.is_same_file(file.path, path) {
+  // Only the first call sees through a hard link, and only the second knows a file that's missing.
+  if @file is some(file) and (io.is_same_file(file.path, path) or io.is_within(path, file.path)) {
     return @report("Not exported: {name_of(path)} is the chart itself.")
   }
 
