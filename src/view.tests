@@ -92,6 +92,11 @@ test "a wide chart scrolls to the cursor" {
     and screen_after(typed + home).contains("· –    1←")
 }
 
+test "column 125 isn't numbered 25 at the left edge" {
+  numbers = text_of(chart_lines(frame_after("\t124k", (81, 24)))[0].cells)
+  expect numbers.words().has("120") and not numbers.words().has("25")
+}
+
 test "any size of terminal will do" {
   size = (each(1, 2, 19, 21, 300), each(1, 2, 3, 4, 90))
   expect frame_after("kko/\r\r" + left, size).rows == size.1
