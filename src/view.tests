@@ -237,9 +237,9 @@ fn expect_chart_shown(draft: Draft, size: (Int, Int)) {
 
   // Each number along the bottom ends under its column.
   numbers = text_of(lines[0].cells)
-  for x in 3..numbers.size - 1 {
+  for x in 0..numbers.size - 1 {
     if numbers[x] == ' ' or numbers[x + 1] != ' ' { continue }
-    expect numbers[..x + 1].ends_with(" {draft.column + (cursor_x - x) / 2 + 1}")
+    expect numbers[..x + 1].words().last() == "{draft.column + (cursor_x - x) / 2 + 1}"
   }
 }
 
@@ -257,6 +257,11 @@ test "a shawl that has scrolled both ways lights up the right stitches, and flag
   for row in [17, 24] { rows[row].add("k") }
   chart = chart_of(rows.map(row => row[..]), each(Knitting.all))
   expect_chart_shown(Draft { chart, row: each(20, 39), column: each(3, 32, 60) }, (80, 24))
+}
+
+test "column numbers of any length are right, wherever the left edge falls" {
+  chart = chart_of(["k".repeat(1100)])
+  expect_chart_shown(Draft { chart, column: each(30, 300, 1030) + each(0..5) }, (each(80, 81), 8))
 }
 
 test "counts of any length fit in the margin" {
