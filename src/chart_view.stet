@@ -107,7 +107,9 @@ pub fn draw(edit frame: Frame, draft: Draft, marked: Span) {
   claim every row in view.rows.start..view.rows.end { shows_stitches(view, draft, row) }
 
   // Nothing loses its beginning at the left edge, where a number would read as another.
-  claim before Frame.put(_, x, _, _, _) { if view.right_edge > cell_width { x >= 0 } }
+  claim before Frame.put(_, x, _, _, _) {
+    if view.right_edge > cell_width { x >= 0 }
+  }
 
   // Nothing else is lit up, or drawn as a flag.
   claim before Frame.put(_, x, y, _, style) {
@@ -153,8 +155,9 @@ fn draw_headings(edit frame: Frame, shown: Viewport) {
   frame.put(shown.right_edge, shown.bottom, shown.margin.heading(), muted)
   for column in shown.columns.start..shown.columns.end {
     number = "{column + 1}"
-    if column == 0 or (column + 1) % 5 == 0 {
-      frame.put(shown.x(column) + 1 - number.size, shown.bottom, number, muted)
+    x = shown.x(column) + 1 - number.size
+    if x >= 0 and (column == 0 or (column + 1) % 5 == 0) {
+      frame.put(x, shown.bottom, number, muted)
     }
   }
 }
