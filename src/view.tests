@@ -97,6 +97,10 @@ test "column 125 isn't numbered 25 at the left edge" {
   expect numbers.words().has("120") and not numbers.words().has("25")
 }
 
+test "a narrow terminal still shows which row is flagged" {
+  expect frame_after("kkk\r/\r", (26, 9)).text().contains("!  2→")
+}
+
 test "any size of terminal will do" {
   size = (each(1, 2, 19, 21, 300), each(1, 2, 3, 4, 90))
   expect frame_after("kko/\r\r" + left, size).rows == size.1
