@@ -107,9 +107,7 @@ pub fn draw(edit frame: Frame, draft: Draft, marked: Span) {
   claim every row in view.rows.start..view.rows.end { shows_stitches(view, draft, row) }
 
   // Nothing loses its beginning at the left edge, where a number would read as another.
-  claim before Frame.put(_, x, _, _, _) {
-    if view.right_edge > cell_width { x >= 0 }
-  }
+  claim before Frame.put(_, x, _, _, _) { x >= 0 }
 
   // Nothing else is lit up, or drawn as a flag.
   claim before Frame.put(_, x, y, _, style) {

@@ -263,6 +263,16 @@ test "a shawl that has scrolled both ways lights up the right stitches, and flag
   expect_chart_shown(Draft { chart, row: each(20, 39), column: each(3, 32, 60) }, (80, 24))
 }
 
+test "the chart is right at any width that can hold its margin and a stitch" {
+  chart = chart_of(["kkpk", "ko/kk", "kkkkk"])
+  expect_chart_shown(Draft { chart, row: 2, column: 2 }, (each(21..50), 9))
+}
+
+test "a narrower terminal says so, and shows no part of a count" {
+  screen = frame_of(Draft { chart: chart_of(["k".repeat(77)]) }, (each(6..21), 9)).text()
+  expect screen.contains("narrow") and not screen.contains("7")
+}
+
 test "column numbers of any length are right, wherever the left edge falls" {
   chart = chart_of(["k".repeat(1100)])
   expect_chart_shown(Draft { chart, column: each(30, 300, 1030) + each(0..5) }, (each(80, 81), 8))
