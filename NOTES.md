@@ -27,6 +27,8 @@
 - Each yarn over of a double one is a loop of its own. It's for the designer to chart a knit and a
   purl above the pair.
 - A plain row keeps the no-stitch cells of the row below. They're never written or lit up.
+- If the terminal is narrow, the instructions are hidden to make room for the margin and one stitch.
+  If those still don't fit, it says "Too narrow" in place of the chart.
 - Written repeats nest two deep, and the part that's repeated is at most 100 stitches.
 - One count or repeat places at most 9,999 stitches. A chart has no limit on its size.
 - A change of flat or round is saved with the chart, and can be undone. Opening a chart clears undo.

@@ -80,7 +80,8 @@ leaf.recovered-1.lace.
   the rows that fit and highlighting the cursor's phrase are only tested.
 - **Tracing.** In each row below the cursor, the traced stitches are exactly those whose loops are
   taken by the traced stitches above them. Wherever the chart has scrolled, the cursor's cell is in
-  view, each stitch in view is drawn in its place, and it's lit up just if it's traced.
+  view, each stitch in view is drawn in its place, and it's lit up just if it's traced. No stitch,
+  flag or number falls off the left edge.
 - **Editing and undo.** Placing or erasing stitches changes only those cells, and adding or deleting
   a row leaves the other rows' stitches alone. Whichever command changes the chart, undo gives back
   the chart from before it, and redo the one from before the undo. Which edit each key makes, and
@@ -97,7 +98,7 @@ leaf.recovered-1.lace.
   editor remembers correctly, and that it asks and writes when it should, are only tested.
 
 The proofs about the screen stop at the calls that draw the chart on its part of it. They don't cover
-the layout around it, that nothing is drawn over it, or a terminal too narrow for the margin. Those
+the layout around it, that nothing is drawn over it, or a terminal too short to show a row. Those
 about files stop at the calls to Stet's `io`. All of them are about calls that return: indexes and
 arithmetic that aren't proved safe are checked at run time, and so is that the cursor is on the chart.
 

@@ -27,7 +27,17 @@ data Margin { row: Int, used: Int, left: Int }
 // headings are on the line `bottom`.
 data Viewport { rows: Span, columns: Span, margin: Margin, right_edge: Int, bottom: Int }
 
+fn widest_row(chart: Chart) -> Size {
+  chart.rows.map(row => row.value.size).max() else panic("a chart has a row")
+}
+
+// There has to be room for the margin, one stitch and the mark on a row that's cut off.
+pub fn least_width(chart: Chart) -> Int {
+  Margin(chart.rows.size, widest_row(chart)).heading().size + cell_width + 1
+}
+
 fn viewport(draft: Draft, width: Size, height: Size) -> Viewport {
+  proved require width >= least_width(draft.chart)
   claim 0 <= result.rows.start <= draft.row < result.rows.end <= draft.chart.rows.size
   claim 0 <= result.columns.start <= draft.column < result.columns.end
 
@@ -38,9 +48,9 @@ fn viewport(draft: Draft, width: Size, height: Size) -> Viewport {
   }
 
   claim if height > 1 { result.y(result.rows.end - 1) >= 0 }
-  claim if result.right_edge > cell_width { result.x(result.columns.end - 1) > 0 }
+  claim result.x(result.columns.end - 1) > 0
 
-  widest = draft.chart.rows.map(row => row.value.size).max() else panic("a chart has a row")
+  widest = widest_row(draft.chart)
   margin = Margin(draft.chart.rows.size, widest)
   right_edge = width - margin.heading().size
 
@@ -92,6 +102,7 @@ spec fn shows_stitches(view: Viewport, draft: Draft, row: Int) -> Bool {
 
 // `marked` is the cells of the cursor's row that are about to be repeated.
 pub fn draw(edit frame: Frame, draft: Draft, marked: Span) {
+  proved require frame.columns >= least_width(draft.chart)
   spec view = viewport(draft, old frame.columns, old frame.rows)
 
   // Each row in view has its margin, in red just if the row needs a flag.

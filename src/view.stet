@@ -1,6 +1,6 @@
 // Lays out the screen, and passes keys on to the editor.
 import extra/term_ui as ui
-import extra/tui { Event, Style }
+import extra/tui { Event, Frame, Style }
 import ./actions
 import ./app { App }
 import ./chart_view { flag_style, muted }
@@ -11,6 +11,8 @@ import ./instructions_view
 import ./keys
 import ./storage
 import ./workspace { Workspace }
+
+const instructions_percent = 36
 
 // This runs again after every key, so the state changes only inside a handler.
 pub fn show(edit state: Workspace) {
@@ -66,15 +68,27 @@ pub fn show(edit state: Workspace) {
   if state.has_quit { ui.quit() }
 }
 
+// On a narrow terminal, the instructions give way to the chart.
 fn chart_and_instructions(state: App) {
-  ui.row(height: :fill, () => {
-    ui.canvas((edit frame) => chart_view.draw(edit frame, state.history.now, state.marked()))
-    if state.shows_instructions {
-      ui.panel("Instructions", width: :percent(36), border_style: muted, () => {
+  ui.with_size((columns, _) => ui.row(height: :fill, () => {
+    ui.canvas((edit frame) => draw_chart(edit frame, state))
+    width = columns * instructions_percent / 100
+    has_room = columns - width >= chart_view.least_width(state.history.now.chart)
+    if state.shows_instructions and has_room {
+      ui.panel("Instructions", width: :fixed(width), border_style: muted, () => {
         ui.canvas((edit frame) => instructions_view.draw(edit frame, state.history.now))
       })
     }
-  })
+  }))
+}
+
+fn draw_chart(edit frame: Frame, state: App) {
+  if frame.columns >= chart_view.least_width(state.history.now.chart) {
+    chart_view.draw(edit frame, state.history.now, state.marked())
+  } else {
+    frame.put(0, 0, "Too", muted)
+    frame.put(0, 1, "narrow", muted)
+  }
 }
 
 fn file_keys(edit state: Workspace) {
