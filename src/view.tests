@@ -154,6 +154,10 @@ test "the stitches of an open repeat are underlined" {
   expect runs.filter(run => run.style.underline).map(run => run.text) == ["/ ○ "]
 }
 
+test "a repeat keeps its stitches when one before it is erased" {
+  expect screen_after("kk(\x7fo/3)").contains("  / ○ / ○ / ○ ·    1←")
+}
+
 test "? lists every stitch, and takes no stitches while it's open" {
   screen = screen_after("?k")
   expect Stitch.all.all(stitch => screen.contains("{stitch.key} {stitch.symbol} {stitch.title}"))
