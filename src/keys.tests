@@ -55,16 +55,28 @@ type Model {
   undone: List<(Version, Version)> = [],
 }
 
-fn Version.place(edit self, stitches: [Stitch], is_inserting: Bool) {
+fn Model.place(edit self, stitches: [Stitch]) {
   for stitch in stitches {
-    if not is_inserting { @erase() }
-    @rows[@row].insert(@column, stitch)
-    @column += 1
+    if @is_inserting or @now.column == @now.rows[@now.row].size {
+      @now.rows[@now.row].insert(@now.column, stitch)
+      @push_bracket(1)
+    } else {
+      @now.rows[@now.row][@now.column] = stitch
+    }
+
+    @now.column += 1
   }
 }
 
-fn Version.erase(edit self) {
-  if @column < @rows[@row].size { _ = @rows[@row].remove(@column) }
+fn Model.erase(edit self) {
+  if @now.column == @now.rows[@now.row].size { return }
+  _ = @now.rows[@now.row].remove(@now.column)
+  @push_bracket(-1)
+}
+
+// An open bracket sits between two stitches, and moves when they do.
+fn Model.push_bracket(edit self, cells: Int) {
+  if @repeat_start is some(start) and start > @now.column { @repeat_start = start + cells }
 }
 
 fn Version.move(edit self, rows: Int, columns: Int) {
@@ -79,11 +91,11 @@ fn Model.press(edit self, press: Press) {
   count = replace(edit @count, 0)
   times = max(count, 1)
   match press {
-    :knit => @now.place(List.filled(times, Stitch.knit), @is_inserting)
-    :yarn_over => @now.place(List.filled(times, Stitch.yarn_over), @is_inserting)
-    :decrease => @now.place(List.filled(times, Stitch.right_decrease), @is_inserting)
-    :increase => @now.place(List.filled(times, Stitch.three_from_one), @is_inserting)
-    :no_stitch => @now.place(List.filled(times, Stitch.no_stitch), @is_inserting)
+    :knit => @place(List.filled(times, Stitch.knit))
+    :yarn_over => @place(List.filled(times, Stitch.yarn_over))
+    :decrease => @place(List.filled(times, Stitch.right_decrease))
+    :increase => @place(List.filled(times, Stitch.three_from_one))
+    :no_stitch => @place(List.filled(times, Stitch.no_stitch))
     :two | :three => {
       number = count * 10 + if press == :two { 2 } else { 3 }
       if number <= 9999 { @count = number }
@@ -92,7 +104,7 @@ fn Model.press(edit self, press: Press) {
     :close_repeat => if @repeat_start is some(start) and start < before.column {
       copies = max(count, 2) - 1
       if copies * (before.column - start) > 9999 { return }
-      @now.place(cells[start..before.column].repeat(copies), @is_inserting)
+      @place(cells[start..before.column].repeat(copies))
       @repeat_start = none
     }
     :escape => @repeat_start = none
@@ -105,12 +117,12 @@ fn Model.press(edit self, press: Press) {
     :home => @now.column = 0
     :end => @now.column = cells.size
     :insert | :letter_i => @is_inserting = not @is_inserting
-    :delete => for _ in 0..times { @now.erase() }
+    :delete => for _ in 0..times { @erase() }
     :backspace => for _ in 0..min(times, before.column) {
       @now.column -= 1
-      @now.erase()
+      @erase()
     }
-    :clear => @now.rows[before.row].truncate(before.column)
+    :clear => for _ in cells { @erase() }
     :enter => {
       var plain = List<Stitch>()
       for stitch in cells {
@@ -199,4 +211,12 @@ test "every key does the same after a count, or in a repeat, and is undone and r
   }
 
   follow(chart, each([Press.escape], [Press.insert]) + presses)
+}
+
+test "an open repeat keeps its stitches, whatever is edited before it or inside it" {
+  var presses: List<Press> = [each(:escape, :insert), :three, :left, :open_repeat, :home]
+  presses.grow_by(each(0..6), :left)
+  if each(false, true) { presses.push(:two) }
+  presses.extend([each(:knit, :delete, :backspace, :clear), :increase, :end, :close_repeat])
+  follow(chart_of(["ptvo/"]), presses)
 }
