@@ -30,6 +30,8 @@
 - If the terminal is narrow, the instructions are hidden to make room for the margin and one stitch.
   If those still don't fit, it says "Too narrow" in place of the chart.
 - Written repeats nest two deep, and the part that's repeated is at most 100 stitches.
+- A repeat runs from where `(` was typed to the cursor, and moves with its stitches. Leaving the row,
+  undo and redo each cancel it.
 - One count or repeat places at most 9,999 stitches. A chart has no limit on its size.
 - A change of flat or round is saved with the chart, and can be undone. Opening a chart clears undo.
 - A save asks before it changes a file, unless that's the chart's own, by any name, and is as this

@@ -1,7 +1,7 @@
 // The editor's state, and what the knitter can do to it. Nothing here knows about keys or the
 // screen.
 import ./charts { Chart }
-import ./drafts { Mode }
+import ./drafts { Draft, Mode }
 import ./history { History }
 import ./lineage { Span }
 import ./stitches { Stitch }
@@ -105,6 +105,16 @@ pub fn App.perform(edit self, command: Command) {
   }
 
   if @history.now.row != now.row or command is :remove_row | :undo | :redo { @repeat_start = none }
+  is_overwrite = command is :place(_) and @mode == :overwrite
+  if not is_overwrite { @shift_repeat(now) }
+}
+
+// If cells were inserted or erased before an open repeat, its start moves with its stitches.
+fn App.shift_repeat(edit self, before: Draft) {
+  start = @repeat_start else return
+  edited_at = min(before.column, @history.now.column)
+  growth = @history.now.stitches().size - before.stitches().size
+  if edited_at < start { @repeat_start = max(start + growth, edited_at) }
 }
 
 fn App.set_count(edit self, number: Int) {
