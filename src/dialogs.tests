@@ -1,4 +1,5 @@
 // Saves, exports, opens and quits with the real keys, beside a plain model of the folder.
+import file_details
 import io
 import system { FakeDisk }
 import ./charts { Chart }
@@ -217,6 +218,19 @@ test "it asks just when work would be lost, and changes only the file that was n
   steps: Steps,
 ) {
   follow(if is_in_folder { :other_a } else { :a }, steps)
+}
+
+test "a chart that's opened through a link is saved through it" {
+  io.save("a", storage.encode(chart_of(["k"])))
+  file_details.make_symlink("a", "b")
+  var editor = Editor { state: Workspace.new() }
+  editor.press("Ob\rps")
+  expect io.read_text("a") == storage.encode(chart_of(["p"]))
+  expect file_details.link_target("b") == "a".bytes
+
+  editor.press("e")
+  editor.enter_name(each(:a, :b))
+  expect editor.screen.contains("is the chart itself")
 }
 
 test "wherever the disk fails during a save, it quits only if the chart is safely written" {
