@@ -37,6 +37,8 @@
 - A save asks before it changes a file, unless that's the chart's own, by any name, and is as this
   editor last opened or saved it. An export asks unless it's the file of the latest export, and is as
   that left it. An export never replaces the open chart's file.
+- A typed name that's a link stands for the file that it leads to. A link in the working folder can't
+  lead out of it, even on the command line.
 - Ctrl-S saves too. Ctrl-C asks as `q` does, and in a dialog it quits and keeps unsaved changes in a
   recovery file. If that can't be written, the chart is printed.
 - A file with an unknown stitch or field is refused whole.

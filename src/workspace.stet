@@ -1,4 +1,5 @@
 // The chart that's open, its file, and the questions that saving and opening have to ask.
+import file_details
 import io
 import ./app { App }
 import ./charts { Chart }
@@ -79,7 +80,11 @@ fn Workspace.typed_path(self) -> Path? {
   if @file is some(file) and @typed_name == @name() { return file.path }
   if @typed_name.ends_with("/") { return none }
   folder: Path = "."
-  folder.resolve_inside(@typed_name) catch _ { none }
+  relative = folder.relative_path_of(@typed_name) catch _ { return none }
+
+  // A save won't follow a link in a typed name by itself. If this can't either, the name is left as
+  // it is, so that using it gives the reason.
+  file_details.resolve_inside(folder, relative, :follow) catch _ { folder.inside(relative) }
 }
 
 pub fn Workspace.accept_name(edit self, purpose: Purpose) {
