@@ -84,8 +84,9 @@ leaf.recovered-1.lace.
   flag or number falls off the left edge.
 - **Editing and undo.** Placing or erasing stitches changes only those cells, and adding or deleting
   a row leaves the other rows' stitches alone. Whichever command changes the chart, undo gives back
-  the chart from before it, and redo the one from before the undo. Which edit each key makes, and
-  what a count or a repeat does, are only tested.
+  the chart from before it, and redo the one from before the undo. A key that gives no editing
+  command and opens no chart, such as a save, leaves undo and redo as they were. Which command each
+  key gives, that it does nothing more, and what a count or a repeat does, are only tested.
 - **Saving.** The text that's made for a chart's file reads back as the same chart. A chart counts as
   saved only once that text has been written, or the chart has been read from a file. Any difference
   from it counts as unsaved, in the stitches or between flat and round.

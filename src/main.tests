@@ -46,6 +46,14 @@ test "a chart is saved, and reopens" with scenarios {
   })
 }
 
+test "undo and redo reach back past a save and an export" with scenarios {
+  scenarios.run(main, autostart: false, () => {
+    lace = start("a.lace")
+    press(lace, "kpouse\ru", "Row 1 (RS): k1. ")
+    press(lace, "rr", "k1, p1, yo.")
+  })
+}
+
 test "quitting asks about unsaved changes" with scenarios {
   scenarios.run(main, autostart: false, () => {
     discarded = start("a.lace")

@@ -46,6 +46,11 @@ pub fn show(edit state: Workspace) {
     state.chart() == (old state).chart() or Workspace.from_file returned _
   }
 
+  // Only a command changes the chart or what can be undone, so a save or an export never does.
+  claim state.app.history == old state.app.history
+    or App.perform called
+    or Workspace.from_file returned _
+
   // A chart counts as saved only once it has been written, or read from a file.
   claim state.saved == old state.saved
     or (any storage.write(_, text, _) returned _ { text == storage.encode(state.saved) })
