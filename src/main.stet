@@ -61,15 +61,11 @@ fn rescue_changes(state: Workspace) {
   Log.line("lace: the unsaved changes are in {name}")
 }
 
-fn main() -> u8 {
-  // Unless the knitter chose to quit, her changes are rescued.
-  claim after run_on_screen(_) returned :interrupted { rescue_changes called }
-  claim after run_on_screen(_) failed _ { rescue_changes called }
-
-  options = cli.read<Options>("lace") catch e { return cli.report(e) }
-  var state = Workspace.new()
-  if options.file is some(file) {
-    state = open_or_begin(file.path()) catch e { return io.report(1, "lace: {e}") }
+// Returns the exit code.
+fn edit_chart(edit state: Workspace) -> u8 {
+  // Unless the knitter chose to quit, the chart is rescued as she left it.
+  claim (run_on_screen(_) returned :quit) or any rescue_changes(rescued) returned _ {
+    rescued.chart() == state.chart() and rescued.saved == state.saved
   }
 
   ending = run_on_screen(edit state) catch e {
@@ -80,4 +76,16 @@ fn main() -> u8 {
   if ending is :quit { return 0 }
   rescue_changes(state)
   130  // as a shell reports Ctrl-C
+}
+
+fn main() -> u8 {
+  claim never uses run_on_screen except [edit_chart]
+
+  options = cli.read<Options>("lace") catch e { return cli.report(e) }
+  var state = Workspace.new()
+  if options.file is some(file) {
+    state = open_or_begin(file.path()) catch e { return io.report(1, "lace: {e}") }
+  }
+
+  edit_chart(edit state)
 }
