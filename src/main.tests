@@ -284,6 +284,13 @@ test "a file that isn't a chart is left alone" with scenarios {
   })
 }
 
+test "the reason that a file isn't a chart is readable" with scenarios {
+  scenarios.run(main, autostart: false, () => {
+    write_file("a.lace", one_knit.replace(`"knit"`, `"bobble"`))
+    expect run_command("a.lace").stderr.starts_with(`lace: a.lace isn't a chart: "rows[0][0]": `)
+  })
+}
+
 test "a chart that can't be read isn't taken for a new one" with scenarios {
   scenarios.run(main, autostart: false, () => {
     write_file("a.lace", one_knit)
