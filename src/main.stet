@@ -4,6 +4,7 @@
 import cli
 import io
 import screen_io { ScreenIo }
+import system
 import tasks
 import terminal
 import extra/term_ui as ui
@@ -84,7 +85,9 @@ fn main() -> u8 {
   options = cli.read<Options>("lace") catch e { return cli.report(e) }
   var state = Workspace.new()
   if options.file is some(file) {
-    state = open_or_begin(file.path()) catch e { return io.report(1, "lace: {e}") }
+    state = open_or_begin(file.path()) catch e {
+      return io.report(1, "lace: {system.unquoted_line("{e}")}")
+    }
   }
 
   edit_chart(edit state)
