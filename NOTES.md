@@ -5,6 +5,11 @@
   whatever row 1 uses, so row 1 is never flagged.
 - **Can a chart with a flagged row be exported?** It can, since a designer may want a draft. The
   text then begins with a warning, and the row carries its flag.
+- **Where should changes go if the working folder can't be written?** The chart is printed, which
+  doesn't help if the terminal has closed, so rule 7 then fails. A folder under the knitter's home
+  would do, but the editor may now write only its chart and the working folder.
+- **Should quitting ask if another program has removed or replaced the chart's file?** It doesn't,
+  if the chart is as it was last saved, though the screen may then have the only copy.
 
 ## Rules that must always hold
 1. A row that needs more or fewer loops than the row below leaves is flagged, on the screen and in
@@ -32,13 +37,19 @@
 - Written repeats nest two deep, and the part that's repeated is at most 100 stitches.
 - A repeat runs from where `(` was typed to the cursor, and moves with its stitches. Leaving the row,
   undo and redo each cancel it.
-- One count or repeat places at most 9,999 stitches. A chart has no limit on its size.
+- One count or repeat places at most 9,999 stitches. A fifth digit drops the count, with a notice,
+  and the next key starts afresh. A chart has no limit on its size.
+- Pasted text places no stitches.
 - A change of flat or round is saved with the chart, and can be undone. Opening a chart clears undo.
 - A save asks before it changes a file, unless that's the chart's own, by any name, and is as this
   editor last opened or saved it. An export asks unless it's the file of the latest export, and is as
-  that left it. An export never replaces the open chart's file.
+  that left it. An export never takes the open chart's name, even if that isn't saved yet.
+- If a save on the way to quitting or opening needs a name or a question, the chart stays open.
 - A typed name that's a link stands for the file that it leads to. A link in the working folder can't
   lead out of it, even on the command line.
 - Ctrl-S saves too. Ctrl-C asks as `q` does, and in a dialog it quits and keeps unsaved changes in a
-  recovery file. If that can't be written, the chart is printed.
+  recovery file. If that can't be written, the chart is printed. The recovery file's name has at
+  most 200 bytes of the chart's.
+- After a signal, keys that the editor hasn't reached yet are dropped. If the terminal has stopped
+  taking output, the editor waits for it to resume or close, and then writes the recovery file.
 - A file with an unknown stitch or field is refused whole.

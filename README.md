@@ -66,8 +66,8 @@ leaf.recovered-1.lace.
 - **Flags.** A row above the first has a flag exactly when it uses more or fewer loops than the row
   below leaves. Each row in view has its margin drawn with its number, direction and counts, and
   with a red `!` just if it's flagged. Its instructions then have a warning with both counts, and the
-  export begins with one. The rows that this first warning lists, the count in the title bar and the
-  status line are only tested.
+  export begins with one. How many loops each stitch uses and leaves, the rows that this first
+  warning lists, the count in the title bar and the status line are only tested.
 - **Repeats.** The repeats that are picked for a row unfold to exactly what the hands do in it, and
   are written with their actions in order and their numbers. That a reader gets the same stitches
   back from those words is only tested. So is how short they are.
@@ -81,7 +81,7 @@ leaf.recovered-1.lace.
 - **Tracing.** In each row below the cursor, the traced stitches are exactly those whose loops are
   taken by the traced stitches above them. Wherever the chart has scrolled, the cursor's cell is in
   view, each stitch in view is drawn in its place, and it's lit up just if it's traced. No stitch,
-  flag or number falls off the left edge.
+  flag or number falls off the left edge. That as many columns are shown as fit is only tested.
 - **Editing and undo.** Placing or erasing stitches changes only those cells, and adding or deleting
   a row leaves the other rows' stitches alone. Whichever command changes the chart, undo gives back
   the chart from before it, and redo the one from before the undo. A key that gives no editing
@@ -109,8 +109,9 @@ arithmetic that aren't proved safe are checked at run time, and so is that the c
 - The editing keys run beside a plain model. So do saving, exporting, opening and quitting, while
   another program changes the files.
 - A save meets a failing disk, a power cut and a second editor.
-- On the built program, test/hangup.py closes the terminal with changes unsaved, and test/shawl.py
-  edits, saves and exports a shawl of 600 rows, up to 1,205 stitches wide.
+- On the built program, test/hangup.py closes the terminal or sends a signal with changes unsaved,
+  while the editor is idle, asking, behind on its keys or stalled. test/shawl.py edits, saves and
+  exports a shawl of 600 rows, up to 1,205 stitches wide.
 
 ## The source
 | In src/ | What it has |
