@@ -1,29 +1,41 @@
 # Notes
 
 ## Open questions
-- **What is the first row checked against?** SPEC.md gives no cast-on. The cast-on is taken to be
-  whatever row 1 uses, so row 1 is never flagged.
-- **Can a chart with a flagged row be exported?** It can, since a designer may want a draft. The
-  text then begins with a warning, and the row carries its flag.
-- **Where should changes go if the working folder can't be written?** The chart is printed, which
-  doesn't help if the terminal has closed, so rule 7 then fails. A folder under the knitter's home
-  would do, but the editor may now write only its chart and the working folder.
-- **Should quitting ask if another program has removed or replaced the chart's file?** It doesn't,
-  if the chart is as it was last saved, though the screen may then have the only copy.
+- **Should Enter box a row above a box that uses no loops?** It does, as for any box. But the box
+  below counts as none, so after `k(obk` and Enter the new row is flagged until `b` removes its box.
 
 ## Rules that must always hold
 1. A row that needs more or fewer loops than the row below leaves is flagged, on the screen and in
-   the export, and no other row is.
-2. Unfolding the repeats in a written row gives back exactly the stitches that I charted.
+   the export. So is a row whose box uses more or fewer than the box below leaves, where no box
+   counts as 0. No other row is, and row 1 never is.
+2. Unfolding the repeats in a written row, with its box worked once, gives back exactly the stitches
+   that I charted.
 3. In flat knitting, a wrong-side row is written in the order that I work it, with the stitches that
    my hands make.
 4. The cursor lights up every stitch that its own stitch grew from, and no other.
-5. Undo gives me back the chart exactly as it was.
-6. A chart that I save reopens as the same chart.
+5. Undo gives me back the chart exactly as it was, boxes included.
+6. A chart that I save reopens as the same chart, with the same boxes.
 7. I don't lose work without being asked: not by quitting, by a closed terminal, or by a save or an
-   export that replaces another file.
+   export that replaces another file. After a closed terminal, that needs a working folder that can
+   be written.
+8. If no row is flagged, I can cast on for any number of repeats, follow the words, and knit exactly
+   the chart with every box worked that many times.
+9. A chart without boxes has no word of them in its flags, its instructions or its file.
 
 ## Other rules
+- The cast-on is what row 1 uses.
+- A flagged chart can be exported. The text begins with a warning, and the row carries its own. If
+  both the row's count and its box's are wrong, that's about the row's.
+- Quitting an unchanged chart never asks, even if another program has removed or replaced its file.
+- For flags and words, a box that uses no loops counts as no box. It's still drawn and saved.
+- Overwriting leaves a box where it is. Inserting or erasing moves it with its stitches, or resizes
+  it if done inside. A stitch inserted at either edge is outside, and erasing all its cells removes
+  it. `d` copies it, and Enter boxes the cells that come from it.
+- If `b` has nothing to box, an open `(` stays open. `B` leaves it open too. Both ignore a count.
+- If a row is too short for `B`, nothing changes, and a notice names the lowest such row.
+- The stitches before a box, in it and after it are folded separately. A box that's worked as all
+  knits or all purls takes in those next to it, even across cells with no stitch.
+- A box's left edge gives way to the `‹` on a row that's cut off just there.
 - Every row is charted, including plain wrong-side rows. Adding or deleting one in flat knitting
   changes the side of all the rows above it.
 - In a flagged row, loops are linked from the edge where the hands begin. So those that are missing
@@ -52,4 +64,4 @@
   most 200 bytes of the chart's.
 - After a signal, keys that the editor hasn't reached yet are dropped. If the terminal has stopped
   taking output, the editor waits for it to resume or close, and then writes the recovery file.
-- A file with an unknown stitch or field is refused whole.
+- A file with an unknown stitch or field, or a box that doesn't fit its row, is refused whole.
