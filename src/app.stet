@@ -3,7 +3,7 @@
 import ./charts { Chart }
 import ./drafts { Draft, Mode }
 import ./history { History }
-import ./lineage { Span }
+import ./rows { Span }
 import ./stitches { Stitch }
 
 // This keeps a slip of the fingers from filling the memory. A row can be any length.

@@ -3,7 +3,8 @@
 import extra/tui { Frame, Style }
 import ./charts { Chart, is_wrong_side, left_by, needs_flag, used_by }
 import ./drafts { Draft }
-import ./lineage { Span }
+import ./lineage
+import ./rows { Span }
 import ./stitches { Stitch, loops_left, loops_used }
 
 // A terminal's cells are about twice as tall as they're wide.
@@ -28,7 +29,7 @@ data Margin { row: Int, used: Int, left: Int }
 data Viewport { rows: Span, columns: Span, margin: Margin, right_edge: Int, bottom: Int }
 
 fn widest_row(chart: Chart) -> Size {
-  chart.rows.map(row => row.value.size).max() else panic("a chart has a row")
+  chart.rows.map(row => row.stitches.size).max() else panic("a chart has a row")
 }
 
 // There has to be room for the margin, one stitch and the mark on a row that's cut off.
@@ -79,17 +80,17 @@ fn Viewport.y(self, row: Int) -> Int {
 
 // Whether a stitch is one of those that the cursor's stitch grew from.
 spec fn is_origin(draft: Draft, row: Int, column: Int) -> Bool {
-  draft.column < draft.chart.rows[draft.row].value.size
+  draft.column < draft.chart.rows[draft.row].stitches.size
     and 0 <= row < draft.row
-    and 0 <= column < draft.chart.rows[row].value.size
-    and draft.chart.rows[row].value[column] != :no_stitch
+    and 0 <= column < draft.chart.rows[row].stitches.size
+    and draft.chart.rows[row].stitches[column] != :no_stitch
     and lineage.trace_back(draft.chart, draft.row, draft.column)[row].has(column)
 }
 
 // Whether each of a row's stitches that's in view has been drawn in its place, and lit up just if
 // the cursor's stitch grew from it.
 spec fn shows_stitches(view: Viewport, draft: Draft, row: Int) -> Bool {
-  0 <= row < draft.chart.rows.size and every column, stitch in draft.chart.rows[row].value {
+  0 <= row < draft.chart.rows.size and every column, stitch in draft.chart.rows[row].stitches {
     if view.columns.has(column) {
       any Frame.put(_, x, y, text, style) returned _ {
         (x, y) == (view.x(column), view.y(row))
@@ -180,7 +181,7 @@ fn draw_cells(
   marked: Span,
 ) {
   require row < draft.chart.rows.size and shown.columns.start >= 0
-  proved require every column, stitch in draft.chart.rows[row].value {
+  proved require every column, stitch in draft.chart.rows[row].stitches {
     is_origin(draft, row, column)
       == (stitch != :no_stitch
         and lit is some(span)
@@ -190,7 +191,7 @@ fn draw_cells(
 
   claim shows_stitches(shown, draft, row)
 
-  cells = draft.chart.rows[row].value
+  cells = draft.chart.rows[row].stitches
   y = shown.y(row)
   for column in shown.columns.start..shown.columns.end {
     x = shown.x(column)
@@ -251,7 +252,7 @@ fn Margin.for_row(self, chart: Chart, row: Size) -> Text {
       + signed_decimal(left_by(chart, row)).pad_start(@left, ' ')
       + " "
 
-  cells = chart.rows[row].value
+  cells = chart.rows[row].stitches
   direction = if chart.side(row) == :right { "←" } else { "→" }
   flag = if chart.mismatch(row) is none { " " } else { "!" }
   @line(flag, "{row + 1}{direction}", "{loops_used(cells)}", "{loops_left(cells)}")

@@ -1,11 +1,7 @@
 // A chart, and whether its counts add up.
-import json { Json }
 import ./actions { Action, Side, action_for, work }
-import ./stitches { Stitch, loops_left, loops_used }
-
-// The stitches of a row from right to left, as a chart is read. Versions of a chart share the rows
-// that they have in common.
-pub type Row = Frozen<List<Stitch>>
+import ./rows { Row }
+import ./stitches { loops_left, loops_used }
 
 pub table Knitting     | title: Str {
   flat                 | "flat, RS first"
@@ -13,16 +9,16 @@ pub table Knitting     | title: Str {
   round                | "in the round"
 }
 
-// `rows[0]` is row 1, at the bottom.
-pub data Chart { knitting: Knitting, rows: List<Row> }
+// `rows[0]` is row 1, at the bottom. Versions of a chart share the rows that they have in common.
+pub data Chart { knitting: Knitting, rows: List<Frozen<Row>> }
   where rows.size > 0, "a chart needs at least one row"
-
-pub Chart is Json { is_saved = true }
 
 // A row that doesn't use exactly the loops that the row below leaves.
 pub data Mismatch { needed: Int, provided: Int }
 
-pub fn Chart.new() -> Chart { Chart { knitting: :flat, rows: [Frozen.of(List<Stitch>())] } }
+pub fn Chart.new() -> Chart {
+  Chart { knitting: :flat, rows: [Frozen.of(Row { stitches: [] })] }
+}
 
 // Flat work has been turned once for each row below this one.
 pub spec fn is_wrong_side(chart: Chart, row: Int) -> Bool {
@@ -34,13 +30,13 @@ pub spec fn is_wrong_side(chart: Chart, row: Int) -> Bool {
 pub spec fn used_by(chart: Chart, row: Int) -> Int {
   require 0 <= row < chart.rows.size
 
-  chart.rows[row].value.sum(stitch => Int(stitch.uses))
+  chart.rows[row].stitches.sum(stitch => Int(stitch.uses))
 }
 
 pub spec fn left_by(chart: Chart, row: Int) -> Int {
   require 0 <= row < chart.rows.size
 
-  chart.rows[row].value.sum(stitch => Int(stitch.leaves))
+  chart.rows[row].stitches.sum(stitch => Int(stitch.leaves))
 }
 
 // Whether the knitter would run out of loops in this row, or have some left over.
@@ -75,37 +71,37 @@ pub fn Chart.actions(self, row: Size) -> List<Action> {
   require row < @rows.size
   claim result
     == if is_wrong_side(self, row) {
-      @rows[row].value.reversed().filter_map(stitch => action_for(stitch, :wrong))
+      @rows[row].stitches.reversed().filter_map(stitch => action_for(stitch, :wrong))
     } else {
-      @rows[row].value.filter_map(stitch => action_for(stitch, :right))
+      @rows[row].stitches.filter_map(stitch => action_for(stitch, :right))
     }
 
-  work(@rows[row].value, @side(row))
+  work(@rows[row].stitches, @side(row))
 }
 
 // The cast-on is whatever the first row needs.
-pub fn Chart.cast_on(self) -> Int { loops_used(@rows[0].value) }
+pub fn Chart.cast_on(self) -> Int { loops_used(@rows[0].stitches) }
 
 // Returns how many loops are on the needle when this row begins.
 pub fn Chart.loops_below(self, row: Size) -> Int {
   require row < @rows.size
 
-  if row == 0 { @cast_on() } else { loops_left(@rows[row - 1].value) }
+  if row == 0 { @cast_on() } else { loops_left(@rows[row - 1].stitches) }
 }
 
 pub fn Chart.mismatch(self, row: Size) -> Mismatch? {
   require row < @rows.size
   claim if row == 0 { result is none }
   claim if row > 0 {
-    needed = @rows[row].value.sum(stitch => Int(stitch.uses))
-    provided = @rows[row - 1].value.sum(stitch => Int(stitch.leaves))
+    needed = @rows[row].stitches.sum(stitch => Int(stitch.uses))
+    provided = @rows[row - 1].stitches.sum(stitch => Int(stitch.leaves))
     match result {
       none => needed == provided
       some(flag) => needed != provided and flag.needed == needed and flag.provided == provided
     }
   }
 
-  needed = loops_used(@rows[row].value)
+  needed = loops_used(@rows[row].stitches)
   provided = @loops_below(row)
   if needed == provided { none } else { Mismatch { needed, provided } }
 }

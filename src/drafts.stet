@@ -1,15 +1,16 @@
 // A chart with a cursor, and the edits that can be made there.
-import ./charts { Chart, Knitting, Row }
+import ./charts { Chart, Knitting }
+import ./rows { Row }
 import ./stitches { Stitch }
 
 // `column` counts from the right edge. It can be just past the end of the row, where the next
 // stitch will go.
 pub data Draft { chart: Chart, row: Size = 0, column: Size = 0 }
-  where row < chart.rows.size and column <= chart.rows[row].value.size
+  where row < chart.rows.size and column <= chart.rows[row].stitches.size
 
 pub type Mode = overwrite | insert
 
-pub fn Draft.stitches(self) -> [Stitch] { @chart.rows[@row].value }
+pub fn Draft.stitches(self) -> [Stitch] { @chart.rows[@row].stitches }
 
 pub fn Draft.stitch(self) -> Stitch? { @stitches().get(@column) }
 
@@ -22,7 +23,7 @@ pub fn Draft.moved_to(self, row: Int, column: Int) -> Draft {
 
 fn cursor_near(take chart: Chart, row: Int, column: Int) -> Draft {
   nearest_row = row.clamp(0, chart.rows.size - 1)
-  nearest_column = column.clamp(0, chart.rows[nearest_row].value.size)
+  nearest_column = column.clamp(0, chart.rows[nearest_row].stitches.size)
   Draft { chart, row: nearest_row, column: nearest_column }
 }
 
@@ -71,8 +72,10 @@ pub fn Draft.without_previous(self, count: Size) -> Draft {
 fn Draft.splice(self, start: Size, count: Size, stitches: [Stitch]) -> Draft {
   cells = @stitches()
   var chart = @chart
-  chart.rows[@row] =
-    Frozen.of(cells[..start].list() + stitches + cells[min(start + count, cells.size)..])
+  chart.rows[@row] = Frozen.of(Row {
+    stitches: cells[..start].list() + stitches + cells[min(start + count, cells.size)..],
+  })
+
   Draft { chart, row: @row, column: start + stitches.size }
 }
 
@@ -84,7 +87,7 @@ pub fn Draft.with_plain_row(self) -> Draft {
     if stitch == :no_stitch { [stitch] } else { List.filled(stitch.leaves, Stitch.knit) }
   })
 
-  @with_row(Frozen.of(plain), 0)
+  @with_row(Frozen.of(Row { stitches: plain }), 0)
 }
 
 pub fn Draft.with_row_copied(self) -> Draft {
@@ -93,7 +96,7 @@ pub fn Draft.with_row_copied(self) -> Draft {
   @with_row(@chart.rows[@row], @column)
 }
 
-fn Draft.with_row(self, take added: Row, column: Size) -> Draft {
+fn Draft.with_row(self, take added: Frozen<Row>, column: Size) -> Draft {
   var chart = @chart
   chart.rows.insert(@row + 1, added)
   Draft { chart, row: @row + 1, column }

@@ -29,7 +29,7 @@ test "a plain row keeps the gaps of the row below" {
 }
 
 test "a plain row always adds up" (row: List<Stitch>) {
-  start = Draft { chart: Chart { knitting: :flat, rows: [Frozen.of(row)] } }
+  start = Draft { chart: Chart { knitting: :flat, rows: [Frozen.of(Row { stitches: row })] } }
   expect start.with_plain_row().chart.flagged_rows().is_empty()
 }
 

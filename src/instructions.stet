@@ -2,8 +2,8 @@
 import ./actions { Action }
 import ./charts { Chart, is_wrong_side, left_by, needs_flag, used_by }
 import ./folding { Phrase, fold }
-import ./lineage { Span }
 import ./repeats { is_counted }
+import ./rows { Span }
 import ./stitches { loops_left }
 
 // One row's instructions.
@@ -43,7 +43,7 @@ pub fn line(chart: Chart, row: Size) -> Line {
   Line {
     heading: if chart.knitting == :round { "Rnd {row + 1}:" } else { "Row {row + 1} ({side}):" },
     phrases: fold(chart.actions(row)),
-    count: "({loops_left(chart.rows[row].value).with_noun("st", "sts")})",
+    count: "({loops_left(chart.rows[row].stitches).with_noun("st", "sts")})",
     warning: chart.mismatch(row).map(mismatch => "!! This row {mismatch.explanation()}."),
   }
 }

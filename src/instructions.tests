@@ -1,4 +1,5 @@
 import ./charts { Knitting }
+import ./rows { Row }
 import ./samples { chart_of, random_chart, typed }
 import ./stitches { Stitch }
 
@@ -55,7 +56,7 @@ test "the words unfold to the charted stitches" (
 ) {
   body = inner.first_items(3).repeat(counts.0 % 5) + outer.first_items(4)
   row = edge + body.repeat(counts.1 % 13) + [Stitch.knit]
-  chart = Chart { knitting, rows: [Frozen.of(row)] }
+  chart = Chart { knitting, rows: [Frozen.of(Row { stitches: row })] }
   (_, some(after_heading)) = line(chart, 0).text().cut_text(": ") else panic("no heading")
   expect read_back(after_heading.cut('.').0)
     == chart.actions(0).map(action => action.abbreviation())
@@ -118,7 +119,7 @@ test "a knitter who has only the export makes the chart, and is warned where it 
     }
 
     if is_wrong { made.reverse() }
-    expect made == chart.rows[row].value.filter(stitch => stitch != :no_stitch)
+    expect made == chart.rows[row].stitches.filter(stitch => stitch != :no_stitch)
     expect between(text, ". (", " ") == "{left}"
     expect text.contains("!! This row needs {taken} ") == (taken != needle)
     expect text.ends_with("leaves {needle}.") == (taken != needle)

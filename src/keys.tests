@@ -166,7 +166,7 @@ fn Model.press(edit self, press: Press) {
 
 fn version_of(chart: Chart, row: Int, column: Int) -> Version {
   Version {
-    rows: chart.rows.map(each_row => each_row.value),
+    rows: chart.rows.map(each_row => each_row.stitches),
     knitting: chart.knitting,
     row,
     column,

@@ -4,12 +4,8 @@
 // run of stitches grew from is always a run in the row below.
 import ./actions { Side }
 import ./charts { Chart }
+import ./rows { Span }
 import ./stitches { Stitch, loops_left, loops_used }
-
-// Cells of a row, or loops on a needle, from `start` up to but not including `end`.
-pub data Span { start: Int, end: Int }
-
-pub fn Span.has(self, at: Int) -> Bool { @start <= at < @end }
 
 spec fn used_before(row: [Stitch], at: Int) -> Int {
   require 0 <= at <= row.size
@@ -70,12 +66,12 @@ spec fn are_parents(
 // Returns, for each row up to this one, the cells that the stitch grew from. Its own row has just
 // the stitch. A cell with no stitch may lie inside a span, and isn't part of the lineage.
 pub fn trace_back(chart: Chart, row: Size, column: Size) -> List<Span> {
-  require row < chart.rows.size and column < chart.rows[row].value.size
+  require row < chart.rows.size and column < chart.rows[row].stitches.size
   claim result.size == row + 1 and result[row] == Span { start: column, end: column + 1 }
   claim every above in 1..row + 1 {
     are_parents(
-      chart.rows[above].value,
-      chart.rows[above - 1].value,
+      chart.rows[above].stitches,
+      chart.rows[above - 1].stitches,
       chart.side(above),
       result[above],
       result[above - 1],
@@ -84,8 +80,12 @@ pub fn trace_back(chart: Chart, row: Size, column: Size) -> List<Span> {
 
   var spans = List.filled(row + 1, Span { start: column, end: column + 1 })
   for above in reverse 1..row + 1 {
-    spans[above - 1] =
-      parents(chart.rows[above].value, chart.rows[above - 1].value, chart.side(above), spans[above])
+    spans[above - 1] = parents(
+      chart.rows[above].stitches,
+      chart.rows[above - 1].stitches,
+      chart.side(above),
+      spans[above],
+    )
   }
 
   spans

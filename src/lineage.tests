@@ -1,12 +1,13 @@
 import ./charts { Knitting }
 import ./needles { Cell, knitted }
+import ./rows { Row }
 import ./samples { chart_of }
 
 fn traced(chart: Chart, row: Size, column: Size) -> Set<Cell> {
   var cells = Set<Cell>()
   for below, span in trace_back(chart, row, column).first_items(row) {
     for at in span.start..span.end {
-      if chart.rows[below].value[at] != :no_stitch { cells.add((below, at)) }
+      if chart.rows[below].stitches[at] != :no_stitch { cells.add((below, at)) }
     }
   }
 
@@ -19,7 +20,11 @@ test "tracing agrees with knitting the chart" (
   rest: List<List<Stitch>>,
 ) {
   rows = [first] + rest.first_items(6)
-  chart = Chart { knitting, rows: rows.map(row => Frozen.of(row.first_items(10).list())) }
+  chart = Chart {
+    knitting,
+    rows: rows.map(row => Frozen.of(Row { stitches: row.first_items(10).list() })),
+  }
+
   for (row, column), cells in knitted(chart) { expect traced(chart, row, column) == cells }
 }
 

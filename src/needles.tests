@@ -7,13 +7,14 @@ pub type Cell = (Int, Int)
 // Knits the chart with a pair of needles. Each loop carries every cell that it grew from.
 pub fn knitted(chart: Chart) -> Map<Cell, Set<Cell>> {
   var origins = Map<Cell, Set<Cell>>(), left_needle = List<Set<Cell>>()
-  for row, stitches in chart.rows {
+  for row in 0..chart.rows.size {
+    stitches = chart.rows[row].stitches
     is_wrong_side = (chart.knitting == :flat and row % 2 == 1)
       or (chart.knitting == :flat_from_wrong_side and row % 2 == 0)
     var right_needle = List<Set<Cell>>()
-    for step in 0..stitches.value.size {
-      column = if is_wrong_side { stitches.value.size - 1 - step } else { step }
-      stitch = stitches.value[column]
+    for step in 0..stitches.size {
+      column = if is_wrong_side { stitches.size - 1 - step } else { step }
+      stitch = stitches[column]
       var cells = Set<Cell>()
       for _ in 0..stitch.uses {
         if left_needle.pop() is some(taken) { cells.add_all(taken) }

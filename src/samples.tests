@@ -1,6 +1,7 @@
 // Charts for tests, written with the stitches' keys.
 import random
 import ./charts { Chart, Knitting }
+import ./rows { Row }
 import ./stitches { Stitch }
 
 pub fn typed(keys: Str) -> List<Stitch> {
@@ -9,13 +10,13 @@ pub fn typed(keys: Str) -> List<Stitch> {
 
 // The rows go from the bottom up, and each from right to left.
 pub fn chart_of(rows: [Str], knitting: Knitting = :flat) -> Chart {
-  Chart { knitting, rows: rows.map(keys => Frozen.of(typed(keys))) }
+  Chart { knitting, rows: rows.map(keys => Frozen.of(Row { stitches: typed(keys) })) }
 }
 
 // Returns a chart of any stitches that's large enough to scroll. Most of its rows add up, as a real
 // one's do, so that a lineage goes a long way down.
 pub fn random_chart(seed: u64, most_rows: Int, most_loops: Int) -> Chart {
-  var rng = random.new(seed), rows = List<Frozen<List<Stitch>>>()
+  var rng = random.new(seed), rows = List<Frozen<Row>>()
   var loops = rng.below(most_loops + 1)
   for _ in 0..=rng.below(most_rows) {
     if loops > most_loops or rng.below(6) == 0 { loops = rng.below(most_loops + 1) }
@@ -28,7 +29,7 @@ pub fn random_chart(seed: u64, most_rows: Int, most_loops: Int) -> Chart {
     }
 
     loops = row.sum(stitch => Int(stitch.leaves))
-    rows.push(Frozen.of(row))
+    rows.push(Frozen.of(Row { stitches: row }))
   }
 
   Chart { knitting: Knitting.all[rng.below(Knitting.all.size)], rows }

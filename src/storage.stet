@@ -1,7 +1,9 @@
 // Reads and writes files, without replacing anything that the knitter hasn't seen.
 import io
-import json
-import ./charts { Chart }
+import json { Json }
+import ./charts { Chart, Knitting }
+import ./rows { Row }
+import ./stitches { Stitch }
 
 // A file, and what it held when it was last read or written here. That's none if it was missing.
 pub data Known { path: Path, contents: Frozen<List<u8>>? = none }
@@ -15,10 +17,24 @@ NotAChart is Shown {
 // The file holds something other than what was expected.
 pub data WouldReplace {}
 
-pub fn encode(chart: Chart) -> Text { json.encode(chart) }
+// A chart as its file has it.
+data ChartFile { knitting: Knitting, rows: List<List<Stitch>> }
+  where rows.size > 0, "a chart needs at least one row"
+
+ChartFile is Json { is_saved = true }
+
+fn ChartFile.new(chart: Chart) -> ChartFile {
+  ChartFile { knitting: chart.knitting, rows: chart.rows.map(row => row.stitches) }
+}
+
+fn ChartFile.chart(self) -> Chart {
+  Chart { knitting: @knitting, rows: @rows.map(stitches => Frozen.of(Row { stitches })) }
+}
+
+pub fn encode(chart: Chart) -> Text { json.encode(ChartFile(chart)) }
 
 // An unknown field is refused, since the next save would drop it.
-fn decode(contents: [u8]) -> Chart { json.decode_strict<Chart>(contents) }
+fn decode(contents: [u8]) -> Chart { json.decode_strict<ChartFile>(contents).chart() }
 
 pub proof fn reopens_the_same(chart: Chart) { claim decode(encode(chart)) == chart }
 

@@ -191,15 +191,15 @@ fn random_scene(seed: u64, most_rows: Int, most_loops: Int) -> (Draft, (Int, Int
   var rng = random.new(seed +% 1)
   chart = random_chart(seed, most_rows, most_loops)
   row = rng.below(chart.rows.size)
-  column = rng.below(chart.rows[row].value.size + 1)
+  column = rng.below(chart.rows[row].stitches.size + 1)
   (Draft { chart, row, column }, (50 + rng.below(50), 8 + rng.below(16)))
 }
 
 // Returns the counts of a row that doesn't add up: what it needs, and what the row below leaves.
 fn shortfall(chart: Chart, row: Int) -> (Int, Int)? {
   if row == 0 { return none }
-  needed = chart.rows[row].value.sum(stitch => Int(stitch.uses))
-  provided = chart.rows[row - 1].value.sum(stitch => Int(stitch.leaves))
+  needed = chart.rows[row].stitches.sum(stitch => Int(stitch.uses))
+  provided = chart.rows[row - 1].stitches.sum(stitch => Int(stitch.leaves))
   if needed == provided { none } else { (needed, provided) }
 }
 
@@ -218,7 +218,7 @@ fn expect_chart_shown(draft: Draft, size: (Int, Int)) {
 
   for line in lines[1..] {
     row = draft.row + cursor_y - line.y
-    stitches = chart.rows[row].value
+    stitches = chart.rows[row].stitches
     is_flagged = shortfall(chart, row) is not none
     expect (line.margin[0].char == '!') == is_flagged
     expect (line.margin[0].style.color == :red) == is_flagged
