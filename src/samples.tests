@@ -1,16 +1,23 @@
 // Charts for tests, written with the stitches' keys.
 import random
 import ./charts { Chart, Knitting }
-import ./rows { Row }
+import ./rows { Row, Span }
 import ./stitches { Stitch }
 
 pub fn typed(keys: Str) -> List<Stitch> {
   keys.char_list().map(key => Stitch.from_key(key) else panic("no stitch has the key {key}"))
 }
 
+// Round brackets stand for a box, as in "k(o/)k".
+fn row_of(keys: Str) -> Row {
+  stitches = typed(keys.replace("(", "").replace(")", ""))
+  start = keys.find('(') else return Row { stitches }
+  Row { stitches, box: Span { start, end: (keys.find(')') else panic("an open box")) - 1 } }
+}
+
 // The rows go from the bottom up, and each from right to left.
 pub fn chart_of(rows: [Str], knitting: Knitting = :flat) -> Chart {
-  Chart { knitting, rows: rows.map(keys => Frozen.of(Row { stitches: typed(keys) })) }
+  Chart { knitting, rows: rows.map(keys => Frozen.of(row_of(keys))) }
 }
 
 // Returns a chart of any stitches that's large enough to scroll. Most of its rows add up, as a real

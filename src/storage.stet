@@ -2,7 +2,7 @@
 import io
 import json { Json }
 import ./charts { Chart, Knitting }
-import ./rows { Row }
+import ./rows { Row, Span, fits }
 import ./stitches { Stitch }
 
 // A file, and what it held when it was last read or written here. That's none if it was missing.
@@ -17,18 +17,38 @@ NotAChart is Shown {
 // The file holds something other than what was expected.
 pub data WouldReplace {}
 
-// A chart as its file has it.
-data ChartFile { knitting: Knitting, rows: List<List<Stitch>> }
-  where rows.size > 0, "a chart needs at least one row"
+// A chart as its file has it. `boxes` has an entry for each row, or is left out if none has a box.
+data ChartFile { knitting: Knitting, rows: List<List<Stitch>>, boxes: List<Span?>? = none }
+  where rows.size > 0, "a chart needs at least one row",
+    boxes_fit(boxes, rows), "a box doesn't fit its row"
+
+fn boxes_fit(boxes: List<Span?>?, rows: [List<Stitch>]) -> Bool {
+  listed = boxes else return true
+  listed.size == rows.size and every at in 0..rows.size { fits(listed[at], rows[at].size) }
+}
 
 ChartFile is Json { is_saved = true }
 
 fn ChartFile.new(chart: Chart) -> ChartFile {
-  ChartFile { knitting: chart.knitting, rows: chart.rows.map(row => row.stitches) }
+  claim (result.boxes is none) == every row in chart.rows { row.box is none }
+
+  boxes = chart.rows.map(row => row.box)
+  ChartFile {
+    knitting: chart.knitting,
+    rows: chart.rows.map(row => row.stitches),
+    boxes: if boxes.all(box => box is none) { none } else { boxes },
+  }
 }
 
 fn ChartFile.chart(self) -> Chart {
-  Chart { knitting: @knitting, rows: @rows.map(stitches => Frozen.of(Row { stitches })) }
+  rows = List.filled_by(@rows.size, at => {
+    Frozen.of(Row {
+      stitches: @rows[at],
+      box: if @boxes is some(boxes) { boxes[at] } else { none },
+    })
+  })
+
+  Chart { knitting: @knitting, rows }
 }
 
 pub fn encode(chart: Chart) -> Text { json.encode(ChartFile(chart)) }

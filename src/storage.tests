@@ -24,6 +24,34 @@ test "a file that isn't a chart is refused" {
   expect read_chart("a.lace") fails NotAChart { .. }
 }
 
+test "boxes are saved after the rows, and reopen" {
+  chart = chart_of(["k(o/)", "kkk"])
+  io.save("a.lace", encode(chart))
+  expect io.read_text("a.lace").ends_with(`"knit"]],"boxes":[{"start":1,"end":3},null]}`)
+  expect read_chart("a.lace").0 == chart
+}
+
+test "a file whose box doesn't fit its row is refused" {
+  boxes = each(
+    `[{"start":0,"end":2},{"start":0,"end":2}]`,
+    `[{"start":-1,"end":1},null]`,
+    `[{"start":1,"end":1},null]`,
+    `[{"start":2,"end":1},null]`,
+    `[{"start":0,"end":9223372036854775807},null]`,
+    `[{"start":0,"end":1}]`,
+    `[null,null,{"start":0,"end":1}]`,
+  )
+  io.save("a.lace", `{"knitting":"flat","rows":[["knit","knit"],["knit"]],"boxes":` + boxes + "}")
+  reason = {
+    _ = read_chart("a.lace")
+    "it opened"
+  } catch e {
+    "{e}"
+  }
+
+  expect reason.contains("isn't a chart") and reason.contains("a box doesn't fit its row")
+}
+
 test "a file that has changed is replaced only if that is allowed" {
   first = write(Known { path: "a" }, "one", false)
   second = write(first, "two", false)
