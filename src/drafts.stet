@@ -1,6 +1,6 @@
 // A chart with a cursor, and the edits that can be made there.
 import ./charts { Chart, Knitting }
-import ./rows { Row }
+import ./rows { Row, Span }
 import ./stitches { Stitch }
 
 // `column` counts from the right edge. It can be just past the end of the row, where the next
@@ -13,6 +13,8 @@ pub type Mode = overwrite | insert
 pub fn Draft.stitches(self) -> [Stitch] { @chart.rows[@row].stitches }
 
 pub fn Draft.stitch(self) -> Stitch? { @stitches().get(@column) }
+
+pub fn Draft.box(self) -> Span? { @chart.rows[@row].box }
 
 // Moves the cursor as near to this place as the chart allows.
 pub fn Draft.moved_to(self, row: Int, column: Int) -> Draft {
@@ -42,10 +44,37 @@ spec fn only_row_added(before: Draft, after: Draft) -> Bool {
     and after.chart.rows.without(after.row) == before.chart.rows
 }
 
+spec fn in_box(draft: Draft, column: Int) -> Bool {
+  draft.box() is some(box) and box.start <= column < box.end
+}
+
+// Whether each cell that's left after those from `start` to `end` are erased is boxed as it was.
+spec fn box_survives(before: Draft, after: Draft, start: Int, end: Int) -> Bool {
+  every column in 0..after.stitches().size {
+    in_box(after, column)
+      == in_box(before, if column < start { column } else { column + end - start })
+  }
+}
+
 // Puts the stitches at the cursor, and moves it past them.
 pub fn Draft.with_stitches(self, stitches: [Stitch], mode: Mode) -> Draft {
   spec rest = if mode == :insert { @column } else { min(@column + stitches.size, @stitches().size) }
   claim only_row_changed(self, result, @stitches()[..@column] + stitches + @stitches()[rest..])
+  claim if mode == :overwrite { result.box() == @box() }
+
+  // An inserted stitch is in the box just if both its neighbors are, and no other goes in or out.
+  claim if mode == :insert {
+    every column in 0..result.stitches().size {
+      in_box(result, column)
+        == if column < @column {
+          in_box(self, column)
+        } else if column < @column + stitches.size {
+          in_box(self, @column - 1) and in_box(self, @column)
+        } else {
+          in_box(self, column - stitches.size)
+        }
+    }
+  }
 
   @splice(@column, if mode == :insert { 0 } else { stitches.size }, stitches)
 }
@@ -53,6 +82,7 @@ pub fn Draft.with_stitches(self, stitches: [Stitch], mode: Mode) -> Draft {
 pub fn Draft.without_next(self, count: Size) -> Draft {
   spec rest = min(@column + count, @stitches().size)
   claim only_row_changed(self, result, @stitches()[..@column] + @stitches()[rest..])
+  claim box_survives(self, result, @column, rest)
 
   @splice(@column, count, [])
 }
@@ -63,6 +93,7 @@ pub fn Draft.without_previous(self, count: Size) -> Draft {
     result,
     @stitches()[..max(@column - count, 0)] + @stitches()[@column..],
   )
+  claim box_survives(self, result, max(@column - count, 0), @column)
 
   start = max(@column - count, 0)
   @splice(start, @column - start, [])
@@ -70,12 +101,9 @@ pub fn Draft.without_previous(self, count: Size) -> Draft {
 
 // Replaces up to `count` cells of the cursor's row.
 fn Draft.splice(self, start: Size, count: Size, stitches: [Stitch]) -> Draft {
-  cells = @stitches()
+  end = min(start + count, @stitches().size)
   var chart = @chart
-  chart.rows[@row] = Frozen.of(Row {
-    stitches: cells[..start].list() + stitches + cells[min(start + count, cells.size)..],
-  })
-
+  chart.rows[@row] = Frozen.of(chart.rows[@row].spliced(start, end, stitches))
   Draft { chart, row: @row, column: start + stitches.size }
 }
 
@@ -83,15 +111,12 @@ fn Draft.splice(self, start: Size, count: Size, stitches: [Stitch]) -> Draft {
 pub fn Draft.with_plain_row(self) -> Draft {
   claim only_row_added(self, result)
 
-  plain = @stitches().flat_map(stitch => {
-    if stitch == :no_stitch { [stitch] } else { List.filled(stitch.leaves, Stitch.knit) }
-  })
-
-  @with_row(Frozen.of(Row { stitches: plain }), 0)
+  @with_row(Frozen.of(@chart.rows[@row].plain_above()), 0)
 }
 
 pub fn Draft.with_row_copied(self) -> Draft {
   claim only_row_added(self, result) and result.stitches() == @stitches()
+  claim result.box() == @box()
 
   @with_row(@chart.rows[@row], @column)
 }

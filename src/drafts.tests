@@ -45,3 +45,29 @@ test "the search for a flag goes up, and then starts again from the bottom" {
   expect draft(rows, 3, 0).at_next_flag() == draft(rows, 1, 0)
   expect draft(["k", "k"], 0, 0).at_next_flag() is none
 }
+
+test "overwriting leaves a box where it is" {
+  expect draft(["k(kk)"], 0, 0).with_stitches(typed("pppp"), :overwrite) == draft(["p(pp)p"], 0, 4)
+}
+
+test "a stitch that's inserted at either edge of a box is outside it" {
+  for column, row in ["pk(o/)k", "kp(o/)k", "k(op/)k", "k(o/)pk", "k(o/)kp"] {
+    expect draft(["k(o/)k"], 0, column).with_stitches([:purl], :insert)
+      == draft([row], 0, column + 1)
+  }
+}
+
+test "erasing moves a box, shrinks it or removes it" {
+  for column, row in ["(o/t)kp", "k(/t)kp", "kp(t)kp", "kp(o)kp", "kp(o/)p", "kp(o/t)"] {
+    expect draft(["kp(o/t)kp"], 0, column).without_next(2) == draft([row], 0, column)
+    expect draft(["kp(o/t)kp"], 0, column + 2).without_previous(2) == draft([row], 0, column)
+  }
+
+  expect draft(["k(o/)k"], 0, 1).without_next(2) == draft(["kk"], 0, 1)
+  expect draft(["k(o/)k"], 0, 1).without_row() == draft([""], 0, 0)
+}
+
+test "a new row is boxed above the box below" {
+  expect draft(["w(xwa)k"], 0, 0).with_plain_row() == draft(["w(xwa)k", "kkk(xkkkk)k"], 1, 0)
+  expect draft(["k(o/)"], 0, 0).with_row_copied() == draft(["k(o/)", "k(o/)"], 1, 0)
+}

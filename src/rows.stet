@@ -14,3 +14,42 @@ pub fn fits(box: Span?, cells: Size) -> Bool {
   span = box else return true
   0 <= span.start < span.end <= cells
 }
+
+pub fn Row.is_boxed(self, column: Int) -> Bool { @box is some(box) and box.has(column) }
+
+// Replaces the cells from `start` to `end`. As many as there are new stitches are overwritten, and
+// the rest are inserted or erased after those.
+pub fn Row.spliced(self, start: Size, end: Size, stitches: [Stitch]) -> Row {
+  require start <= end <= @stitches.size
+
+  Row {
+    stitches: @stitches[..start].list() + stitches + @stitches[end..],
+    box: shifted(@box, min(start + stitches.size, end), stitches.size - (end - start)),
+  }
+}
+
+// Returns where a box is once `growth` cells are inserted at a column, or erased if that's
+// negative. What's inserted at either edge is outside.
+fn shifted(box: Span?, column: Int, growth: Int) -> Span? {
+  was = try box
+  start = if column <= was.start { max(was.start + growth, column) } else { was.start }
+  end = if column < was.end { max(was.end + growth, column) } else { was.end }
+  if start < end { Span { start, end } } else { none }
+}
+
+// Returns a row that knits every loop of this one, boxed above its box.
+pub fn Row.plain_above(self) -> Row {
+  Row {
+    stitches: plain(@stitches),
+    box: @box.map(box => Span {
+      start: plain(@stitches[..box.start]).size,
+      end: plain(@stitches[..box.end]).size,
+    }),
+  }
+}
+
+fn plain(below: [Stitch]) -> List<Stitch> {
+  below.flat_map(stitch => {
+    if stitch == :no_stitch { [stitch] } else { List.filled(stitch.leaves, Stitch.knit) }
+  })
+}
