@@ -28,6 +28,8 @@ pub type Command =
   | digit(Int)
   | open_repeat
   | close_repeat
+  | box
+  | box_every_row
   | cancel
   | move(rows: Int, columns: Int)
   | row_start
@@ -85,6 +87,8 @@ pub fn App.perform(edit self, command: Command) {
     :digit(digit) => @set_count((count else 0) * 10 + digit)
     :open_repeat => @repeat_start = now.column
     :close_repeat => @close_repeat(count else 2)
+    :box => @box()
+    :box_every_row => @box_every_row()
     :cancel => @repeat_start = none
     :move(rows, columns) =>
       @history.go_to(now.moved_to(now.row + rows * times, now.column + columns * times))
@@ -140,4 +144,27 @@ fn App.close_repeat(edit self, times: Count) {
     @history.go_to(now.with_stitches(body.repeat(times - 1), @mode))
     @repeat_start = none
   }
+}
+
+// Boxes the marked stitches. With no repeat open, it removes the row's box.
+fn App.box(edit self) {
+  now = @history.now
+  marked = @marked()
+  if marked.start < marked.end {
+    @history.go_to(now.with_box(marked))
+    @repeat_start = none
+  } else if @repeat_start is none and now.box() is not none {
+    @history.go_to(now.with_box(none))
+  } else {
+    @notice = "To box a repeat, type ( and some stitches, then b."
+  }
+}
+
+fn App.box_every_row(edit self) {
+  boxed = @history.now.with_box_in_every_row() catch short {
+    @notice = "Row {short.row + 1} is too short for this box, so nothing has changed."
+    return
+  }
+
+  @history.go_to(boxed)
 }

@@ -32,6 +32,30 @@ test "a repeat doesn't carry over to another row" {
   expect state.history.now.chart == chart_of(["kk", "pk"]) and state.notice.starts_with("To repeat")
 }
 
+test "b boxes what ) would repeat, in place of the old box, and closes the repeat" {
+  expect charted("k(o/bk") == chart_of(["k(o/)k"])
+  expect charted("(kkb(o/b") == chart_of(["kk(o/)"])
+  expect charted("k(o/bb") == chart_of(["ko/"])
+}
+
+test "b only gives a notice if there's nothing to box" {
+  state = after_typing("(kkb(b")
+  expect state.history.now.chart == chart_of(["(kk)"]) and state.notice.starts_with("To box")
+  expect state.repeat_start == 2
+}
+
+test "B boxes every row or none, in one step" {
+  expect charted("4k\r\rp(ppbB") == chart_of(["k(kk)k", "k(kk)k", "p(pp)k"])
+  expect charted("4k\r\rp(ppbBu") == chart_of(["kkkk", "kkkk", "p(pp)k"])
+  expect charted("(kkb\r\rbB") == chart_of(["kk", "kk", "kk"])
+}
+
+test "B names the lowest row that's too short, and changes nothing" {
+  state = after_typing("4k\rkkc\r\r(4pbB")
+  expect state.history.now.chart == chart_of(["kkkk", "kk", "kk", "(pppp)"])
+  expect state.notice.starts_with("Row 2 is too short")
+}
+
 test "too many stitches at once are refused" {
   expect after_typing("10000").notice == "A count can't be more than 9999."
   expect after_typing("(9999k)").history.now.stitches().size == 19998
@@ -39,7 +63,7 @@ test "too many stitches at once are refused" {
 }
 
 test "whatever is typed, undo goes back through every version of the chart" (choices: List<u8>) {
-  chars = "ko/xw3()cdDifn\r".char_list()
+  chars = "ko/xw3()bBcdDifn\r".char_list()
   var state = App.new(Chart.new()), versions: List<Chart> = [Chart.new()]
   for choice in choices.first_items(40) {
     state.perform(match choice % 5 {

@@ -1,6 +1,6 @@
 // A chart with a cursor, and the edits that can be made there.
 import ./charts { Chart, Knitting }
-import ./rows { Row, Span }
+import ./rows { Row, Span, fits }
 import ./stitches { Stitch }
 
 // `column` counts from the right edge. It can be just past the end of the row, where the next
@@ -139,6 +139,42 @@ pub fn Draft.without_row(self) -> Draft {
   var chart = @chart
   _ = chart.rows.remove(@row)
   cursor_near(chart, @row, @column)
+}
+
+pub fn Draft.with_box(self, box: Span?) -> Draft {
+  require fits(box, @stitches().size)
+  claim only_row_changed(self, result, @stitches()) and result.box() == box
+
+  var chart = @chart
+  chart.rows[@row] = Frozen.of(Row { stitches: @stitches(), box })
+  Draft { ..self, chart }
+}
+
+// The lowest row that a box doesn't fit.
+pub data TooShort { row: Size }
+
+// Gives every row the cursor's row's box, or its lack of one.
+pub fn Draft.with_box_in_every_row(self) -> Draft {
+  claim fails == any row in @chart.rows { @box() is some(box) and row.stitches.size < box.end }
+  claim if succeeds {
+    result.chart.knitting == @chart.knitting
+      and result.chart.rows.size == @chart.rows.size
+      and every at, row in result.chart.rows {
+        row.stitches == @chart.rows[at].stitches and row.box == @box()
+      }
+  }
+
+  box = @box()
+  if @chart.rows.find_where(row => not fits(box, row.stitches.size)) is some(row) {
+    fail TooShort { row }
+  }
+
+  // A row that already has this box is still shared with the versions that undo keeps.
+  rows = @chart.rows.map(row => {
+    if row.box == box { row } else { Frozen.of(Row { stitches: row.stitches, box }) }
+  })
+
+  Draft { ..self, chart: Chart { ..@chart, rows } }
 }
 
 pub fn Draft.with_next_knitting(self) -> Draft {

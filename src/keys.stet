@@ -23,6 +23,8 @@ table editing_command(key: Key) -> Command? {
   :end                  => :row_end
   :char('(')            => :open_repeat
   :char(')')            => :close_repeat
+  :char('b')            => :box
+  :char('B')            => :box_every_row
   :escape               => :cancel
   :char('n')            => :next_flag
   :delete               => :erase_next

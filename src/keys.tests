@@ -20,6 +20,8 @@ table Press    | keys: Str {
   three        | "3"
   open_repeat  | "("
   close_repeat | ")"
+  box          | "b"
+  box_all      | "B"
   escape       | "\x1b"
   up           | "\x1b[A"
   down         | "\x1b[B"
@@ -43,7 +45,10 @@ table Press    | keys: Str {
   control_k    | "\x0b"
 }
 
-data Version { rows: List<List<Stitch>>, knitting: Knitting, row: Int = 0, column: Int = 0 }
+// The model keeps no edges for a box. Each cell knows whether it's in one.
+data Cell { stitch: Stitch, is_boxed: Bool }
+
+data Version { rows: List<List<Cell>>, knitting: Knitting, row: Int = 0, column: Int = 0 }
 
 type Model {
   now: Version,
@@ -58,10 +63,12 @@ type Model {
 fn Model.place(edit self, stitches: [Stitch]) {
   for stitch in stitches {
     if @is_inserting or @now.column == @now.rows[@now.row].size {
-      @now.rows[@now.row].insert(@now.column, stitch)
+      edit cells = @now.rows[@now.row]
+      is_boxed = [@now.column - 1, @now.column].all(at => cells.get(at)?.is_boxed else false)
+      cells.insert(@now.column, Cell { stitch, is_boxed })
       @push_bracket(1)
     } else {
-      @now.rows[@now.row][@now.column] = stitch
+      @now.rows[@now.row][@now.column].stitch = stitch
     }
 
     @now.column += 1
@@ -104,8 +111,21 @@ fn Model.press(edit self, press: Press) {
     :close_repeat => if @repeat_start is some(start) and start < before.column {
       copies = max(count, 2) - 1
       if copies * (before.column - start) > 9999 { return }
-      @place(cells[start..before.column].repeat(copies))
+      @place(cells[start..before.column].map(cell => cell.stitch).repeat(copies))
       @repeat_start = none
+    }
+    :box => if @repeat_start is none {
+      for edit cell in @now.rows[before.row] { cell.is_boxed = false }
+    } else if @repeat_start is some(start) and start < before.column {
+      for at, edit cell in @now.rows[before.row] { cell.is_boxed = start <= at < before.column }
+      @repeat_start = none
+    }
+    :box_all => {
+      columns = List.filled_by(cells.size, at => at).filter(at => cells[at].is_boxed)
+      if before.rows.any(row => columns.any(at => at >= row.size)) { return }
+      for edit row in @now.rows {
+        for at, edit cell in row { cell.is_boxed = columns.has(at) }
+      }
     }
     :escape => @repeat_start = none
     :up => @now.move(times, 0)
@@ -124,9 +144,10 @@ fn Model.press(edit self, press: Press) {
     }
     :clear => for _ in cells { @erase() }
     :enter => {
-      var plain = List<Stitch>()
-      for stitch in cells {
-        if stitch == :no_stitch { plain.push(stitch) } else { plain.grow_by(stitch.leaves, :knit) }
+      var plain = List<Cell>()
+      for cell in cells {
+        if cell.stitch == :no_stitch { plain.push(cell) }
+        plain.grow_by(cell.stitch.leaves, Cell { ..cell, stitch: :knit })
       }
 
       @now.rows.insert(before.row + 1, plain)
@@ -166,7 +187,9 @@ fn Model.press(edit self, press: Press) {
 
 fn version_of(chart: Chart, row: Int, column: Int) -> Version {
   Version {
-    rows: chart.rows.map(each_row => each_row.stitches),
+    rows: chart.rows.map(each_row => List.filled_by(each_row.stitches.size, at => {
+      Cell { stitch: each_row.stitches[at], is_boxed: each_row.is_boxed(at) }
+    })),
     knitting: chart.knitting,
     row,
     column,
@@ -219,4 +242,16 @@ test "an open repeat keeps its stitches, whatever is edited before it or inside 
   if each(false, true) { presses.push(:two) }
   presses.extend([each(:knit, :delete, :backspace, :clear), :increase, :end, :close_repeat])
   follow(chart_of(["ptvo/"]), presses)
+}
+
+test "a box keeps its stitches, whatever is pressed before it, at its edges or inside it" {
+  var presses: List<Press> = [each(:escape, :insert)]
+  presses.grow_by(each(0..7), :left)
+  presses.extend([
+    :two,
+    each(:knit, :delete, :backspace, :clear, :enter, :box, :box_all),
+    :undo,
+    :redo,
+  ])
+  follow(chart_of(["pt(wx/)v", "k(k)kkk"]), presses)
 }

@@ -165,7 +165,7 @@ test "? lists every stitch, and takes no stitches while it's open" {
 }
 
 test "no keys can crash the editor, or hide a flag in the cursor's row" (choices: List<u8>) {
-  pool = "ko/awx\r\r2()cdDifnurysSeO?q\t\x7f\x1b".char_list().map(char => "{char}")
+  pool = "ko/awx\r\r2()bBcdDifnurysSeO?q\t\x7f\x1b".char_list().map(char => "{char}")
     + [up, down, left, right, home, delete]
   var state = Workspace.new(), session = ui.Session.new((70, 14))
   for choice in choices.first_items(40) {
