@@ -1,7 +1,7 @@
 // A chart, and whether its counts add up.
 import ./actions { Action, Side, action_for, work }
 import ./rows { Row }
-import ./stitches { loops_left, loops_used }
+import ./stitches { Stitch, loops_left, loops_used }
 
 pub table Knitting     | title: Str {
   flat                 | "flat, RS first"
@@ -13,8 +13,10 @@ pub table Knitting     | title: Str {
 pub data Chart { knitting: Knitting, rows: List<Frozen<Row>> }
   where rows.size > 0, "a chart needs at least one row"
 
-// A row that doesn't use exactly the loops that the row below leaves.
-pub data Mismatch { needed: Int, provided: Int }
+pub type Scope = row | repeat
+
+// A row or its repeat that doesn't use exactly the loops that the one below leaves.
+pub data Mismatch { of: Scope = :row, needed: Int, provided: Int }
 
 pub fn Chart.new() -> Chart {
   Chart { knitting: :flat, rows: [Frozen.of(Row { stitches: [] })] }
@@ -39,11 +41,29 @@ pub spec fn left_by(chart: Chart, row: Int) -> Int {
   chart.rows[row].stitches.sum(stitch => Int(stitch.leaves))
 }
 
-// Whether the knitter would run out of loops in this row, or have some left over.
+// The same for a row's box. No box counts as 0, and so does one that uses no loops.
+pub spec fn used_by_box(chart: Chart, row: Int) -> Int {
+  require 0 <= row < chart.rows.size
+
+  box = chart.rows[row].box else return 0
+  chart.rows[row].stitches[box.start..box.end].sum(stitch => Int(stitch.uses))
+}
+
+pub spec fn left_by_box(chart: Chart, row: Int) -> Int {
+  require 0 <= row < chart.rows.size
+
+  box = chart.rows[row].box else return 0
+  if used_by_box(chart, row) == 0 { return 0 }
+  chart.rows[row].stitches[box.start..box.end].sum(stitch => Int(stitch.leaves))
+}
+
+// Whether the knitter would run out of loops in this row, or have some left over, at some width.
 pub spec fn needs_flag(chart: Chart, row: Int) -> Bool {
   require 0 <= row < chart.rows.size
 
-  row > 0 and used_by(chart, row) != left_by(chart, row - 1)
+  row > 0
+    and (used_by(chart, row) != left_by(chart, row - 1)
+      or used_by_box(chart, row) != left_by_box(chart, row - 1))
 }
 
 // Returns the side that faces the knitter in this row.
@@ -82,28 +102,30 @@ pub fn Chart.actions(self, row: Size) -> List<Action> {
 // The cast-on is whatever the first row needs.
 pub fn Chart.cast_on(self) -> Int { loops_used(@rows[0].stitches) }
 
-// Returns how many loops are on the needle when this row begins.
-pub fn Chart.loops_below(self, row: Size) -> Int {
-  require row < @rows.size
-
-  if row == 0 { @cast_on() } else { loops_left(@rows[row - 1].stitches) }
-}
-
 pub fn Chart.mismatch(self, row: Size) -> Mismatch? {
   require row < @rows.size
-  claim if row == 0 { result is none }
-  claim if row > 0 {
-    needed = @rows[row].stitches.sum(stitch => Int(stitch.uses))
-    provided = @rows[row - 1].stitches.sum(stitch => Int(stitch.leaves))
-    match result {
-      none => needed == provided
-      some(flag) => needed != provided and flag.needed == needed and flag.provided == provided
+  claim (result is not none) == needs_flag(self, row)
+  claim if result is some(flag) {
+    if used_by(self, row) != left_by(self, row - 1) {
+      flag.of == :row
+        and flag.needed == used_by(self, row)
+        and flag.provided == left_by(self, row - 1)
+    } else {
+      flag.of == :repeat
+        and flag.needed == used_by_box(self, row)
+        and flag.provided == left_by_box(self, row - 1)
     }
   }
 
-  needed = loops_used(@rows[row].stitches)
-  provided = @loops_below(row)
-  if needed == provided { none } else { Mismatch { needed, provided } }
+  if row == 0 { return none }
+  compare(:row, @rows[row].stitches, @rows[row - 1].stitches)
+    else compare(:repeat, @rows[row].repeated(), @rows[row - 1].repeated())
+}
+
+fn compare(of: Scope, above: [Stitch], below: [Stitch]) -> Mismatch? {
+  needed = loops_used(above)
+  provided = loops_left(below)
+  if needed == provided { none } else { Mismatch { of, needed, provided } }
 }
 
 // Returns the rows that have a mismatch, from the bottom up.
@@ -120,6 +142,11 @@ pub fn Chart.flagged_rows(self) -> List<Size> {
   flagged
 }
 
-pub fn Mismatch.explanation(self) -> Text {
-  "needs {@needed.with_noun("loop", "loops")}, but the row below leaves {@provided.with_commas()}"
+// `row` is what to call the row, as in "Row 2".
+pub fn Mismatch.explanation(self, row: Str) -> Text {
+  needs = "needs {@needed.with_noun("loop", "loops")}"
+  match @of {
+    :row => "{row} {needs}, but the row below leaves {@provided.with_commas()}."
+    :repeat => "{row}'s repeat {needs}, but the repeat below leaves {@provided.with_commas()}."
+  }
 }

@@ -1,6 +1,6 @@
 // Writes a chart out in words.
 import ./actions { Action }
-import ./charts { Chart, is_wrong_side, left_by, needs_flag, used_by }
+import ./charts { Chart, is_wrong_side, left_by, left_by_box, needs_flag, used_by, used_by_box }
 import ./folding { Phrase, fold }
 import ./repeats { is_counted }
 import ./rows { Span }
@@ -19,11 +19,19 @@ pub fn line(chart: Chart, row: Size) -> Line {
   claim if needs_flag(chart, row) {
     result.warning is some(warning)
       and warning
-        == "!! This row needs "
-          + counted(used_by(chart, row), "loop", "loops")
-          + ", but the row below leaves "
-          + decimal_with_commas(left_by(chart, row - 1))
-          + "."
+        == if used_by(chart, row) != left_by(chart, row - 1) {
+          "!! This row needs "
+            + counted(used_by(chart, row), "loop", "loops")
+            + ", but the row below leaves "
+            + decimal_with_commas(left_by(chart, row - 1))
+            + "."
+        } else {
+          "!! This row's repeat needs "
+            + counted(used_by_box(chart, row), "loop", "loops")
+            + ", but the repeat below leaves "
+            + decimal_with_commas(left_by_box(chart, row - 1))
+            + "."
+        }
   }
 
   // The heading names the side that the row is written for.
@@ -44,7 +52,7 @@ pub fn line(chart: Chart, row: Size) -> Line {
     heading: if chart.knitting == :round { "Rnd {row + 1}:" } else { "Row {row + 1} ({side}):" },
     phrases: fold(chart.actions(row)),
     count: "({loops_left(chart.rows[row].stitches).with_noun("st", "sts")})",
-    warning: chart.mismatch(row).map(mismatch => "!! This row {mismatch.explanation()}."),
+    warning: chart.mismatch(row).map(mismatch => "!! " + mismatch.explanation("This row")),
   }
 }
 

@@ -3,7 +3,7 @@ import io
 import system { FakeDisk }
 import extra/term_ui as ui
 import ./charts { Chart, Knitting }
-import ./samples { chart_of, random_chart }
+import ./samples { chart_of, random_boxed_chart, random_chart }
 import ./storage
 import ./view
 import ./workspace { Workspace }
@@ -211,7 +211,10 @@ fn follow(chart: Chart, presses: [Press]) {
 }
 
 test "the editing keys do what a plain model does" (seed: u64, presses: List<Press>) {
-  follow(random_chart(seed, 14, 14), presses.first_items(40))
+  follow(
+    each(random_chart(seed, 14, 14), random_boxed_chart(seed, 14, 14)),
+    presses.first_items(40),
+  )
 }
 
 test "every key does the same after a count, or in a repeat, and is undone and redone" {

@@ -1,5 +1,5 @@
 // One row of a chart, and the box around its pattern repeat.
-import ./stitches { Stitch }
+import ./stitches { Stitch, loops_used }
 
 // Cells of a row, or loops on a needle, from `start` up to but not including `end`.
 pub data Span { start: Int, end: Int }
@@ -16,6 +16,18 @@ pub fn fits(box: Span?, cells: Size) -> Bool {
 }
 
 pub fn Row.is_boxed(self, column: Int) -> Bool { @box is some(box) and box.has(column) }
+
+// Returns the box, if it counts as one for flags and words. One that uses no loops doesn't, since
+// no cast-on could say how often it's worked.
+pub fn Row.repeat(self) -> Span? {
+  box = try @box
+  if loops_used(@stitches[box.start..box.end]) > 0 { box } else { none }
+}
+
+pub fn Row.repeated(self) -> [Stitch] {
+  box = @repeat() else return []
+  @stitches[box.start..box.end]
+}
 
 // Replaces the cells from `start` to `end`. As many as there are new stitches are overwritten, and
 // the rest are inserted or erased after those.

@@ -139,7 +139,7 @@ fn status_line(state: App) {
   if not state.notice.is_empty() {
     ui.text(state.notice, style: Style { bold: true })
   } else if draft.chart.mismatch(draft.row) is some(mismatch) {
-    ui.label("! Row {draft.row + 1} {mismatch.explanation()}.", style: flag_style)
+    ui.label("! " + mismatch.explanation("Row {draft.row + 1}"), style: flag_style)
   } else {
     ui.label(cursor_text(draft))
   }

@@ -6,7 +6,7 @@ import ./charts { Chart, Knitting }
 import ./folding { Phrase }
 import ./instructions
 import ./needles { knitted }
-import ./samples { chart_of, random_chart }
+import ./samples { chart_of, random_boxed_chart, random_chart }
 import ./screens { chart_lines, instruction_lines, text_of }
 import ./stitches { Stitch }
 
@@ -59,6 +59,24 @@ test "a flag that has scrolled away is still counted, and n finds it" {
   expect screen_after(typed).contains("! 1 row flagged")
     and not screen_after(typed).contains("!  2")
   expect screen_after(typed + "n").contains("!  2→")
+}
+
+test "a row whose repeat doesn't add up is flagged, counted and found" {
+  typed = "k(4kbk\rkokkk/"
+  expect screen_after(typed).contains("!  2→    6      6")
+    and screen_after(typed).contains("! 1 row flagged")
+  expect screen_after(typed + down + "n")
+    .contains("! Row 2's repeat needs 3 loops, but the repeat below leaves 4.")
+}
+
+test "B mends a row that was boxed alone" {
+  typed = "6k\r\r{left}(4{left}b"
+  expect screen_after(typed).contains("! 1 row flagged")
+  expect screen_after(typed)
+    .contains("! Row 3's repeat needs 4 loops, but the repeat below leaves 0.")
+  expect screen_after(typed + "B").contains("all rows add up")
+  expect screen_after(typed + "Bu") == screen_after(typed)
+  expect screen_after("3k\r6k\r{left}(4{left}bB").contains("Row 1 is too short")
 }
 
 test "the cursor lights up what its stitch grew from" {
@@ -174,7 +192,7 @@ test "no keys can crash the editor, or hide a flag in the cursor's row" (choices
       session.render((edit provider) => with ui.View = edit provider { show(edit state) }).text()
     now = state.app.history.now
     if state.dialog is none and state.app.notice.is_empty() {
-      expect screen.contains("! Row {now.row + 1} needs")
+      expect ["", "'s repeat"].any(part => screen.contains("! Row {now.row + 1}{part} needs"))
         == (now.chart.mismatch(now.row) is not none)
     }
   }
@@ -189,18 +207,31 @@ fn frame_of(draft: Draft, size: (Int, Int)) -> Frame {
 // Returns a chart with the cursor anywhere in it, and the size of a terminal.
 fn random_scene(seed: u64, most_rows: Int, most_loops: Int) -> (Draft, (Int, Int)) {
   var rng = random.new(seed +% 1)
-  chart = random_chart(seed, most_rows, most_loops)
+  chart =
+    each(random_chart(seed, most_rows, most_loops), random_boxed_chart(seed, most_rows, most_loops))
   row = rng.below(chart.rows.size)
   column = rng.below(chart.rows[row].stitches.size + 1)
   (Draft { chart, row, column }, (50 + rng.below(50), 8 + rng.below(16)))
 }
 
+// Returns the loops that a row's box uses and leaves, as a flag counts them.
+fn box_counts(chart: Chart, row: Int) -> (Int, Int) {
+  box = chart.rows[row].box else return (0, 0)
+  cells = chart.rows[row].stitches[box.start..box.end]
+  used = cells.sum(stitch => Int(stitch.uses))
+  (used, if used == 0 { 0 } else { cells.sum(stitch => Int(stitch.leaves)) })
+}
+
 // Returns the counts of a row that doesn't add up: what it needs, and what the row below leaves.
-fn shortfall(chart: Chart, row: Int) -> (Int, Int)? {
+// They come after the words that say if they're its repeat's.
+fn shortfall(chart: Chart, row: Int) -> (Text, Int, Int)? {
   if row == 0 { return none }
   needed = chart.rows[row].stitches.sum(stitch => Int(stitch.uses))
   provided = chart.rows[row - 1].stitches.sum(stitch => Int(stitch.leaves))
-  if needed == provided { none } else { (needed, provided) }
+  if needed != provided { return ("", needed, provided) }
+  (box_needs, _) = box_counts(chart, row)
+  (_, box_provides) = box_counts(chart, row - 1)
+  if box_needs == box_provides { none } else { ("'s repeat", box_needs, box_provides) }
 }
 
 fn is_worked_from_left(chart: Chart, row: Int) -> Bool {
@@ -353,8 +384,8 @@ test "the title bar counts every flag, and the status line explains the cursor's
   })
 
   status = lines[size.1 - 3]
-  if shortfall(draft.chart, draft.row) is some((needed, provided)) {
-    expect status.starts_with("! Row {draft.row + 1} needs {needed} ")
+  if shortfall(draft.chart, draft.row) is some((part, needed, provided)) {
+    expect status.starts_with("! Row {draft.row + 1}{part} needs {needed} ")
       and status.ends_with(" leaves {provided}.")
   } else {
     expect status.starts_with("Row {draft.row + 1}, column {draft.column + 1}")
