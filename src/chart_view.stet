@@ -14,6 +14,7 @@ const cell_width = 2
 pub const cursor_style = Style { color: :cyan, reverse: true, bold: true }
 const lineage_style = Style { color: :yellow, reverse: true }
 const marked_style = Style { color: :cyan, underline: true }
+const edge_style = Style { bold: true }
 pub const flag_style = Style { color: :red, bold: true }
 pub const muted = Style { dim: true }
 
@@ -101,6 +102,19 @@ spec fn shows_stitches(view: Viewport, draft: Draft, row: Int) -> Bool {
   }
 }
 
+// Whether each edge of a row's box that's beside a column in view has been drawn.
+spec fn shows_box(view: Viewport, chart: Chart, row: Int) -> Bool {
+  0 <= row < chart.rows.size
+    and if chart.rows[row].box is some(box) {
+      (if view.columns.has(box.start) { was_put(view.x(box.start) + 1, view.y(row), "]") })
+        and if view.columns.has(box.end - 1) { was_put(view.x(box.end - 1) - 1, view.y(row), "[") }
+    }
+}
+
+spec fn was_put(x: Int, y: Int, text: Str) -> Bool {
+  any Frame.put(_, at_x, at_y, drawn, _) returned _ { (at_x, at_y) == (x, y) and drawn == text }
+}
+
 // `marked` is the cells of the cursor's row that are about to be repeated.
 pub fn draw(edit frame: Frame, draft: Draft, marked: Span) {
   proved require frame.columns >= least_width(draft.chart)
@@ -117,6 +131,7 @@ pub fn draw(edit frame: Frame, draft: Draft, marked: Span) {
   }
 
   claim every row in view.rows.start..view.rows.end { shows_stitches(view, draft, row) }
+  claim every row in view.rows.start..view.rows.end { shows_box(view, draft.chart, row) }
 
   // Nothing loses its beginning at the left edge, where a number would read as another.
   claim before Frame.put(_, x, _, _, _) { x >= 0 }
@@ -150,8 +165,14 @@ pub fn draw(edit frame: Frame, draft: Draft, marked: Span) {
   draw_headings(edit frame, shown)
   for row in shown.rows.start..shown.rows.end {
     invariant every done in shown.rows.start..row { shows_stitches(shown, draft, done) }
+    invariant every done in shown.rows.start..row { shows_box(shown, draft.chart, done) }
 
     draw_cells(edit frame, shown, draft, row, origins.get(row), marked)
+    draw_box(edit frame, shown, draft.chart, row)
+    if draft.chart.rows[row].stitches.size > shown.columns.end {
+      frame.put(0, shown.y(row), "‹", muted)
+    }
+
     frame.put(
       shown.right_edge,
       shown.y(row),
@@ -206,8 +227,17 @@ fn draw_cells(
       frame.put(x, y, "{stitch.symbol} ", if is_lit { lineage_style } else { stitch_style(stitch) })
     }
   }
+}
 
-  if cells.size > shown.columns.end { frame.put(0, y, "‹", muted) }
+// The edges go in the gaps between symbols, so that no stitch moves.
+fn draw_box(edit frame: Frame, shown: Viewport, chart: Chart, row: Size) {
+  require row < chart.rows.size
+  claim shows_box(shown, chart, row)
+
+  box = chart.rows[row].box else return
+  y = shown.y(row)
+  if shown.columns.has(box.start) { frame.put(shown.x(box.start) + 1, y, "]", edge_style) }
+  if shown.columns.has(box.end - 1) { frame.put(shown.x(box.end - 1) - 1, y, "[", edge_style) }
 }
 
 // Returns which of `total` rows or columns to show. The cursor stays in the middle if they don't

@@ -29,6 +29,8 @@ const commands = [
   ("arrows", "move; Home End PgUp PgDn"),
   ("12k", "12 knits; counts also move"),
   ("(o/6)", "yarn over, k2tog, 6 times"),
+  ("(o/b", "box them; b alone unboxes"),
+  ("B", "box all rows as this one"),
   ("Esc", "drop a count or a repeat"),
   ("i", "insert or overwrite"),
   ("Del Bksp", "erase a stitch"),
@@ -68,6 +70,10 @@ pub fn all_keys() {
   })
 
   ui.text(" Symbols show the right side. The arrow by a row is the way it's worked.", style: muted)
+  ui.text(
+    " A [box] is the pattern repeat: \"rep from *\", as often as the width needs.",
+    style: muted,
+  )
 }
 
 fn stitch_runs(stitch: Stitch, title: Str) -> List<Run> {

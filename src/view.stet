@@ -9,6 +9,7 @@ import ./drafts { Draft }
 import ./help
 import ./instructions_view
 import ./keys
+import ./stitches { loops_left, loops_used }
 import ./storage
 import ./workspace { Workspace }
 
@@ -139,10 +140,26 @@ fn status_line(state: App) {
   if not state.notice.is_empty() {
     ui.text(state.notice, style: Style { bold: true })
   } else if draft.chart.mismatch(draft.row) is some(mismatch) {
-    ui.label("! " + mismatch.explanation("Row {draft.row + 1}"), style: flag_style)
+    status_label(draft, "! " + mismatch.explanation("Row {draft.row + 1}"), flag_style)
   } else {
-    ui.label(cursor_text(draft))
+    status_label(draft, cursor_text(draft), Style {})
   }
+}
+
+// In a box, its counts come after the text. They're shortened if the line is full, since a second
+// line would move the chart.
+fn status_label(draft: Draft, text: Str, style: Style) {
+  box = draft.box() else return ui.label(text, style: style)
+  if not box.has(draft.column) { return ui.label(text, style: style) }
+  used = loops_used(draft.stitches()[box.start..box.end])
+  left = loops_left(draft.stitches()[box.start..box.end])
+  ui.with_size(height: :fixed(1), (columns, _) => {
+    in_full = "{text}  Box uses {used}, leaves {left}"
+    ui.label(
+      if in_full.char_count() <= columns { in_full } else { "{text}  Box {used}→{left}" },
+      style: style,
+    )
+  })
 }
 
 fn cursor_text(draft: Draft) -> Text {

@@ -92,6 +92,25 @@ test "the status line says what the hands do at the cursor" {
   expect screen_after("w" + home).contains("three from one (kyok), uses 1, leaves 3")
 }
 
+test "a box's edges are drawn between the stitches, which stay where they are" {
+  expect screen_after("k(o/bk").contains(" ·[/ ○]·    1←")
+  expect screen_after("(kkb").contains(" [· ·]   1←")
+  expect screen_after("k(obk").contains(" ·[○]·    1←")
+  expect screen_after("k(o/bkb").contains(" · / ○ ·    1←")
+}
+
+test "in a box, the status line also gives the loops that it uses and leaves" {
+  expect screen_after("k(wobk{right}2{right}")
+    .contains("(kyok), uses 1, leaves 3  Box uses 1, leaves 4")
+  expect screen_after("(ob{home}").contains("Box uses 0, leaves 1")
+  expect not screen_after("k(wobk" + each(right, home)).contains("Box")
+}
+
+test "a full status line still has both the box's counts and the row's flag" {
+  expect screen_after("k(4kbk\rkokkk/2{right}").contains("the repeat below leaves 4.  Box 3→4")
+  expect screen_after("(oaob2{right}").contains("(cdd), uses 3, leaves 1  Box 3→3")
+}
+
 test "the editing keys" {
   expect screen_after("kpo{home}it").contains("○ – · Ω    1←")
   expect screen_after("kpo{home}{left}{delete}").contains("  ○ ·    1←")
@@ -182,6 +201,13 @@ test "? lists every stitch, and takes no stitches while it's open" {
   expect screen.contains("go back") and not screen.contains("untitled.lace*")
 }
 
+test "? explains boxes" {
+  screen = screen_after("?")
+  expect ["b alone unboxes", "box all rows as this one", "as often as the width needs."].all(
+    words => screen.contains(words)
+  )
+}
+
 test "no keys can crash the editor, or hide a flag in the cursor's row" (choices: List<u8>) {
   pool = "ko/awx\r\r2()bBcdDifnurysSeO?q\t\x7f\x1b".char_list().map(char => "{char}")
     + [up, down, left, right, home, delete]
@@ -269,6 +295,22 @@ fn expect_chart_shown(draft: Draft, size: (Int, Int)) {
       expect glyph.is_lit() == origins.has((row, column))
       expect glyph.is_cursor() == ((row, column) == key_of(draft))
       last_column = column
+    }
+
+    // Between the stitches there's nothing but the edges of the box.
+    for column in draft.column + (cursor_x + 2 - line.cells.size) / 2..=last_column + 1 {
+      x = cursor_x - 2 * (column - draft.column) + 1
+      if x == 0 and stitches.size > column { continue }
+      is_in = chart.rows[row].is_boxed(column)
+      was_in = chart.rows[row].is_boxed(column - 1)
+      expect line.cells[x].char
+        == if is_in and not was_in and column <= last_column {
+          ']'
+        } else if was_in and not is_in and x < line.cells.size - 1 {
+          '['
+        } else {
+          ' '
+        }
     }
 
     expect (line.cells[0].char == '‹') == (stitches.size > last_column + 1)
@@ -383,7 +425,14 @@ test "the title bar counts every flag, and the status line explains the cursor's
     else => "  ! {flags} rows flagged"
   })
 
-  status = lines[size.1 - 3]
+  (status, box) = lines[size.1 - 3].cut_text("  Box ")
+  expect (box is not none) == draft.chart.rows[draft.row].is_boxed(draft.column)
+  if box is some(counts) and draft.box() is some(span) {
+    used = draft.stitches()[span.start..span.end].sum(stitch => Int(stitch.uses))
+    left_above = draft.stitches()[span.start..span.end].sum(stitch => Int(stitch.leaves))
+    expect counts == "uses {used}, leaves {left_above}" or counts == "{used}→{left_above}"
+  }
+
   if shortfall(draft.chart, draft.row) is some((part, needed, provided)) {
     expect status.starts_with("! Row {draft.row + 1}{part} needs {needed} ")
       and status.ends_with(" leaves {provided}.")
