@@ -1,6 +1,7 @@
 // A chart, and whether its counts add up.
 import ./actions { Action, Side, action_for, work }
 import ./rows { Row }
+import ./sections { Sections }
 import ./stitches { Stitch, loops_left, loops_used }
 
 pub table Knitting     | title: Str {
@@ -97,6 +98,22 @@ pub fn Chart.actions(self, row: Size) -> List<Action> {
     }
 
   work(@rows[row].stitches, @side(row))
+}
+
+// Returns the same, split at the row's repeat.
+pub fn Chart.sections(self, row: Size) -> Sections {
+  require row < @rows.size
+
+  box = @rows[row].repeat() else return Sections { before: @actions(row) }
+  cells = @rows[row].stitches
+  side = @side(row)
+  right = work(cells[..box.start], side)
+  inside = work(cells[box.start..box.end], side)
+  left = work(cells[box.end..], side)
+  match side {
+    :right => Sections { before: right, inside, after: left }
+    :wrong => Sections { before: left, inside, after: right }
+  }
 }
 
 // The cast-on is whatever the first row needs.
