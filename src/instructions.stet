@@ -1,16 +1,21 @@
 // Writes a chart out in words.
 import ./actions { Action }
 import ./charts { Chart, is_wrong_side, left_by, left_by_box, needs_flag, used_by, used_by_box }
-import ./folding { Phrase, fold }
+import ./folding { Phrase }
 import ./repeats { is_counted }
-import ./rows { Span }
+import ./rows { Row, Span }
+import ./sections { Repeat }
 import ./stitches { loops_left }
 
-// One row's instructions.
-pub data Line { heading: Text, phrases: List<Phrase>, count: Text, warning: Text? }
+// One row's instructions. If it has a repeat, `phrases` are those that come before that.
+pub data Line { heading: Text, phrases: List<Phrase>, repeat: Repeat?, count: Text, warning: Text? }
 
 spec fn counted(number: Int, one: Str, many: Str) -> [u8] {
   decimal_with_commas(number) + " " + if number == 1 { one } else { many }
+}
+
+spec fn added(sign: Str, number: Int) -> [u8] {
+  if number == 0 { [] } else { sign + decimal_with_commas(number) }
 }
 
 pub fn line(chart: Chart, row: Size) -> Line {
@@ -42,18 +47,36 @@ pub fn line(chart: Chart, row: Size) -> Line {
       "Row " + signed_decimal(row + 1) + if is_wrong_side(chart, row) { " (WS):" } else { " (RS):" }
     }
 
-  claim result.count == "(" + counted(left_by(chart, row), "st", "sts") + ")"
+  spec rest = left_by(chart, row) - left_by_box(chart, row)
+  claim result.count
+    == if used_by_box(chart, row) == 0 {
+      "(" + counted(left_by(chart, row), "st", "sts") + ")"
+    } else {
+      "(" + counted(left_by_box(chart, row), "st", "sts") + " per repeat" + added(" + ", rest) + ")"
+    }
 
   // What's written is the row as the hands work it.
-  claim folding.unfolds_to(result.phrases, chart.actions(row))
+  claim if used_by_box(chart, row) == 0 {
+    result.repeat is none and folding.unfolds_to(result.phrases, chart.actions(row))
+  }
 
   side = if chart.side(row) == :right { "RS" } else { "WS" }
+  (phrases, repeat) = chart.sections(row).folded()
   Line {
     heading: if chart.knitting == :round { "Rnd {row + 1}:" } else { "Row {row + 1} ({side}):" },
-    phrases: fold(chart.actions(row)),
-    count: "({loops_left(chart.rows[row].stitches).with_noun("st", "sts")})",
+    phrases,
+    repeat,
+    count: count_text(chart.rows[row]),
     warning: chart.mismatch(row).map(mismatch => "!! " + mismatch.explanation("This row")),
   }
+}
+
+fn count_text(row: Row) -> Text {
+  total = loops_left(row.stitches)
+  if row.repeat() is none { return "({total.with_noun("st", "sts")})" }
+  inside = loops_left(row.repeated())
+  rest = if total == inside { "" } else { " + {(total - inside).with_commas()}" }
+  "({inside.with_noun("st", "sts")} per repeat{rest})"
 }
 
 // A phrase's words name each of its actions in order, and give the number of each repeat.
@@ -96,37 +119,101 @@ spec fn listed(items: [Text]) -> [u8] {
   if items.size == 1 { last.bytes } else { listed(items[..items.size - 1]) + ", " + last }
 }
 
+spec fn spelled(parts: [(Part, Text)]) -> [u8] { parts.flat_map(part => part.1.bytes) }
+
+// A repeat's words say what's worked, how many loops remain when it stops, and what comes then.
+spec fn worded_repeat(repeat: Repeat) -> [u8] {
+  body = match repeat.body {
+    :starred(phrases) => "*" + listed(phrases.map(phrase_text)) + "; rep from *"
+    :run(action, _) => action.abbreviation().bytes
+  }
+
+  goal = match repeat.loops_after {
+    0 => " to end".bytes
+    1 => " to last st".bytes
+    else => " to last " + decimal_with_commas(repeat.loops_after) + " sts"
+  }
+
+  body
+    + goal
+    + if repeat.after.is_empty() { "".bytes } else { ", " + listed(repeat.after.map(phrase_text)) }
+}
+
 pub fn Line.parts(self) -> List<(Part, Text)> {
+  spec first = listed(@phrases.map(phrase_text))
+  spec stitches = match @repeat {
+    some(repeat) =>
+      (if @phrases.is_empty() { "".bytes } else { first + ", " }) + worded_repeat(repeat)
+    none => if @phrases.is_empty() { "no stitches".bytes } else { first }
+  }
+
   // The parts spell the whole row, and only a warning is marked as one.
-  claim result.flat_map(part => part.1.bytes)
-    == @heading
-      + " "
-      + (if @phrases.is_empty() { "no stitches".bytes } else { listed(@phrases.map(phrase_text)) })
-      + ". "
-      + @count
-      + match @warning {
-        some(warning) => " " + warning.bytes
-        none => []
-      }
+  claim spelled(result)
+    == @heading + " " + stitches + ". " + @count + match @warning {
+      some(warning) => " " + warning.bytes
+      none => []
+    }
 
   claim result.any(part => part.0 == :warning) == (@warning is not none)
 
-  var parts: List<(Part, Text)> = [(:heading, @heading)], start = 0
-  for index, phrase in @phrases {
-    invariant parts.flat_map(part => part.1.bytes)
-      == @heading
-        + if index == 0 { "".bytes } else { " " + listed(@phrases[..index].map(phrase_text)) }
+  var parts: List<(Part, Text)> = [(:heading, @heading), (:plain, " ")]
+  parts.append(phrase_parts(@phrases, 0))
+  if @repeat is some(repeat) {
+    if not @phrases.is_empty() { parts.push((:plain, ", ")) }
+    parts.append(repeat_parts(repeat, @phrases.sum(phrase => phrase.action_count())))
+  } else if @phrases.is_empty() {
+    parts.push((:plain, "no stitches"))
+  }
+
+  parts.push((:plain, ". {@count}"))
+  if @warning is some(warning) { parts.push((:warning, " {warning}")) }
+  parts
+}
+
+// `done` is how many of the row's actions come before these.
+fn phrase_parts(phrases: [Phrase], done: Int) -> List<(Part, Text)> {
+  claim spelled(result) == listed(phrases.map(phrase_text))
+  claim not result.any(part => part.0 == :warning)
+
+  var parts = List<(Part, Text)>(), start = done
+  for index, phrase in phrases {
+    invariant spelled(parts) == listed(phrases[..index].map(phrase_text))
 
     end = start + phrase.action_count()
-    parts.push((:plain, if index == 0 { " " } else { ", " }))
+    if index > 0 { parts.push((:plain, ", ")) }
     parts.push((:phrase(Span { start, end }), phrase_text(phrase)))
     start = end
   }
 
-  if @phrases.is_empty() { parts.push((:plain, " no stitches")) }
-  parts.push((:plain, ". {@count}"))
-  if @warning is some(warning) { parts.push((:warning, " {warning}")) }
   parts
+}
+
+fn repeat_parts(repeat: Repeat, done: Int) -> List<(Part, Text)> {
+  claim spelled(result) == worded_repeat(repeat)
+  claim not result.any(part => part.0 == :warning)
+
+  goal = match repeat.loops_after {
+    0 => "to end"
+    1 => "to last st"
+    else => "to last {repeat.loops_after.with_commas()} sts"
+  }
+
+  var parts = List<(Part, Text)>(), end = done
+  match repeat.body {
+    :starred(phrases) => {
+      end += phrases.sum(phrase => phrase.action_count())
+      parts.push((:plain, "*"))
+      parts.append(phrase_parts(phrases, done))
+      parts.push((:plain, "; rep from * {goal}"))
+    }
+    :run(action, length) => {
+      end += length
+      parts.push((:phrase(Span { start: done, end }), "{action.abbreviation()} {goal}"))
+    }
+  }
+
+  if not repeat.after.is_empty() { parts.push((:plain, ", ")) }
+  parts + phrase_parts(repeat.after, end)
 }
 
 pub fn Line.text(self) -> Text {

@@ -201,3 +201,33 @@ test "a pattern with flagged rows says so at the top, and on each of them" {
     Rnd 4: no stitches. (0 sts) !! This row needs 0 loops, but the row below leaves 3.
     """)
 }
+
+fn first_row(keys: Str, knitting: Knitting = :flat) -> Text {
+  line(chart_of([keys], knitting), 0).text()
+}
+
+test "a boxed row repeats from a star, up to the loops that the rest uses" {
+  expect first_row("kk(o\\kk)k")
+    == "Row 1 (RS): k2, *yo, ssk, k2; rep from * to last st, k1. (4 sts per repeat + 3)"
+  expect first_row("kk(o\\kk)k", :flat_from_wrong_side)
+    == "Row 1 (WS): p1, *p2, ssp, yo; rep from * to last 2 sts, p2. (4 sts per repeat + 3)"
+  expect first_row("(o/)ao")
+    == "Row 1 (RS): *yo, k2tog; rep from * to last 3 sts, cdd, yo. (2 sts per repeat + 2)"
+  expect first_row("(o/)o")
+    == "Row 1 (RS): *yo, k2tog; rep from * to end, yo. (2 sts per repeat + 1)"
+  expect first_row("(/)", :round) == "Rnd 1: *k2tog; rep from * to end. (1 st per repeat)"
+  expect first_row("o/(o/o/o/)o/")
+    == "Row 1 (RS): yo, k2tog, *(yo, k2tog) 3 times; rep from * to last 2 sts, yo, k2tog. (6 sts per repeat + 4)"
+}
+
+test "a box that's worked as all knits or all purls needs no star" {
+  expect first_row("ppk(kk)kpp") == "Row 1 (RS): p2, k to last 2 sts, p2. (2 sts per repeat + 6)"
+  expect first_row("kp(p)", :flat_from_wrong_side)
+    == "Row 1 (WS): k to last st, p1. (1 st per repeat + 2)"
+  expect first_row("o(pxp)po") == "Row 1 (RS): yo, p to end, yo. (2 sts per repeat + 3)"
+  expect first_row("t(t)") == "Row 1 (RS): ktbl, *ktbl; rep from * to end. (1 st per repeat + 1)"
+}
+
+test "a box that uses no loops isn't written" {
+  expect document(chart_of(["k(o)k"])) == document(chart_of(["kok"]))
+}

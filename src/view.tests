@@ -384,7 +384,26 @@ fn phrase_at_cursor(draft: Draft) -> Text {
   var order = List.filled_by(cells.size, at => at).filter(at => cells[at] != :no_stitch)
   if is_worked_from_left(draft.chart, draft.row) { order.reverse() }
   var ahead = order.find(draft.column) else return ""
-  for phrase in instructions.line(draft.chart, draft.row).phrases {
+  line = instructions.line(draft.chart, draft.row)
+  var phrases = copy line.phrases
+  if line.repeat is some(repeat) {
+    match repeat.body {
+      :starred(inside) => phrases.extend(inside)
+      :run(_, length) => {
+        start = phrases.sum(stitch_count)
+        if ahead >= start + length {
+          ahead -= length
+        } else if ahead >= start {
+          return line.text().split_in(ascii_set(":,.")).first_where(words => words.contains(" to "))
+            else panic("no run")
+        }
+      }
+    }
+
+    phrases.extend(repeat.after)
+  }
+
+  for phrase in phrases {
     ahead -= stitch_count(phrase)
     if ahead < 0 { return instructions.phrase_text(phrase) }
   }
