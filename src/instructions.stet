@@ -5,7 +5,7 @@ import ./folding { Phrase }
 import ./repeats { is_counted }
 import ./rows { Row, Span }
 import ./sections { Repeat }
-import ./stitches { loops_left }
+import ./stitches { loops_left, loops_used }
 
 // One row's instructions. If it has a repeat, `phrases` are those that come before that.
 pub data Line { heading: Text, phrases: List<Phrase>, repeat: Repeat?, count: Text, warning: Text? }
@@ -75,8 +75,11 @@ fn count_text(row: Row) -> Text {
   total = loops_left(row.stitches)
   if row.repeat() is none { return "({total.with_noun("st", "sts")})" }
   inside = loops_left(row.repeated())
-  rest = if total == inside { "" } else { " + {(total - inside).with_commas()}" }
-  "({inside.with_noun("st", "sts")} per repeat{rest})"
+  "({inside.with_noun("st", "sts")} per repeat{addition("+", total - inside)})"
+}
+
+fn addition(sign: Str, number: Int) -> Text {
+  if number == 0 { "" } else { " {sign} {number.with_commas()}" }
 }
 
 // A phrase's words name each of its actions in order, and give the number of each repeat.
@@ -225,17 +228,31 @@ pub fn Line.text(self) -> Text {
 }
 
 pub fn cast_on(chart: Chart) -> Text {
+  spec rest = used_by(chart, 0) - used_by_box(chart, 0)
+  spec number = if used_by_box(chart, 0) == 0 {
+    counted(used_by(chart, 0), "stitch", "stitches")
+  } else {
+    "a multiple of " + counted(used_by_box(chart, 0), "stitch", "stitches") + added(" plus ", rest)
+  }
+
   // A knitter who casts on this many has just the loops that her hands take in row 1.
   claim result
     == "Cast on "
-      + counted(used_by(chart, 0), "stitch", "stitches")
+      + number
       + if chart.knitting == :round {
         ", and join to work in the round."
       } else {
         ", and work flat."
       }
 
-  stitches = chart.cast_on().with_noun("stitch", "stitches")
+  total = chart.cast_on()
+  inside = loops_used(chart.rows[0].repeated())
+  stitches = if inside == 0 {
+    total.with_noun("stitch", "stitches")
+  } else {
+    "a multiple of {inside.with_noun("stitch", "stitches")}{addition("plus", total - inside)}"
+  }
+
   if chart.knitting == :round {
     "Cast on {stitches}, and join to work in the round."
   } else {
@@ -280,6 +297,13 @@ fn glossary(chart: Chart) -> Text {
   for row in 0..chart.rows.size { used.extend(chart.actions(row)) }
 
   var text = "Work what's in brackets as many times in all as it says.\n"
+  if chart.rows.any(row => row.repeat() is not none) {
+    text.add(
+      "A star (*) begins the repeat. Work from there to the semicolon, again and again, as far as the row says.\n"
+    )
+    text.add("The repeat is worked at least once, so cast on for one or more.\n")
+  }
+
   text.add("The count after each row is what's on the needle when it's done.\n")
   for action in Action.all.filter(action => used.has(action)) {
     text.add("{action.abbreviation()}: {action.meaning}\n")

@@ -1,6 +1,6 @@
 import ./charts { Knitting }
 import ./rows { Row }
-import ./samples { chart_of, random_chart, typed }
+import ./samples { chart_of, random_boxed_chart, random_chart, typed }
 import ./stitches { Stitch }
 
 fn written(keys: Str) -> Text {
@@ -230,4 +230,105 @@ test "a box that's worked as all knits or all purls needs no star" {
 
 test "a box that uses no loops isn't written" {
   expect document(chart_of(["k(o)k"])) == document(chart_of(["kok"]))
+}
+
+test "the cast-on is a multiple of what the first box uses, plus what the rest uses" {
+  expect cast_on(chart_of(["(o/)ao"])) == "Cast on a multiple of 2 stitches plus 3, and work flat."
+  expect cast_on(chart_of(["(o/)o"])) == "Cast on a multiple of 2 stitches, and work flat."
+  expect cast_on(chart_of(["(w)"], :round))
+    == "Cast on a multiple of 1 stitch, and join to work in the round."
+  expect cast_on(chart_of(["kk", "(kk)"])) == "Cast on 2 stitches, and work flat."
+}
+
+test "an export with a box explains the star, and that the repeat is worked at least once" {
+  pattern = document(chart_of(["kk", "(o/)"]))
+  expect pattern.contains("A star (*) begins the repeat.") and pattern.contains("at least once")
+}
+
+fn loops_taken(words: [Text]) -> Int { words.sum(word => meaning_of(word).2) }
+
+// Follows a boxed row's words with this many loops on the needle, and returns each abbreviation
+// that's worked. It returns none if the knitter would miss the place where the repeat stops.
+fn follow_repeat(text: Str, loops: Int) -> List<Text>? {
+  (start, some(rest)) = text.cut_text(" to ") else panic("no repeat in {text}")
+  (goal, after) = rest.cut_text(", ")
+  stop = match goal {
+    "end" => 0
+    "last st" => 1
+    else => between(goal, "last ", " sts").to_int() else panic("no goal in {text}")
+  }
+
+  (before, body) = if start.has('*') {
+    (start.cut('*').0, between(start, "*", "; rep from *"))
+  } else {
+    (start[..start.size - 1], start[start.size - 1..] + "1")
+  }
+
+  var words = if before.is_empty() { List<Text>() } else { read_back(before.trim_suffix(", ")) }
+  expect loops_taken(read_back(body)) > 0
+  loop {
+    words.append(read_back(body))
+    if loops - loops_taken(words) <= stop { break }
+  }
+
+  if loops - loops_taken(words) != stop { return none }
+  if after is some(phrases) { words.append(read_back(phrases)) }
+  words
+}
+
+// Works out a cast-on or a count for this many repeats, as from "4 sts per repeat + 3".
+fn loops_for(times: Int, text: Str) -> Int {
+  numbers = text.words().filter_map(word => word.to_int())
+  is_multiple = text.contains("multiple") or text.contains("per repeat")
+  numbers[0] * (if is_multiple { times } else { 1 }) + numbers[1..].sum()
+}
+
+// Returns how many rows, from the first on, come out as charted for a knitter who has only the
+// export, and casts on for this many repeats.
+fn rows_knitted(chart: Chart, times: Int) -> Int {
+  pattern = document(chart)
+  var needle = loops_for(times, between(pattern, "Cast on ", ","))
+  rows = pattern.lines().filter(text => text.starts_with("Row ") or text.starts_with("Rnd "))
+  for row, text in rows {
+    phrases = between(text, ": ", ".")
+    words = if phrases.contains(" to ") {
+      follow_repeat(phrases, needle) else return row
+    } else {
+      read_back(phrases)
+    }
+
+    is_wrong = text.contains("(WS)")
+    var made =
+      words.flat_map(word => typed(if is_wrong { meaning_of(word).1 } else { meaning_of(word).0 }))
+    if is_wrong { made.reverse() }
+
+    var wanted = copy chart.rows[row].stitches
+    if chart.rows[row].box is some(box)
+        and wanted[box.start..box.end].any(stitch => stitch.uses > 0) {
+      wanted =
+        wanted[..box.start].list() + wanted[box.start..box.end].repeat(times) + wanted[box.end..]
+    }
+
+    if loops_taken(words) != needle or made != wanted.filter(stitch => stitch != :no_stitch) {
+      return row
+    }
+
+    needle = words.sum(word => meaning_of(word).3)
+    expect loops_for(times, between(text, ". (", ")")) == needle
+  }
+
+  rows.size
+}
+
+test "a knitter makes the boxed chart at any width, up to the first row that's flagged" (
+  seed: u64,
+) {
+  chart = random_boxed_chart(seed, 8, 16)
+  rows =
+    document(chart).lines().filter(text => text.starts_with("Row ") or text.starts_with("Rnd "))
+  first_flagged = rows.find_where(text => text.contains("!!")) else rows.size
+  expect rows_knitted(chart, each(3, 7)) >= first_flagged
+
+  // The flag is never for nothing: that row fails with one repeat, or with two.
+  expect min(rows_knitted(chart, 1), rows_knitted(chart, 2)) == first_flagged
 }
