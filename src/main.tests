@@ -306,3 +306,62 @@ test "it says so if there's no terminal" with scenarios {
     expect outcome.exit_code == 1 and outcome.stderr.contains("can't use the terminal")
   })
 }
+
+const left = "\x1b[D"
+const home = "\x1b[H"
+
+// Types the keys, exports the chart, and returns what's written.
+fn export_after(lace: HostProcess, keys: Str, name: Str) -> Text {
+  press(lace, "{keys}e{clear_line}{name}\r", "Exported {name}")
+  read_file("./{name}") else panic("there's no export")
+}
+
+test "a boxed chart is exported, reopened and turned over" with scenarios {
+  scenarios.run(main, autostart: false, () => {
+    first = start("a.lace")
+    pattern = export_after(first, "kk(o\\kkbk\r", "1.txt")
+    expect pattern.starts_with("""
+      Cast on a multiple of 4 stitches plus 3, and work flat.
+
+      Row 1 (RS): k2, *yo, ssk, k2; rep from * to last st, k1. (4 sts per repeat + 3)
+      Row 2 (WS): p to end. (4 sts per repeat + 3)
+      """)
+    finish(first, "sq")
+
+    second = start("a.lace")
+    expect screen(second).contains("·[· · \\ ○]· ·    1←")
+      and screen(second).contains("·[· · · ·]· ·    2→")
+    expect export_after(second, "", "2.txt") == pattern
+    press(second, "\x1b[Ab", "· · · · · · · !  2→")
+    expect screen(second).contains("a.lace*")
+    press(second, "u", "all rows add up")
+    expect not screen(second).contains("a.lace*")
+
+    expect export_after(second, "f", "3.txt").contains("""
+      Row 1 (WS): p1, *p2, ssp, yo; rep from * to last 2 sts, p2. (4 sts per repeat + 3)
+      Row 2 (RS): k to end. (4 sts per repeat + 3)
+      """)
+  })
+}
+
+test "an export warns of a repeat that fits only the chart's own width" with scenarios {
+  scenarios.run(main, autostart: false, () => {
+    pattern = export_after(start("a.lace"), "k(4kbk\rkokkk/", "a.txt")
+    expect pattern.starts_with("!! The counts don't add up in row 2.")
+    expect pattern.lines().has(
+      "Row 2 (WS): p2tog, *p3, yo; rep from * to last st, p1. (4 sts per repeat + 2) !! This row's repeat needs 3 loops, but the repeat below leaves 4."
+    )
+  })
+}
+
+test "the words follow a box as it's edited, erased and brought back" with scenarios {
+  scenarios.run(main, autostart: false, () => {
+    lace = start("a.lace")
+    boxed = export_after(lace, "k(o/bki{home}{left}p{left}t", "1.txt")
+    expect boxed.lines().has(
+      "Row 1 (RS): k1, p1, *yo, ktbl, k2tog; rep from * to last st, k1. (3 sts per repeat + 3)"
+    )
+    expect export_after(lace, "{left}3\x7f", "2.txt").lines().has("Row 1 (RS): k1, p1, k1. (3 sts)")
+    expect export_after(lace, "u", "3.txt") == boxed
+  })
+}

@@ -1,5 +1,7 @@
 #!/usr/bin/env python3
-"""Opens a very large shawl in the built program, $PROGRAM, edits it, saves it and exports it."""
+"""Opens a very large shawl in the built program, $PROGRAM, edits it, saves it and exports it.
+
+Then it boxes every row, and does the last two again."""
 import fcntl
 import json
 import os
@@ -65,6 +67,8 @@ try:
     press(b"i" + b"p" * 20, b"flagged")
     press(b"u" * 20 + b"\rs", b"Saved")
     press(b"e\r", b"Exported")
+    press(b"(3\x1b[DbBS\x15boxed.lace\r", b"Saved")
+    press(b"e\r", b"Exported")
     os.write(keyboard, b"q")
     try:
         while os.read(keyboard, 1 << 16):
@@ -89,3 +93,15 @@ for index, (row, (side, words, count)) in enumerate(zip(rows, written)):
     else:
         assert (side, unfold(words)) == ("WS", [WRONG_SIDE[stitch] for stitch in row[::-1]]), index
     assert count == f"{len(row):,}"
+
+with open("work/boxed.lace") as file:
+    boxes = [{"start": 0, "end": 3}] * len(rows)
+    assert json.load(file) == {"knitting": "flat", "rows": rows, "boxes": boxes}
+
+with open("work/boxed.txt") as file:
+    written = re.findall(r"^Row .*", file.read(), re.MULTILINE)
+assert len(written) == len(rows)
+for index, (row, words) in enumerate(zip(rows, written)):
+    needed = sum({"yarn_over": 0, "right_decrease": 2}.get(stitch, 1) for stitch in row[:3])
+    assert f"(3 sts per repeat + {len(row) - 3:,})" in words, index
+    assert (f"repeat needs {needed} " in words) == (index > 0 and needed != 3), index
