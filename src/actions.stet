@@ -72,6 +72,11 @@ claim every stitch: Stitch, side: Side {
   }
 }
 
+pub spec fn worked(cells: [Stitch], side: Side) -> [Action] {
+  in_order = if side == :right { cells } else { cells.reversed() }
+  in_order.filter_map(stitch => action_for(stitch, side))
+}
+
 // Returns what the hands do along a row, in order. The wrong side begins at the chart's left edge.
 pub fn work(row: [Stitch], side: Side) -> List<Action> {
   claim if side == :right {
@@ -94,10 +99,10 @@ pub fn work(row: [Stitch], side: Side) -> List<Action> {
   }
 }
 
-proof fn same_loops(row: [Stitch], side: Side) {
-  spec worked = row.filter_map(stitch => action_for(stitch, side))
-  claim worked.sum(action => Int(action.takes)) == row.sum(stitch => Int(stitch.uses))
-  claim worked.sum(action => Int(action.makes)) == row.sum(stitch => Int(stitch.leaves))
+pub proof fn same_loops(row: [Stitch], side: Side) {
+  spec done = row.filter_map(stitch => action_for(stitch, side))
+  claim done.sum(action => Int(action.takes)) == row.sum(stitch => Int(stitch.uses))
+  claim done.sum(action => Int(action.makes)) == row.sum(stitch => Int(stitch.leaves))
 
   if row.size > 0 { same_loops(row[..row.size - 1], side) }
 }

@@ -1,5 +1,5 @@
 // A chart, and whether its counts add up.
-import ./actions { Action, Side, action_for, work }
+import ./actions { Action, Side, action_for, work, worked }
 import ./rows { Row }
 import ./sections { Sections }
 import ./stitches { Stitch, loops_left, loops_used }
@@ -100,9 +100,27 @@ pub fn Chart.actions(self, row: Size) -> List<Action> {
   work(@rows[row].stitches, @side(row))
 }
 
-// Returns the same, split at the row's repeat.
+// Whether these are what the hands do on each side of a row's box, and in it. The wrong side begins
+// with what's left of the box.
+pub spec fn is_split(chart: Chart, row: Int, parts: Sections) -> Bool {
+  require 0 <= row < chart.rows.size
+
+  cells = chart.rows[row].stitches
+  side: Side = if is_wrong_side(chart, row) { :wrong } else { :right }
+  if chart.rows[row].box is some(box) and used_by_box(chart, row) > 0 {
+    parts.before == worked(if side == :right { cells[..box.start] } else { cells[box.end..] }, side)
+      and parts.inside == worked(cells[box.start..box.end], side)
+      and parts.after
+        == worked(if side == :right { cells[box.end..] } else { cells[..box.start] }, side)
+  } else {
+    parts.before == worked(cells, side) and parts.inside.is_empty() and parts.after.is_empty()
+  }
+}
+
+// Returns what the hands do in this row, split at its repeat.
 pub fn Chart.sections(self, row: Size) -> Sections {
   require row < @rows.size
+  claim is_split(self, row, result)
 
   box = @rows[row].repeat() else return Sections { before: @actions(row) }
   cells = @rows[row].stitches

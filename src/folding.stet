@@ -22,9 +22,11 @@ spec fn unfolded(phrase: Phrase) -> List<Action> {
   }
 }
 
-pub spec fn unfolds_to(phrases: [Phrase], row: [Action]) -> Bool {
-  phrases.flat_map(phrase => unfolded(phrase)) == row
+pub spec fn unfolded_all(phrases: [Phrase]) -> [Action] {
+  phrases.flat_map(phrase => unfolded(phrase))
 }
+
+pub spec fn unfolds_to(phrases: [Phrase], row: [Action]) -> Bool { unfolded_all(phrases) == row }
 
 pub fn fold(row: [Action], levels: Int = bracket_levels) -> List<Phrase> {
   claim unfolds_to(result, row)

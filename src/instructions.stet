@@ -56,6 +56,7 @@ pub fn line(chart: Chart, row: Size) -> Line {
     }
 
   // What's written is the row as the hands work it.
+  claim sections.stands_for(result.phrases, result.repeat, chart.sections(row))
   claim if used_by_box(chart, row) == 0 {
     result.repeat is none and folding.unfolds_to(result.phrases, chart.actions(row))
   }

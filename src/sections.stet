@@ -1,6 +1,6 @@
 // Folds a row around its pattern repeat, so that the same words serve every width.
 import ./actions { Action }
-import ./folding { Phrase, fold }
+import ./folding { Phrase, fold, unfolded_all, unfolds_to }
 import ./repeats { is_counted }
 
 // What the hands do before a row's repeat, in it and after it. If it has none, it's all `before`.
@@ -12,8 +12,32 @@ pub type Body = starred(List<Phrase>) | run(action: Action, length: Int)
 // The rest of a row, from its repeat on. `body` is worked until `loops_after` loops remain.
 pub data Repeat { body: Body, loops_after: Int, after: List<Phrase> }
 
+// Whether `outer` is `inner` with nothing but this action added at its start, or else at its end.
+spec fn is_padded(outer: [Action], inner: [Action], action: Action, is_at_start: Bool) -> Bool {
+  padding = [action].repeat(max(outer.size - inner.size, 0))
+  outer == if is_at_start { padding + inner } else { inner + padding }
+}
+
+// Whether the phrases unfold to the sections, but for what a run has taken in.
+pub spec fn stands_for(phrases: [Phrase], repeat: Repeat?, row: Sections) -> Bool {
+  rest = repeat else return row.inside.is_empty() and unfolds_to(phrases, row.before)
+  after = unfolded_all(rest.after)
+  not row.inside.is_empty()
+    and rest.loops_after == after.sum(action => Int(action.takes))
+    and match rest.body {
+      :starred(body) =>
+        unfolds_to(phrases, row.before) and unfolds_to(body, row.inside) and after == row.after
+      :run(action, _) => action.takes == 1
+        and (every inner in row.inside { inner == action })
+        and is_padded(row.before, unfolded_all(phrases), action, false)
+        and is_padded(row.after, after, action, true)
+    }
+}
+
 // Returns the phrases before the repeat, and the rest of the row.
 pub fn Sections.folded(self) -> (List<Phrase>, Repeat?) {
+  claim stands_for(result.0, result.1, self)
+
   first = @inside.first() else return (fold(@before), none)
   if not (is_counted(first) and @inside.all(action => action == first)) {
     return (fold(@before), Repeat(:starred(fold(@inside)), @after))
