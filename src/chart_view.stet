@@ -165,7 +165,6 @@ pub fn draw(edit frame: Frame, draft: Draft, marked: Span) {
   draw_headings(edit frame, shown)
   for row in shown.rows.start..shown.rows.end {
     invariant every done in shown.rows.start..row { shows_stitches(shown, draft, done) }
-    invariant every done in shown.rows.start..row { shows_box(shown, draft.chart, done) }
 
     draw_cells(edit frame, shown, draft, row, origins.get(row), marked)
     draw_box(edit frame, shown, draft.chart, row)

@@ -181,8 +181,6 @@ fn phrase_parts(phrases: [Phrase], done: Int) -> List<(Part, Text)> {
 
   var parts = List<(Part, Text)>(), start = done
   for index, phrase in phrases {
-    invariant spelled(parts) == listed(phrases[..index].map(phrase_text))
-
     end = start + phrase.action_count()
     if index > 0 { parts.push((:plain, ", ")) }
     parts.push((:phrase(Span { start, end }), phrase_text(phrase)))

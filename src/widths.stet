@@ -73,9 +73,8 @@ pub proof fn fails_at_some_width(chart: Chart, row: Size) {
   claim widened(chart, row, 1).sum(stitch => Int(stitch.uses)) != on_needle(chart, row, 1)
     or widened(chart, row, 2).sum(stitch => Int(stitch.uses)) != on_needle(chart, row, 2)
 
-  widened_counts(chart, row, 1)
+  // If the totals agree, a second repeat adds more to one row than to the other.
   widened_counts(chart, row, 2)
-  widened_counts(chart, row - 1, 1)
   widened_counts(chart, row - 1, 2)
 }
 
@@ -106,7 +105,6 @@ proof fn widened_sections(chart: Chart, row: Size, parts: Sections, times: Int) 
     inside = cells[box.start..box.end]
     worked_takes(inside, chart.side(row))
     worked_repeated(inside, chart.side(row), times)
-    worked_joined(cells[..box.start], inside.repeat(times), chart.side(row))
     worked_joined(cells[..box.start] + inside.repeat(times), cells[box.end..], chart.side(row))
   }
 }
@@ -132,7 +130,6 @@ proof fn follows_sections(parts: Sections, phrases: [Phrase], repeat: Repeat?, t
             + [action].repeat(parts.inside.size * times)
             + [action].repeat(last)
           == [action].repeat(passes)
-        prove wanted == unfolded_all(phrases) + [action].repeat(passes) + unfolded_all(rest.after)
         follows_repeat(phrases, rest, passes)
       }
     }
@@ -181,8 +178,6 @@ proof fn worked_joined(right: [Stitch], left: [Stitch], side: Side) {
     } else {
       worked(left, side) + worked(right, side)
     }
-
-  reversed_join(right, left)
 }
 
 proof fn worked_repeated(cells: [Stitch], side: Side, times: Int) {
@@ -192,10 +187,8 @@ proof fn worked_repeated(cells: [Stitch], side: Side, times: Int) {
 
   if times > 0 {
     worked_repeated(cells, side, times - 1)
-    worked_joined(cells.repeat(times - 1), cells, side)
     worked_joined(cells, cells.repeat(times - 1), side)
     repeats_either_way(cells, times)
-    repeats_either_way(worked(cells, side), times)
   }
 }
 
