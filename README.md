@@ -29,6 +29,25 @@ That last decrease has no yarn over to make up for it, so its row is flagged:
 Press `u` to undo it. Move onto a ▲ with the arrows, and everything that it grew from lights up. `s`
 saves the chart, and `e` and Enter export it to leaf.txt.
 
+## One chart for every width
+Box the pattern repeat, and the instructions say "rep from *". Type `(`, then the repeat's stitches
+or Left over them, and then `b`. For example, type `kk(o\kkbk` and press Enter:
+
+    ·[· · · ·]· ·    2→    7      7
+    ·[· · \ ○]· ·    1←    7      7
+
+    Cast on a multiple of 4 stitches plus 3, and work flat.
+    Row 1 (RS): k2, *yo, ssk, k2; rep from * to last st, k1. (4 sts per repeat + 3)
+    Row 2 (WS): p to end. (4 sts per repeat + 3)
+
+A row has one box at most, which is worked at least once. It moves with its stitches as you edit, and
+a stitch that's inserted at either edge is outside it. Enter and `d` carry it up to the new row.
+
+A row is also flagged if its box uses more or fewer loops than the box below leaves, since it would
+fail at other widths. No box counts as 0, so box every row or none. A box that uses no loops, such as
+a lone yarn over, counts as no box. With the cursor in a box, the status line gives its counts, as
+"Box uses 3, leaves 4", or "Box 3→4" if the line is full.
+
 ## Keys
 The chart shows the right side of the fabric, and grows up and to the left. The arrow beside a row's
 number is the way that it's worked. `?` lists the keys on the screen.
@@ -49,6 +68,8 @@ number is the way that it's worked. `?` lists the keys on the screen.
 | Arrows, Home, End, PgUp, PgDn | Move |
 | A number first, as in `12k` | Places, moves or erases that many |
 | `(` … `)`, as in `(o/6)` | Repeats the stitches 6 times in all, or twice with no number. Esc cancels |
+| `(` … `b`, as in `(o/b` | Boxes the stitches as the row's pattern repeat. With no `(`, `b` removes the box |
+| `B` | Boxes the same columns in every row, or removes all boxes if this row has none |
 | `i` | Switches between overwriting and inserting |
 | Delete, Backspace, `c` | Erase this stitch, the one before, or the rest of the row |
 | Enter, `d`, `D` | Add a plain row above, duplicate the row, delete it |
@@ -60,14 +81,21 @@ number is the way that it's worked. `?` lists the keys on the screen.
 
 Apart from the chart's own, which `S` offers, a name that you type is inside the folder where you
 started the editor. If the terminal closes with changes unsaved, they're kept in that folder too, as
-leaf.recovered-1.lace.
+leaf.recovered-1.lace. So recovery needs a working folder that can be written. Without one, the chart
+is only printed, and is lost with the terminal.
 
 ## What's proved
 - **Flags.** A row above the first has a flag exactly when it uses more or fewer loops than the row
-  below leaves. Each row in view has its margin drawn with its number, direction and counts, and
-  with a red `!` just if it's flagged. Its instructions then have a warning with both counts, and the
-  export begins with one. How many loops each stitch uses and leaves, the rows that this first
-  warning lists, the count in the title bar and the status line are only tested.
+  below leaves, or its box does than the box below. Each row in view has its margin drawn with its
+  number, direction and counts, and with a red `!` just if it's flagged. Its instructions then have a
+  warning with both counts, and the export begins with one. How many loops each stitch uses and
+  leaves, the rows that this first warning lists, the count in the title bar and the status line are
+  only tested.
+- **Every width.** For any number of repeats, following the phrases of a row that isn't flagged works
+  that row with its box that many times, and uses up just the loops that were cast on or left below.
+  A flagged row would go wrong with one repeat or with two. The star, the place to stop, the count
+  and the cast-on are written with those phrases and numbers. That a reader takes the words that way
+  is only tested, as are when "k to end" is chosen, how much it takes in, and the note on the star.
 - **Repeats.** The repeats that are picked for a row unfold to exactly what the hands do in it, and
   are written with their actions in order and their numbers. That a reader gets the same stitches
   back from those words is only tested. So is how short they are.
@@ -76,8 +104,9 @@ leaf.recovered-1.lace.
   that the chart counts. Which stitch goes with each symbol, in the table above, is only tested, as
   are the abbreviations and the glossary.
 - **The export** casts on what row 1 uses, and then has every row once, in order, with the count that
-  it leaves. A row beside the chart is given the same words, warning included. Wrapping them, choosing
-  the rows that fit and highlighting the cursor's phrase are only tested.
+  it leaves. Each is split between the box and the rest, if there's a box. A row beside the chart is
+  given the same words, warning included. Wrapping them, choosing the rows that fit and highlighting
+  the cursor's phrase are only tested.
 - **Tracing.** In each row below the cursor, the traced stitches are exactly those whose loops are
   taken by the traced stitches above them. Wherever the chart has scrolled, the cursor's cell is in
   view, each stitch in view is drawn in its place, and it's lit up just if it's traced. No stitch,
@@ -87,9 +116,15 @@ leaf.recovered-1.lace.
   the chart from before it, and redo the one from before the undo. A key that gives no editing
   command and opens no chart, such as a save, leaves undo and redo as they were. Which command each
   key gives, that it does nothing more, and what a count or a repeat does, are only tested.
-- **Saving.** The text that's made for a chart's file reads back as the same chart. A chart counts as
-  saved only once that text has been written, or the chart has been read from a file. Any difference
-  from it counts as unsaved, in the stitches or between flat and round.
+- **Boxes.** Overwriting leaves a box alone. Inserting or erasing moves no other stitch into it or out
+  of it, and an inserted one is inside just if both its neighbors are. A duplicate row has the same
+  box. Boxing every row changes no stitch, and is refused just if a row is too short. Each edge is drawn
+  if the boxed cell beside it is in view. The box that Enter makes, the cells that `b` picks,
+  the row that `B` names, and that no other edge is drawn, are only tested.
+- **Saving.** The text that's made for a chart's file reads back as the same chart, boxes included. A
+  chart counts as saved only once that text has been written, or the chart has been read from a file.
+  Any difference from it counts as unsaved, in the stitches, the boxes or between flat and round.
+  That a box fits its row is checked whenever a row is made or read.
 - **Leaving.** With changes unsaved, quitting or opening another chart goes ahead only after a `y` to
   the question about them. If the screen ends without a quit, they're saved under a new name, or else
   printed. That a signal or a closed terminal ends it that way is only tested.
@@ -105,20 +140,22 @@ arithmetic that aren't proved safe are checked at run time, and so is that the c
 
 ## What's tested
 - Random charts are knitted from their exported text alone, and read back from whole screens at
-  random sizes and places, beside a model with a pair of needles.
+  random sizes and places, beside a model with a pair of needles. Boxed ones are knitted at several
+  widths.
 - The editing keys run beside a plain model. So do saving, exporting, opening and quitting, while
   another program changes the files.
 - A save meets a failing disk, a power cut and a second editor.
 - On the built program, test/hangup.py closes the terminal or sends a signal with changes unsaved,
   while the editor is idle, asking, behind on its keys or stalled. test/shawl.py edits, saves and
-  exports a shawl of 600 rows, up to 1,205 stitches wide.
+  exports a shawl of 600 rows, up to 1,205 stitches wide, and then boxes it.
 
 ## The source
 | In src/ | What it has |
 |-|-|
-| stitches, actions, charts | Symbols, what the hands do for them, and counts |
+| stitches, actions, rows, charts | Symbols, what the hands do for them, boxes, and counts |
 | lineage | Tracing |
-| repeats, folding, instructions | The search for repeats, the proved folding, and the words |
+| repeats, folding, sections, instructions | The search for repeats, the proved folding, folding around a box, and the words |
+| widths | The proof that the words serve every width |
 | drafts, history, app | Edits, undo and commands |
 | storage, workspace | Files, and the questions about them |
 | keys, view, chart_view, instructions_view, dialogs, help | The keys and the screen |
