@@ -1,8 +1,10 @@
 # Notes
 
 ## Open questions
-- **Should Enter box a row above a box that uses no loops?** It does, as for any box. But the box
-  below counts as none, so after `k(obk` and Enter the new row is flagged until `b` removes its box.
+- **Should a row with an earlier row's stitches, but other words, refer to it?** It doesn't. After
+  `ko/k` and `d` in flat knitting, row 2 is "p1, p2tog, yo, p1", and "same as row 1" would break
+  rule 3. If the boxes differ, as in `k[o/]kk` and `k[o/k]k`, it would break rule 8. A row is also
+  written out if its star has only moved, as from `[o/]o/` to `o/[o/]`, though those two knit alike.
 
 ## Rules that must always hold
 1. A row that needs more or fewer loops than the row below leaves is flagged, on the screen and in
@@ -21,16 +23,26 @@
 8. If no row is flagged, I can cast on for any number of repeats, follow the words, and knit exactly
    the chart with every box worked that many times.
 9. A chart without boxes has no word of them in its flags, its instructions or its file.
+10. A reference, such as "same as row 1", always takes me to an earlier row that's written out in
+    full, never to another reference. Rules 2, 3 and 8 hold for the words that I find there.
+11. A chart in which no row comes again is exported with every row in full, and no word of
+    references.
 
 ## Other rules
 - The cast-on is what row 1 uses.
 - A flagged chart can be exported. The text begins with a warning, and the row carries its own. If
   both the row's count and its box's are wrong, that's about the row's.
+- In the export, a row refers to the lowest row with the same stitches and the same words for them,
+  on either side: a rib of `kkpp` reads the same on both. The same words for other stitches aren't
+  enough. Cells with no stitch make no difference.
+- A row that refers to another keeps its own heading, count and warning, and a flagged row can be
+  referred to. A row of all knits, all purls or no stitches is written out, as is every row beside
+  the chart.
 - Quitting an unchanged chart never asks, even if another program has removed or replaced its file.
 - For flags and words, a box that uses no loops counts as no box. It's still drawn and saved.
 - Overwriting leaves a box where it is. Inserting or erasing moves it with its stitches, or resizes
   it if done inside. A stitch inserted at either edge is outside, and erasing all its cells removes
-  it. `d` copies it, and Enter boxes the cells that come from it.
+  it. `d` copies it, and Enter boxes the cells that come from it, unless it uses no loops.
 - If `b` has nothing to box, an open `(` stays open. `B` leaves it open too. Both ignore a count.
 - If a row is too short for `B`, nothing changes, and a notice names the lowest such row.
 - The stitches before a box, in it and after it are folded separately. A box that's worked as all
