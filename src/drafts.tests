@@ -71,3 +71,10 @@ test "a new row is boxed above the box below" {
   expect draft(["w(xwa)k"], 0, 0).with_plain_row() == draft(["w(xwa)k", "kkk(xkkkk)k"], 1, 0)
   expect draft(["k(o/)"], 0, 0).with_row_copied() == draft(["k(o/)", "k(o/)"], 1, 0)
 }
+
+test "a plain row has no box above one that uses no loops, though a copy has" {
+  expect draft(["k(o)k"], 0, 0).with_plain_row() == draft(["k(o)k", "kkk"], 1, 0)
+  expect draft(["k(xm)"], 0, 0).with_plain_row() == draft(["k(xm)", "kxk"], 1, 0)
+  expect draft(["(x)k"], 0, 0).with_plain_row() == draft(["(x)k", "xk"], 1, 0)
+  expect draft(["k(o)k"], 0, 0).with_row_copied() == draft(["k(o)k", "k(o)k"], 1, 0)
+}

@@ -144,10 +144,12 @@ fn Model.press(edit self, press: Press) {
     }
     :clear => for _ in cells { @erase() }
     :enter => {
+      keeps_box = cells.any(cell => cell.is_boxed and cell.stitch.uses > 0)
       var plain = List<Cell>()
       for cell in cells {
-        if cell.stitch == :no_stitch { plain.push(cell) }
-        plain.grow_by(cell.stitch.leaves, Cell { ..cell, stitch: :knit })
+        is_boxed = cell.is_boxed and keeps_box
+        if cell.stitch == :no_stitch { plain.push(Cell { stitch: :no_stitch, is_boxed }) }
+        plain.grow_by(cell.stitch.leaves, Cell { stitch: :knit, is_boxed })
       }
 
       @now.rows.insert(before.row + 1, plain)

@@ -365,3 +365,14 @@ test "the words follow a box as it's edited, erased and brought back" with scena
     expect export_after(lace, "u", "3.txt") == boxed
   })
 }
+
+test "Enter above a box that uses no loops flags nothing" with scenarios {
+  scenarios.run(main, autostart: false, () => {
+    lace = start("a.lace")
+    pattern = export_after(lace, "k(obk\r", "a.txt")
+    expect pattern.lines().has("Row 2 (WS): p3. (3 sts)") and not pattern.contains("!!")
+    for shown in ["·[○]·    1←", "· · ·    2→", "all rows add up"] {
+      expect screen(lace).contains(shown)
+    }
+  })
+}

@@ -49,11 +49,11 @@ fn shifted(box: Span?, column: Int, growth: Int) -> Span? {
   if start < end { Span { start, end } } else { none }
 }
 
-// Returns a row that knits every loop of this one, boxed above its box.
+// Returns a row that knits every loop of this one, boxed above its repeat.
 pub fn Row.plain_above(self) -> Row {
   Row {
     stitches: plain(@stitches),
-    box: @box.map(box => Span {
+    box: @repeat().map(box => Span {
       start: plain(@stitches[..box.start]).size,
       end: plain(@stitches[..box.end]).size,
     }),
