@@ -38,15 +38,32 @@ pub spec fn stands_for(phrases: [Phrase], repeat: Repeat?, row: Sections) -> Boo
 pub fn Sections.folded(self) -> (List<Phrase>, Repeat?) {
   claim stands_for(result.0, result.1, self)
 
-  first = @inside.first() else return (fold(@before), none)
-  if not (is_counted(first) and @inside.all(action => action == first)) {
-    return (fold(@before), Repeat(:starred(fold(@inside)), @after))
+  parts = @as_written()
+  if parts.inside.is_empty() { return (fold(parts.before), none) }
+  body: Body = match parts.run_action() {
+    some(action) => :run(action, parts.inside.size)
+    none => :starred(fold(parts.inside))
   }
 
-  start = if @before.find_last_where(action => action != first) is some(at) { at + 1 } else { 0 }
-  end = @after.find_where(action => action != first) else @after.size
-  length = @before.size - start + @inside.size + end
-  (fold(@before[..start]), Repeat(:run(first, length), @after[end..]))
+  (fold(parts.before), Repeat(body, parts.after))
+}
+
+// Returns the sections as the words divide them: a run takes in the same actions next to it.
+pub fn Sections.as_written(self) -> Sections {
+  run = @run_action() else return self
+  start = if @before.find_last_where(action => action != run) is some(at) { at + 1 } else { 0 }
+  end = @after.find_where(action => action != run) else @after.size
+  Sections {
+    before: @before[..start],
+    inside: @before[start..].list() + @inside + @after[..end],
+    after: @after[end..],
+  }
+}
+
+// A repeat is a run if it's worked as all knits or all purls.
+fn Sections.run_action(self) -> Action? {
+  first = try @inside.first()
+  if is_counted(first) and @inside.all(action => action == first) { first } else { none }
 }
 
 fn Repeat.new(take body: Body, after: [Action]) -> Repeat {
