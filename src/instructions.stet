@@ -2,6 +2,7 @@
 import ./actions { Action }
 import ./charts { Chart, is_wrong_side, left_by, left_by_box, needs_flag, used_by, used_by_box }
 import ./folding { Phrase }
+import ./references
 import ./repeats { is_counted }
 import ./rows { Row, Span }
 import ./sections { Repeat }
@@ -282,13 +283,24 @@ fn flags_warning(chart: Chart) -> Text {
 
 fn all_rows(chart: Chart) -> Text {
   // Each row is written once, in order.
-  claim result
-    == range_list(0, chart.rows.size).flat_map(row => line(chart, row).text().bytes + "\n")
+  claim result == range_list(0, chart.rows.size)
+    .flat_map(row => exported(chart, row, references.targets(chart)[row]).bytes + "\n")
 
   var text = ""
-  for row in 0..chart.rows.size { text.add("{line(chart, row).text()}\n") }
+  for row, target in references.targets(chart) { text.add("{exported(chart, row, target)}\n") }
 
   text
+}
+
+// Returns a row's line in the export. `target` is the row that it refers to.
+fn exported(chart: Chart, row: Size, target: Size?) -> Text {
+  require row < chart.rows.size
+
+  full = line(chart, row)
+  earlier = target else return full.text()
+  noun = if chart.knitting == :round { "rnd" } else { "row" }
+  text = "{full.heading} same as {noun} {earlier + 1}. {full.count}"
+  if full.warning is some(warning) { "{text} {warning}" } else { text }
 }
 
 fn glossary(chart: Chart) -> Text {

@@ -1,6 +1,7 @@
 import ./charts { Knitting }
+import ./patterns { in_full }
 import ./rows { Row }
-import ./samples { chart_of, random_boxed_chart, random_chart, typed }
+import ./samples { chart_of, random_boxed_chart, random_chart, random_lace, typed }
 import ./stitches { Stitch }
 
 fn written(keys: Str) -> Text {
@@ -95,8 +96,8 @@ fn between(text: Str, before: Str, after: Str) -> Text {
 }
 
 test "a knitter who has only the export makes the chart, and is warned where it fails" (seed: u64) {
-  chart = random_chart(seed, 12, 30)
-  pattern = document(chart)
+  chart = each(random_chart(seed, 12, 30), random_lace(seed, is_boxed: false))
+  pattern = in_full(document(chart))
   is_round = pattern.contains("join to work in the round")
   rows = pattern.lines().filter(text => text.starts_with(if is_round { "Rnd " } else { "Row " }))
   expect is_round == (chart.knitting == :round) and rows.size == chart.rows.size
@@ -286,7 +287,7 @@ fn loops_for(times: Int, text: Str) -> Int {
 // Returns how many rows, from the first on, come out as charted for a knitter who has only the
 // export, and casts on for this many repeats.
 fn rows_knitted(chart: Chart, times: Int) -> Int {
-  pattern = document(chart)
+  pattern = in_full(document(chart))
   var needle = loops_for(times, between(pattern, "Cast on ", ","))
   rows = pattern.lines().filter(text => text.starts_with("Row ") or text.starts_with("Rnd "))
   for row, text in rows {
@@ -323,7 +324,7 @@ fn rows_knitted(chart: Chart, times: Int) -> Int {
 test "a knitter makes the boxed chart at any width, up to the first row that's flagged" (
   seed: u64,
 ) {
-  chart = random_boxed_chart(seed, 8, 16)
+  chart = each(random_boxed_chart(seed, 8, 16), random_lace(seed, is_boxed: true))
   rows =
     document(chart).lines().filter(text => text.starts_with("Row ") or text.starts_with("Rnd "))
   first_flagged = rows.find_where(text => text.contains("!!")) else rows.size
@@ -331,4 +332,54 @@ test "a knitter makes the boxed chart at any width, up to the first row that's f
 
   // The flag is never for nothing: that row fails with one repeat, or with two.
   expect min(rows_knitted(chart, 1), rows_knitted(chart, 2)) == first_flagged
+}
+
+test "a row that refers back has its own warning, and not the earlier row's" {
+  expect document(chart_of(["kkk", "o/", "o/", "k", "o/"], :round)).starts_with("""
+    !! The counts don't add up in rows 2, 4, 5.
+
+    Cast on 3 stitches, and join to work in the round.
+
+    Rnd 1: k3. (3 sts)
+    Rnd 2: yo, k2tog. (2 sts) !! This row needs 2 loops, but the row below leaves 3.
+    Rnd 3: same as rnd 2. (2 sts)
+    Rnd 4: k1. (1 st) !! This row needs 1 loop, but the row below leaves 2.
+    Rnd 5: same as rnd 2. (2 sts) !! This row needs 2 loops, but the row below leaves 1.
+    """)
+}
+
+test "a row that refers back has its own side and count" {
+  expect document(chart_of(["kkpp", "kkpp"])).contains("Row 2 (WS): same as row 1. (4 sts)\n")
+  expect document(chart_of(["p(kk)k", "p(kkk)"], :round)).contains("""
+    Rnd 1: p1, k to end. (2 sts per repeat + 2)
+    Rnd 2: same as rnd 1. (3 sts per repeat + 1) !! This row's repeat needs 3 loops,
+    """)
+}
+
+// Shortens a chart's rows as the designer would, by comparing each line with all those before it.
+fn shortened_by_hand(chart: Chart) -> List<Text> {
+  lines = List.filled_by(chart.rows.size, row => line(chart, row).text())
+  words = lines.map(text => between(text, ": ", "."))
+  keys = chart.rows.map(row => row.stitches.map(stitch => "{stitch.key}").join("").replace("x", ""))
+  List.filled_by(lines.size, row => {
+    if keys[row].replace("k", "") == "" or keys[row].replace("p", "") == "" { return lines[row] }
+    for earlier in 0..row {
+      if keys[earlier] == keys[row] and words[earlier] == words[row] {
+        name = "{lines[earlier][..3].lower_ascii()} {earlier + 1}"
+        return lines[row].replace(": {words[row]}.", ": same as {name}.")
+      }
+    }
+
+    lines[row]
+  })
+}
+
+test "the export shortens just the rows that the designer would" (seed: u64) {
+  chart = each(
+    random_lace(seed, is_boxed: false),
+    random_lace(seed, is_boxed: true),
+    random_chart(seed, 20, 3),
+    random_boxed_chart(seed, 8, 4),
+  )
+  expect all_rows(chart) == shortened_by_hand(chart).join("\n") + "\n"
 }

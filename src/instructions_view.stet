@@ -40,7 +40,7 @@ pub fn draw(edit frame: Frame, draft: Draft) {
 fn row_lines(draft: Draft, row: Size, columns: Size) -> List<TextLine> {
   require row < draft.chart.rows.size
 
-  // What's wrapped is the row word for word as it's exported, in red just where it warns.
+  // What's wrapped is the row written out in full, word for word, in red just where it warns.
   claim any wrapped(runs, _) returned lines {
     lines == result
       and runs.flat_map(run => run.text.bytes)

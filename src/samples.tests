@@ -83,3 +83,28 @@ pub fn random_boxed_chart(seed: u64, most_rows: Int, most_loops: Int) -> Chart {
 
   Chart { knitting: Knitting.all[rng.below(Knitting.all.size)], rows }
 }
+
+// Returns a chart that keeps coming back to a few rows, on either side, with its box and its gaps
+// in various places. Each piece uses and leaves two loops, so a row adds up unless it has an extra
+// stitch, or its box is wider or missing.
+pub fn random_lace(seed: u64, is_boxed: Bool) -> Chart {
+  pieces = ["kk", "kk", "kk", "pp", "pp", "kp", "o/", "\\o"]
+  var rng = random.new(seed), rows = List<Frozen<Row>>()
+  motifs = List.filled_by(3, _ => List.filled_by(3, _ => pieces[rng.below(pieces.size)]))
+  for _ in 0..12 {
+    has_box = is_boxed and rng.below(24) > 0
+    first = rng.below(3)
+    last = if rng.below(24) == 0 { 2 } else { first }
+    var keys = if rng.below(24) == 0 { "k" } else { "" }
+    for at, piece in motifs[rng.below(motifs.size)] {
+      if has_box and at == first { keys.add("(") }
+      if rng.below(6) == 0 { keys.add("x") }
+      keys.add(piece)
+      if has_box and at == last { keys.add(")") }
+    }
+
+    rows.push(Frozen.of(row_of(keys)))
+  }
+
+  Chart { knitting: Knitting.all[rng.below(Knitting.all.size)], rows }
+}

@@ -6,6 +6,7 @@ import ./charts { Chart, Knitting }
 import ./folding { Phrase }
 import ./instructions
 import ./needles { knitted }
+import ./patterns { in_full }
 import ./samples { chart_of, random_boxed_chart, random_chart }
 import ./screens { chart_lines, instruction_lines, text_of }
 import ./stitches { Stitch }
@@ -415,7 +416,8 @@ test "the instructions beside the chart are a stretch of the export, warnings an
   (draft, size) = random_scene(seed, each(3, 20), 12)
   lines = instruction_lines(frame_of(draft, (size.0, size.1 + 6)))
   shown = squeezed(text_of(lines.flatten()))
-  (_, some(rest)) = instructions.document(draft.chart).cut_text("Cast on") else panic("no cast-on")
+  (_, some(rest)) =
+    in_full(instructions.document(draft.chart)).cut_text("Cast on") else panic("no cast-on")
   pattern = squeezed("Cast on" + rest.cut_text("Work what's").0)
   expect pattern.contains(shown)
 
@@ -423,6 +425,13 @@ test "the instructions beside the chart are a stretch of the export, warnings an
   expect shown == pattern or lines.all(line => not text_of(line).is_blank())
   expect squeezed(text_of(lines.flatten().filter(glyph => glyph.is_cursor())))
     == squeezed(phrase_at_cursor(draft))
+}
+
+test "a row that comes again is written out beside the chart, and its phrase lights up" {
+  chart = chart_of(["ko/k", "kkkk", "ko/k"])
+  glyphs = instruction_lines(frame_of(Draft { chart, row: 2, column: 2 }, (80, 24))).flatten()
+  expect squeezed(text_of(glyphs)).ends_with(squeezed("Row 3 (RS): k1, yo, k2tog, k1. (4 sts)"))
+  expect text_of(glyphs.filter(glyph => glyph.is_cursor())) == "k2tog"
 }
 
 test "a flagged row's warning is beside the chart, in red, wherever the cursor is" {
