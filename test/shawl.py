@@ -1,7 +1,7 @@
 #!/usr/bin/env python3
 """Opens a very large shawl in the built program, $PROGRAM, edits it, saves it and exports it.
 
-Then it boxes every row, and does the last two again."""
+Then it boxes every row, and does the last two again. Last, it exports many copies of a wide row."""
 import fcntl
 import json
 import os
@@ -15,6 +15,7 @@ import termios
 import time
 
 ROWS = 600
+COPIES = 100
 RIGHT_SIDE = {"knit": "k", "purl": "p", "yarn_over": "yo", "right_decrease": "k2tog"}
 WRONG_SIDE = {"knit": "p", "purl": "k", "yarn_over": "yo", "right_decrease": "p2tog"}
 
@@ -69,7 +70,11 @@ try:
     press(b"e\r", b"Exported")
     press(b"(3\x1b[DbBS\x15boxed.lace\r", b"Saved")
     press(b"e\r", b"Exported")
-    os.write(keyboard, b"q")
+
+    # Only changed cells are drawn, so wait for the dialog, when the last "Exported" has gone.
+    press(b"\x1b[B" + b"d" * COPIES + b"e", b"Export")
+    press(b"\x15copies.txt\r", b"Exported")
+    os.write(keyboard, b"qy")  # The copies are left unsaved.
     try:
         while os.read(keyboard, 1 << 16):
             pass
@@ -105,3 +110,8 @@ for index, (row, words) in enumerate(zip(rows, written)):
     needed = sum({"yarn_over": 0, "right_decrease": 2}.get(stitch, 1) for stitch in row[:3])
     assert f"(3 sts per repeat + {len(row) - 3:,})" in words, index
     assert (f"repeat needs {needed} " in words) == (index > 0 and needed != 3), index
+
+# The first copy is on the other side, so it's written out too.
+with open("work/copies.txt") as file:
+    references = re.findall(r"^Row (\d+) \(.S\): same as row (\d+)\. ", file.read(), re.MULTILINE)
+assert references == [(f"{ROWS + copy}", f"{ROWS + copy % 2}") for copy in range(2, COPIES + 1)]
