@@ -120,7 +120,7 @@ pub spec fn is_split(chart: Chart, row: Int, parts: Sections) -> Bool {
 // Returns what the hands do in this row, split at its repeat.
 pub fn Chart.sections(self, row: Size) -> Sections {
   require row < @rows.size
-  claim is_split(self, row, result)
+  claim is_split(self, row, result) and sections.is_well_formed(result)
 
   box = @rows[row].repeat() else return Sections { before: @actions(row) }
   cells = @rows[row].stitches

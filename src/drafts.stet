@@ -1,5 +1,5 @@
 // A chart with a cursor, and the edits that can be made there.
-import ./charts { Chart, Knitting }
+import ./charts { Chart, Knitting, needs_flag, used_by_box }
 import ./rows { Row, Span, fits }
 import ./stitches { Stitch }
 
@@ -110,6 +110,10 @@ fn Draft.splice(self, start: Size, count: Size, stitches: [Stitch]) -> Draft {
 // Adds a row above the cursor that knits every loop of the cursor's row.
 pub fn Draft.with_plain_row(self) -> Draft {
   claim only_row_added(self, result)
+  claim (result.box() is none) == (used_by_box(@chart, @row) == 0)
+
+  // A plain row never begins with a flag.
+  claim not needs_flag(result.chart, result.row)
 
   @with_row(Frozen.of(@chart.rows[@row].plain_above()), 0)
 }

@@ -296,11 +296,49 @@ fn all_rows(chart: Chart) -> Text {
 fn exported(chart: Chart, row: Size, target: Size?) -> Text {
   require row < chart.rows.size
 
+  // A reference replaces only the list of stitches.
+  spec own = line(chart, row)
+  claim result == match target {
+    none => own.text().bytes
+    some(named) => own.heading
+      + (if chart.knitting == :round { " same as rnd " } else { " same as row " })
+      + signed_decimal(named + 1)
+      + ". "
+      + own.count
+      + match own.warning {
+        some(warning) => " " + warning.bytes
+        none => []
+      }
+  }
+
   full = line(chart, row)
   earlier = target else return full.text()
   noun = if chart.knitting == :round { "rnd" } else { "row" }
   text = "{full.heading} same as {noun} {earlier + 1}. {full.count}"
   if full.warning is some(warning) { "{text} {warning}" } else { text }
+}
+
+spec fn has_same_words(a: Line, b: Line) -> Bool { a.phrases == b.phrases and a.repeat == b.repeat }
+
+// A row that isn't plain refers to the lowest one with the same stitches and the same words for
+// them. No row refers to any other.
+pub proof fn refers_to_same_words(chart: Chart, row: Size, earlier: Size) {
+  require earlier < row < chart.rows.size
+  claim if references.targets(chart) returns targets
+      and line(chart, row) returns own
+      and line(chart, earlier) returns other {
+    if not references.is_plain(chart, row)
+        and references.charted(chart, earlier) == references.charted(chart, row)
+        and has_same_words(own, other) {
+      targets[row] is some(lowest) and lowest <= earlier
+    } else {
+      targets[row] != earlier
+    }
+  }
+
+  if line(chart, row) returns _ and line(chart, earlier) returns _ {
+    sections.fold_alike(chart.sections(row), chart.sections(earlier))
+  }
 }
 
 fn glossary(chart: Chart) -> Text {

@@ -51,6 +51,23 @@ fn shifted(box: Span?, column: Int, growth: Int) -> Span? {
 
 // Returns a row that knits every loop of this one, boxed above its repeat.
 pub fn Row.plain_above(self) -> Row {
+  claim result.stitches.sum(stitch => Int(stitch.uses))
+    == @stitches.sum(stitch => Int(stitch.leaves))
+  claim match @repeat() {
+    none => result.box is none
+    some(below) => result.box is some(above)
+      and result.stitches[above.start..above.end].sum(stitch => Int(stitch.uses))
+        == @stitches[below.start..below.end].sum(stitch => Int(stitch.leaves))
+  }
+
+  spec span = @repeat() else Span { start: 0, end: 0 }
+  prove @stitches == @stitches[..span.end] + @stitches[span.end..]
+  prove @stitches[..span.end] == @stitches[..span.start] + @stitches[span.start..span.end]
+  prove knitted(@stitches) == knitted(@stitches[..span.end]) + knitted(@stitches[span.end..])
+  prove knitted(@stitches[..span.end])
+    == knitted(@stitches[..span.start]) + knitted(@stitches[span.start..span.end])
+  proof knits_every_loop(@stitches)
+  proof knits_every_loop(@stitches[span.start..span.end])
   Row {
     stitches: plain(@stitches),
     box: @repeat().map(box => Span {
@@ -60,7 +77,24 @@ pub fn Row.plain_above(self) -> Row {
   }
 }
 
+// A knit for each loop, and a gap above each gap.
+spec fn knitted(below: [Stitch]) -> [Stitch] {
+  below.flat_map(stitch => if stitch == :no_stitch {
+    [stitch]
+  } else {
+    [Stitch.knit].repeat(stitch.leaves)
+  })
+}
+
+proof fn knits_every_loop(below: [Stitch]) {
+  claim knitted(below).sum(stitch => Int(stitch.uses)) == below.sum(stitch => Int(stitch.leaves))
+
+  if below.size > 0 { knits_every_loop(below[..below.size - 1]) }
+}
+
 fn plain(below: [Stitch]) -> List<Stitch> {
+  claim result == knitted(below)
+
   below.flat_map(stitch => {
     if stitch == :no_stitch { [stitch] } else { List.filled(stitch.leaves, Stitch.knit) }
   })

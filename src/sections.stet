@@ -6,6 +6,10 @@ import ./repeats { is_counted }
 // What the hands do before a row's repeat, in it and after it. If it has none, it's all `before`.
 pub data Sections { before: List<Action>, inside: List<Action> = [], after: List<Action> = [] }
 
+pub spec fn is_well_formed(row: Sections) -> Bool {
+  row.after.is_empty() or not row.inside.is_empty()
+}
+
 // A `run` is as in "k to end". Its `length` is for the chart's own width, and isn't written.
 pub type Body = starred(List<Phrase>) | run(action: Action, length: Int)
 
@@ -34,9 +38,19 @@ pub spec fn stands_for(phrases: [Phrase], repeat: Repeat?, row: Sections) -> Boo
     }
 }
 
+// Whether each section is exactly what its phrases unfold to.
+spec fn spells(phrases: [Phrase], repeat: Repeat?, row: Sections) -> Bool {
+  rest = repeat else return row.inside.is_empty() and unfolds_to(phrases, row.before)
+  unfolds_to(phrases, row.before) and unfolds_to(rest.after, row.after) and match rest.body {
+    :starred(body) => unfolds_to(body, row.inside)
+    :run(action, length) => length >= 0 and row.inside == [action].repeat(length)
+  }
+}
+
 // Returns the phrases before the repeat, and the rest of the row.
 pub fn Sections.folded(self) -> (List<Phrase>, Repeat?) {
   claim stands_for(result.0, result.1, self)
+  claim @as_written() returns _ and spells(result.0, result.1, @as_written())
 
   parts = @as_written()
   if parts.inside.is_empty() { return (fold(parts.before), none) }
@@ -57,6 +71,14 @@ pub fn Sections.as_written(self) -> Sections {
     before: @before[..start],
     inside: @before[start..].list() + @inside + @after[..end],
     after: @after[end..],
+  }
+}
+
+// Comparing rows as they're written is as good as folding them and comparing the phrases.
+pub proof fn fold_alike(a: Sections, b: Sections) {
+  require is_well_formed(a) and is_well_formed(b)
+  claim if a.folded() returns first and b.folded() returns second {
+    (first == second) == (a.as_written() == b.as_written())
   }
 }
 

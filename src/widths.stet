@@ -3,6 +3,7 @@ import ./actions { Action, Side, worked }
 import ./charts { Chart, is_split, left_by, left_by_box, needs_flag, used_by, used_by_box }
 import ./folding { Phrase, unfolded_all }
 import ./instructions
+import ./references
 import ./sections { Repeat, Sections, stands_for }
 import ./stitches { Stitch }
 
@@ -64,6 +65,22 @@ pub proof fn knits_at_any_width(chart: Chart, row: Size, times: Int) {
   if instructions.line(chart, row) returns words {
     widened_sections(chart, row, chart.sections(row), times)
     follows_sections(chart.sections(row), words.phrases, words.repeat, times)
+  }
+}
+
+// So do the words that she finds by following "same as row 1", whichever side that row is on.
+pub proof fn reference_knits_at_any_width(chart: Chart, row: Size, times: Int) {
+  require row < chart.rows.size and times >= 1 and not needs_flag(chart, row)
+  claim if references.targets(chart)[row] is some(earlier)
+      and instructions.line(chart, row) returns _
+      and instructions.line(chart, earlier) returns words {
+    followed(words.phrases, words.repeat, on_needle(chart, row, times))
+      == worked(widened(chart, row, times), chart.side(row))
+  }
+
+  knits_at_any_width(chart, row, times)
+  if references.targets(chart) returns found and found[row] is some(earlier) {
+    instructions.refers_to_same_words(chart, row, earlier)
   }
 }
 
