@@ -60,7 +60,6 @@ pub fn targets(chart: Chart) -> List<Size?> {
 
   var lowest = Map<Likeness, Size>(), found = List<Size?>()
   for row in 0..chart.rows.size {
-    invariant found.size == row
     invariant every at, target in found {
       likeness(chart, at) returns _ and is_lowest_like(chart, at, target)
     }

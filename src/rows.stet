@@ -61,12 +61,7 @@ pub fn Row.plain_above(self) -> Row {
   }
 
   spec span = @repeat() else Span { start: 0, end: 0 }
-  prove @stitches == @stitches[..span.end] + @stitches[span.end..]
-  prove @stitches[..span.end] == @stitches[..span.start] + @stitches[span.start..span.end]
   prove knitted(@stitches) == knitted(@stitches[..span.end]) + knitted(@stitches[span.end..])
-  prove knitted(@stitches[..span.end])
-    == knitted(@stitches[..span.start]) + knitted(@stitches[span.start..span.end])
-  proof knits_every_loop(@stitches)
   proof knits_every_loop(@stitches[span.start..span.end])
   Row {
     stitches: plain(@stitches),

@@ -92,7 +92,7 @@ pub proof fn fails_at_some_width(chart: Chart, row: Size) {
 
   // If the totals agree, a second repeat adds more to one row than to the other.
   widened_counts(chart, row, 2)
-  widened_counts(chart, row - 1, 2)
+  widened_counts(chart, row - 1, 2)  // This gives the loops on the needle.
 }
 
 proof fn widened_counts(chart: Chart, row: Size, times: Int) {
@@ -204,7 +204,6 @@ proof fn worked_repeated(cells: [Stitch], side: Side, times: Int) {
 
   if times > 0 {
     worked_repeated(cells, side, times - 1)
-    worked_joined(cells, cells.repeat(times - 1), side)
     repeats_either_way(cells, times)
   }
 }
