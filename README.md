@@ -45,8 +45,21 @@ a stitch that's inserted at either edge is outside it. Enter and `d` carry it up
 
 A row is also flagged if its box uses more or fewer loops than the box below leaves, since it would
 fail at other widths. No box counts as 0, so box every row or none. A box that uses no loops, such as
-a lone yarn over, counts as no box. With the cursor in a box, the status line gives its counts, as
-"Box uses 3, leaves 4", or "Box 3→4" if the line is full.
+a lone yarn over, counts as no box, and Enter doesn't carry it up. With the cursor in a box, the
+status line gives its counts, as "Box uses 3, leaves 4", or "Box 3→4" if the line is full.
+
+## Rows that come again
+In the export, a row with the same stitches as an earlier one refers to the lowest such row. Cells
+with no stitch make no difference, and the row keeps its own heading, count and warning:
+
+    Row 1 (RS): k1, (yo, k2tog) 3 times, k1. (8 sts)
+    Row 2 (WS): p8. (8 sts)
+    Row 3 (RS): same as row 1. (8 sts)
+    Row 4 (WS): p8. (8 sts)
+
+In the round, it's "same as rnd 1". A row is still written out if it's all knits or all purls, or has
+no stitches, or if its side or its box gives it other words than the earlier row's. Beside the chart,
+every row is written out.
 
 ## Keys
 The chart shows the right side of the fabric, and grows up and to the left. The arrow beside a row's
@@ -105,8 +118,12 @@ is only printed, and is lost with the terminal.
   are the abbreviations and the glossary.
 - **The export** casts on what row 1 uses, and then has every row once, in order, with the count that
   it leaves. Each is split between the box and the rest, if there's a box. A row beside the chart is
-  given the same words, warning included. Wrapping them, choosing the rows that fit and highlighting
-  the cursor's phrase are only tested.
+  given the same words, warning included, but always in full. Wrapping them, choosing the rows that
+  fit and highlighting the cursor's phrase are only tested.
+- **References.** A row is exported as "same as" just if an earlier row has the same stitches and the
+  same phrases, and it isn't all knits, all purls or empty. It names the lowest such row, which is
+  written out, and only its list of stitches is replaced. Unless it's flagged, following that row's
+  phrases knits it at any width.
 - **Tracing.** In each row below the cursor, the traced stitches are exactly those whose loops are
   taken by the traced stitches above them. Wherever the chart has scrolled, the cursor's cell is in
   view, each stitch in view is drawn in its place, and it's lit up just if it's traced. No stitch,
@@ -118,9 +135,10 @@ is only printed, and is lost with the terminal.
   key gives, that it does nothing more, and what a count or a repeat does, are only tested.
 - **Boxes.** Overwriting leaves a box alone. Inserting or erasing moves no other stitch into it or out
   of it, and an inserted one is inside just if both its neighbors are. A duplicate row has the same
-  box. Boxing every row changes no stitch, and is refused just if a row is too short. Each edge is drawn
-  if the boxed cell beside it is in view. The box that Enter makes, the cells that `b` picks,
-  the row that `B` names, and that no other edge is drawn, are only tested.
+  box. The row that Enter adds has no flag, and has a box just if the one below uses loops. Boxing
+  every row changes no stitch, and is refused just if a row is too short. Each edge is drawn if the
+  boxed cell beside it is in view. Where Enter puts its box, the cells that `b` picks, the row that
+  `B` names, and that no other edge is drawn, are only tested.
 - **Saving.** The text that's made for a chart's file reads back as the same chart, boxes included. A
   chart counts as saved only once that text has been written, or the chart has been read from a file.
   Any difference from it counts as unsaved, in the stitches, the boxes or between flat and round.
@@ -141,13 +159,14 @@ arithmetic that aren't proved safe are checked at run time, and so is that the c
 ## What's tested
 - Random charts are knitted from their exported text alone, and read back from whole screens at
   random sizes and places, beside a model with a pair of needles. Boxed ones are knitted at several
-  widths.
+  widths. Their references are compared with those found by reading every pair of lines.
 - The editing keys run beside a plain model. So do saving, exporting, opening and quitting, while
   another program changes the files.
 - A save meets a failing disk, a power cut and a second editor.
 - On the built program, test/hangup.py closes the terminal or sends a signal with changes unsaved,
   while the editor is idle, asking, behind on its keys or stalled. test/shawl.py edits, saves and
-  exports a shawl of 600 rows, up to 1,205 stitches wide, and then boxes it.
+  exports a shawl of 600 rows, up to 1,205 stitches wide, and then boxes it and copies a row 100
+  times.
 
 ## The source
 | In src/ | What it has |
@@ -155,6 +174,7 @@ arithmetic that aren't proved safe are checked at run time, and so is that the c
 | stitches, actions, rows, charts | Symbols, what the hands do for them, boxes, and counts |
 | lineage | Tracing |
 | repeats, folding, sections, instructions | The search for repeats, the proved folding, folding around a box, and the words |
+| references | Finding the rows that come again |
 | widths | The proof that the words serve every width |
 | drafts, history, app | Edits, undo and commands |
 | storage, workspace | Files, and the questions about them |
