@@ -98,63 +98,67 @@ leaf.recovered-1.lace. So recovery needs a working folder that can be written. W
 is only printed, and is lost with the terminal.
 
 ## What's proved
-- **Flags.** A row above the first has a flag exactly when it uses more or fewer loops than the row
-  below leaves, or its box does than the box below. Each row in view has its margin drawn with its
-  number, direction and counts, and with a red `!` just if it's flagged. Its instructions then have a
-  warning with both counts, and the export begins with one. How many loops each stitch uses and
-  leaves, the rows that this first warning lists, the count in the title bar and the status line are
-  only tested.
-- **Every width.** For any number of repeats, following the phrases of a row that isn't flagged works
-  that row with its box that many times, and uses up just the loops that were cast on or left below.
-  A flagged row would go wrong with one repeat or with two. The star, the place to stop, the count
-  and the cast-on are written with those phrases and numbers. That a reader takes the words that way
-  is only tested, as are when "k to end" is chosen, how much it takes in, and the note on the star.
+- **Flags.** A row above the first is flagged exactly when it uses more or fewer loops than the row
+  below leaves, or its box uses more or fewer than the box below leaves. The margin gives each row in
+  view its number, direction and counts, and a red `!` only if it's flagged. A flagged row's
+  instructions warn with both counts, and the export begins with a warning. The rows which that
+  warning lists, the title bar and the status line are only tested.
 - **Repeats.** The repeats that are picked for a row unfold to exactly what the hands do in it, and
-  are written with their actions in order and their numbers. That a reader gets the same stitches
-  back from those words is only tested. So is how short they are.
+  are written in that order, with their numbers. How short they are is only tested.
+- **Every width.** With one repeat or more, the instructions for a row that isn't flagged knit it with
+  its box worked that many times, and use up just the loops on the needle. A flagged row would go
+  wrong with one repeat or with two. When "k to end" is chosen, and how much it takes in, are only
+  tested.
 - **Wrong-side rows.** Flat work changes sides at every row, and work in the round never does. A
   wrong-side row is headed WS, is worked from the chart's left edge, and takes and leaves the loops
-  that the chart counts. Which stitch goes with each symbol, in the table above, is only tested, as
-  are the abbreviations and the glossary.
+  that the chart counts.
 - **The export** casts on what row 1 uses, and then has every row once, in order, with the count that
-  it leaves. Each is split between the box and the rest, if there's a box. A row beside the chart is
-  given the same words, warning included, but always in full. Wrapping them, choosing the rows that
+  it leaves. For a boxed row, those numbers are so many per repeat, plus the rest. A row beside the
+  chart has the same words and warning, but is always in full. Wrapping them, choosing the rows that
   fit and highlighting the cursor's phrase are only tested.
-- **References.** A row is exported as "same as" just if an earlier row has the same stitches and the
-  same phrases, and it isn't all knits, all purls or empty. It names the lowest such row, which is
-  written out, and only its list of stitches is replaced. Unless it's flagged, following that row's
-  phrases knits it at any width.
-- **Tracing.** In each row below the cursor, the traced stitches are exactly those whose loops are
-  taken by the traced stitches above them. Wherever the chart has scrolled, the cursor's cell is in
-  view, each stitch in view is drawn in its place, and it's lit up just if it's traced. No stitch,
-  flag or number falls off the left edge. That as many columns are shown as fit is only tested.
+- **References.** A row is exported as "same as" exactly when an earlier row has the same stitches and
+  the same words for them, unless it's all knits, all purls or empty. It names the lowest such row,
+  which is written out, and it keeps its own heading, count and warning. If it isn't flagged, the
+  earlier row's words knit it at any width.
+- **Tracing.** The cursor lights up every stitch in view that its own stitch grew from, and no other.
+  Wherever the chart has scrolled, the cursor is in view, and each stitch in view is drawn in its
+  place. No stitch, flag or number falls off the left edge. That as many columns are shown as fit is
+  only tested.
 - **Editing and undo.** Placing or erasing stitches changes only those cells, and adding or deleting
-  a row leaves the other rows' stitches alone. Whichever command changes the chart, undo gives back
-  the chart from before it, and redo the one from before the undo. A key that gives no editing
-  command and opens no chart, such as a save, leaves undo and redo as they were. Which command each
-  key gives, that it does nothing more, and what a count or a repeat does, are only tested.
+  a row leaves the other rows' stitches alone. After any edit, undo gives back the chart from before
+  it, and redo the one from before the undo. Saving and exporting leave undo and redo as they were.
 - **Boxes.** Overwriting leaves a box alone. Inserting or erasing moves no other stitch into it or out
-  of it, and an inserted one is inside just if both its neighbors are. A duplicate row has the same
-  box. The row that Enter adds has no flag, and has a box just if the one below uses loops. Boxing
-  every row changes no stitch, and is refused just if a row is too short. Each edge is drawn if the
-  boxed cell beside it is in view. Where Enter puts its box, the cells that `b` picks, the row that
-  `B` names, and that no other edge is drawn, are only tested.
-- **Saving.** The text that's made for a chart's file reads back as the same chart, boxes included. A
-  chart counts as saved only once that text has been written, or the chart has been read from a file.
-  Any difference from it counts as unsaved, in the stitches, the boxes or between flat and round.
-  That a box fits its row is checked whenever a row is made or read.
+  of it, and an inserted stitch is inside exactly when both its neighbors are. A duplicate row has
+  the same box. The row that Enter adds has no flag, and has a box exactly when the box below uses
+  loops. Boxing every row changes no stitch, and is refused exactly when a row is too short. Each edge
+  is drawn if the boxed cell beside it is in view. Where Enter puts its box, the cells that `b` picks,
+  the row that `B` names, and that no other edge is drawn, are only tested.
+- **Saving.** What's saved reads back as the same chart, boxes included. A changed chart counts as
+  saved only once it has been written, whether the change is to its stitches, its boxes or between
+  flat and round. That it's written to the file that you named is only tested.
 - **Leaving.** With changes unsaved, quitting or opening another chart goes ahead only after a `y` to
-  the question about them. If the screen ends without a quit, they're saved under a new name, or else
-  printed. That a signal or a closed terminal ends it that way is only tested.
-- **Replacing a file.** Without a `y` to the question about that file, a save or an export writes
-  over nothing but the same text, or what the editor remembers leaving in that file. An export first
-  checks that it isn't the chart's own file. Nothing else writes files, but for recovery. That the
-  editor remembers correctly, and that it asks and writes when it should, are only tested.
+  the question about them. If the editor stops in any other way, it goes on to save the changes under
+  a new name, or else to print them. That a signal or a closed terminal gets it that far, with your
+  latest changes, is only tested. It can also be killed before it has finished: holding Ctrl-C can
+  lose the changes to a large chart (see REVIEWS.md).
+- **Replacing a file.** Unless you answer `y` to the question about a file, a save or an export writes
+  over nothing but the same text, or what the editor remembers that file holding. Recovery takes a
+  name that's free. That the editor remembers correctly, and asks when it should, is only tested. An
+  export first checks that it isn't the chart's own file, but that check misses a chart whose name is
+  a link to a file that isn't there yet.
 
-The proofs about the screen stop at the calls that draw the chart on its part of it. They don't cover
-the layout around it, that nothing is drawn over it, or a terminal too short to show a row. Those
-about files stop at the calls to Stet's `io`. All of them are about calls that return: indexes and
-arithmetic that aren't proved safe are checked at run time, and so is that the cursor is on the chart.
+These gaps apply to all of the rules above:
+- **The stitches.** Which stitch each symbol stands for, and how many loops it uses and leaves, are
+  only tested. So are the abbreviations and the notes at the end of the export.
+- **The words.** That a reader takes the brackets, the star and "to last 2 sts" as they're meant is
+  only tested.
+- **The keys.** The proofs are about the edits themselves. That each key makes the right edit and does
+  nothing more, and what a count or `(` … `)` places, are only tested.
+- **The screen.** The proofs don't cover the layout around the chart, anything that's drawn over it,
+  or a terminal too short to show a row.
+- **Files and crashes.** The proofs trust Stet's `io` to read and write files, and don't rule out a
+  crash. That the cursor is on the chart, that a box fits its row, and any index or sum that isn't
+  proved safe, are checked as the editor runs.
 
 ## What's tested
 - Random charts are knitted from their exported text alone, and read back from whole screens at
