@@ -57,3 +57,48 @@ README.md or NOTES.md names each of these, and each could hurt a knitter.
 - 1,000 rows of 1,000, 100,000 rows of 10, and 3 rows of 100,000. An export took under 3 s. A key took
   about 50 ms or less, or 250 ms on the widest. Thousands of keys typed ahead changed nothing by mistake.
 - I didn't try a folder or a file without write permission, since I ran as root.
+
+## 2027-01-07, at 31c6aca
+A second review, of what the first didn't try. I found one bug. The code is the same, so the two bugs
+and five questions above are still open.
+
+### Bug
+1. **Alt-Backspace in the box for a file's name erases a stitch, and the rest of the name can then
+   save the damaged chart over its file.** In a shell, that key erases a word.
+   - Input: start `tmp/main a.lace`, where there's no such file, and type `k(o/3)k` and `s`. To save a
+     copy, press `S`, Alt-Backspace (the bytes 1b 7f, sent together), and then `shawl.lace` and Enter.
+   - Right answer: the key erases a word of the name, or does nothing. The chart and a.lace keep their
+     8 stitches. She pressed neither Esc nor a key of the chart's, and NOTES.md's rule 7 says that she
+     doesn't lose work without being asked.
+   - What it did, in 3 runs of 3: the box closed, and the row's last knit was erased. The name's
+     letters then ran as commands, so its `s` wrote the 7 stitches to a.lace. There was no shawl.lace,
+     and the notice left on the screen was "Exported a.txt." After `q` and `y` to discard the changes,
+     a.lace still had 7. Undo and another save do mend it, if she notices before she leaves.
+   - The boxes for `O` and `e` do the same, and so do other Alt keys. With that chart just reopened,
+     `O`, `x`, Alt-Backspace and `socks.lace` left only a yarn over and a knit in a.lace.
+
+### For the owner to decide
+- **On the chart, Alt with a letter acts as the letter, with no notice.** After `kk(o\kkbk`, Alt-B
+  removes the box, and Alt-F turns every row over. Some terminals, such as a Mac's, send those two for
+  Option-Left and Option-Right. Undo takes them back. Should they be ignored?
+- **A private chart's recovery file isn't private.** A save keeps a.lace at mode 600, but
+  a.recovered-1.lace was 644. Should it have the chart's mode?
+- **Backspace does nothing on the chart if the terminal sends it as Ctrl-H.** Should that erase too?
+
+### What else I tried
+- 300 runs of 200 random editing keys, with counts, open repeats, boxes, both modes, undo and redo,
+  beside a model of my own. Every saved chart agreed with it.
+- The lit phrase, along 30 random boxed rows with gaps, on both sides. It was right wherever I checked
+  it, which wasn't in the phrases that follow "k to last" or "p to last".
+- Files and folders that can't be written or read, with root's power to ignore modes dropped. Each
+  refusal gave its reason and left the file alone, and the changes were recovered or printed. So they
+  were when a size limit cut a save short.
+- Ctrl-Z, and then `fg`, `bg`, `kill`, `exit` or a closed terminal, under bash and dash. Two editors
+  on one chart, saving in turn and then closed together. No changes were lost.
+- Folders that are missing, or are renamed while the chart is open, a link that's pointed elsewhere,
+  odd typed names, a named pipe, and saving a chart over its own export. No work was lost.
+- 40 key sequences from xterm, rxvt and the Linux console, mouse reports and terminal replies, and a
+  pasted `y` at the question about quitting. Only Alt keys, or Esc with a key hard behind it, went wrong.
+- The dialogs on terminals from 80 by 24 down to 40 by 8. Each question could be read whole.
+- Rows that are hard to fold, such as Fibonacci words and nested or 99-stitch motifs, in 300 rows of
+  600 and of 1,200. A key took under 100 ms, and an export about 1 s at most.
