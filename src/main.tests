@@ -1,4 +1,5 @@
 // These tests run the real main on a simulated machine.
+import tasks
 import extra/tui
 import server/scenarios {
   HostProcess, becomes_true, main_host, read_file, run_command, start_command, write_file,
@@ -425,5 +426,41 @@ test "rounds, rows with gaps, boxed rows and wrong-side rows refer back" with sc
       Row 3 (RS): k6. (6 sts)
       Row 4 (WS): same as row 2. (6 sts)
       """)
+  })
+}
+
+const alt_backspace = "\x1b\x7f"
+
+// Types the keys, and gives the editor time to act on them.
+fn type_and_wait(lace: HostProcess, keys: Str) {
+  lace.type_text(keys)
+  _ = tasks.sleep(100ms)
+}
+
+test "Alt-Backspace leaves a box for a name open, and the chart as it was" with scenarios {
+  scenarios.run(main, autostart: false, () => {
+    lace = start("a.lace")
+    press(lace, "k(o/3)ks", "Saved a.lace.")
+    saved = read_file("a.lace")
+    for (key, title) in [("O", "Open a chart"), ("e", "Export the"), ("S", "Save the chart as")] {
+      type_and_wait(lace, key + alt_backspace)
+      expect screen(lace).contains(title) and screen(lace).starts_with(" a.lace ")
+      if key != "S" { type_and_wait(lace, escape) }
+    }
+
+    press(lace, "{clear_line}shawl.lace\r", "Saved shawl.lace.")
+    expect screen(lace).contains("· / ○ / ○ / ○ ·    1←")
+    expect read_file("a.lace") == saved and read_file("shawl.lace") == saved
+    expect read_file("a.txt") is none
+  })
+}
+
+test "Alt-B, Alt-F, Alt-D and Alt-Backspace leave the chart as it was saved" with scenarios {
+  scenarios.run(main, autostart: false, () => {
+    lace = start("a.lace")
+    press(lace, "kk(o\\kkbks", "Saved a.lace.")
+    type_and_wait(lace, "\x1bb\x1bf\x1bd{alt_backspace}")
+    expect screen(lace).contains("·[· · \\ ○]· ·    1←")
+    finish(lace, "q")
   })
 }
