@@ -464,3 +464,55 @@ test "Alt-B, Alt-F, Alt-D and Alt-Backspace leave the chart as it was saved" wit
     finish(lace, "q")
   })
 }
+
+// Every key but Esc.
+fn plain_keys() -> List<Text> {
+  var keys = List.filled_by(128, code => "{Char(u8(code))}").filter(key => key != escape) + ["é"]
+  for letter in "ABCDHF".chars { keys.extend(["\x1b[{letter}", "\x1bO{letter}"]) }
+  for number in "2356".chars { keys.push("\x1b[{number}~") }
+  keys
+}
+
+// Some terminals send Alt as Esc before any key, and others put it inside an arrow's sequence.
+fn alt_keys() -> List<Text> {
+  var keys = plain_keys().map(key => escape + key)
+  for letter in "ABCDHF".chars { keys.push("\x1b[1;3{letter}") }
+  for number in "2356".chars { keys.push("\x1b[{number};3~") }
+  keys
+}
+
+test "no key does anything with Alt, on the chart or at a question" with scenarios {
+  scenarios.run(main, autostart: false, () => {
+    write_file("a.txt", "my notes")
+    lace = start("a.lace")
+    press(lace, "kk(o\\kkbk\r\r(pp", "a.lace*")
+    type_and_wait(lace, each("", "12", "n", "?", "q", "O", "e\r"))
+    before = screen(lace)
+    for key in alt_keys() {
+      type_and_wait(lace, key)
+      expect (key, screen(lace)) == (key, before)
+    }
+
+    expect lace.exit_code() is none
+    expect read_file("a.lace") is none and read_file("a.txt") == "my notes"
+  })
+}
+
+test "only Esc, Enter and Ctrl-C get out of a box for a name" with scenarios {
+  scenarios.run(main, autostart: false, () => {
+    lace = start("a.lace")
+    press(lace, "k(o/3)ks", "Saved a.lace.")
+    (before, saved) = (screen(lace), read_file("a.lace"))
+    (opener, title) = each(("S", "Save the chart as"), ("O", "Open a chart"), ("e", "Export the"))
+    press(lace, opener, title)
+
+    // Ctrl-Z would suspend the editor.
+    for key in alt_keys() + plain_keys() {
+      if not ["\r", "\x03", "\x1a"].has(key) { type_and_wait(lace, key) }
+    }
+
+    expect screen(lace).contains(title)
+    type_and_wait(lace, escape)
+    expect screen(lace) == before and read_file("a.lace") == saved and read_file("a.txt") is none
+  })
+}
