@@ -27,6 +27,7 @@
     full, never to another reference. Rules 2, 3 and 8 hold for the words that I find there.
 11. A chart in which no row comes again is exported with every row in full, and no word of
     references.
+12. What I type into a box for a name never changes my chart.
 
 ## Other rules
 - The cast-on is what row 1 uses.
@@ -64,6 +65,7 @@
 - One count or repeat places at most 9,999 stitches. A fifth digit drops the count, with a notice,
   and the next key starts afresh. A chart has no limit on its size.
 - Pasted text places no stitches.
+- A key with Alt, like any key that has no use, leaves a count, an open repeat and a notice alone.
 - A change of flat or round is saved with the chart, and can be undone. Opening a chart clears undo.
 - A save asks before it changes a file, unless that's the chart's own, by any name, and is as this
   editor last opened or saved it. An export asks unless it's the file of the latest export, and is as

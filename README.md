@@ -92,6 +92,11 @@ number is the way that it's worked. `?` lists the keys on the screen.
 | `u`, `r` | Undo, redo |
 | `s`, `S`, `O`, `e`, `q` | Save, save as, open, export, quit |
 
+A key with Alt does nothing, except that it may edit the name in a box that asks for one. A terminal
+sends Alt as Esc and then the key, so **a key within 50 ms of Esc counts as Alt**, and neither acts.
+Keys that you type while the editor or its connection is behind can arrive that close too. The one
+exception is Esc itself: Alt-Esc is read as Esc twice.
+
 Apart from the chart's own, which `S` offers, a name that you type is inside the folder where you
 started the editor. If the terminal closes with changes unsaved, they're kept in that folder too, as
 leaf.recovered-1.lace. So recovery needs a working folder that can be written. Without one, the chart
@@ -166,6 +171,8 @@ These gaps apply to all of the rules above:
   widths. Their references are compared with those found by reading every pair of lines.
 - The editing keys run beside a plain model. So do saving, exporting, opening and quitting, while
   another program changes the files.
+- Every key but Esc is pressed with Alt on the chart and in each dialog, and without it in each box
+  for a name.
 - A save meets a failing disk, a power cut and a second editor.
 - On the built program, test/hangup.py closes the terminal or sends a signal with changes unsaved,
   while the editor is idle, asking, behind on its keys or stalled. test/shawl.py edits, saves and

@@ -51,7 +51,7 @@ type Steps = List<Step> where it.size <= 30
 type Editor { state: Workspace, session: ui.Session = ui.Session.new((60, 12)), screen: Text = "" }
 
 fn Editor.press(edit self, keys: Str) {
-  @session.send_keys(keys, uses_alt: false)
+  @session.send_keys(keys)
   edit state = @state
   @screen = @session
     .render((edit provider) => with ui.View = edit provider { view.show(edit state) })

@@ -204,7 +204,7 @@ fn follow(chart: Chart, presses: [Press]) {
   var model = Model { now: version_of(chart, 0, 0) }
   for press in presses {
     model.press(press)
-    session.send_keys(press.keys, uses_alt: false)
+    session.send_keys(press.keys)
     _ = session.render((edit provider) => with ui.View = edit provider { view.show(edit state) })
     now = state.app.history.now
     expect version_of(now.chart, now.row, now.column) == model.now

@@ -33,7 +33,7 @@ fn open_or_begin(path: Path) -> Workspace {
 // Takes over the terminal, runs the view until it ends, and then puts the terminal back.
 fn run_on_screen(edit state: Workspace) -> ui.Ending {
   // With the mouse off, the instructions can be selected and copied.
-  options = ui.Options { uses_mouse: false, uses_alt: false }
+  options = ui.Options { uses_mouse: false }
   (ending, received) = terminal.full_screen(time_to_stop, screen => with ScreenIo = screen.io() {
     ui.run(edit state, options, (edit draft, edit provider) => with ui.View = edit provider {
       // After a signal, the keys that are still waiting would only hold up the rescue.

@@ -29,6 +29,12 @@ fn press(lace: HostProcess, keys: Str, expected: Str) {
   expect becomes_true(2s, () => screen(lace).contains(expected))
 }
 
+// Types the keys, and gives the editor time to act on them. With a key hard behind it, Esc is Alt.
+fn type_and_wait(lace: HostProcess, keys: Str) {
+  lace.type_text(keys)
+  _ = tasks.sleep(100ms)
+}
+
 fn finish(lace: HostProcess, keys: Str) {
   lace.type_text(keys)
   expect lace.wait_for_exit(2s) == 0
@@ -59,7 +65,8 @@ test "quitting asks about unsaved changes" with scenarios {
   scenarios.run(main, autostart: false, () => {
     discarded = start("a.lace")
     press(discarded, "k\x03", "Unsaved changes")
-    press(discarded, escape + "p", "k1, p1")
+    type_and_wait(discarded, escape)
+    press(discarded, "p", "k1, p1")
     finish(discarded, "qy")
     expect read_file("a.lace") is none
 
@@ -76,7 +83,8 @@ test "every kind of change is asked about before quitting or opening" with scena
     for change in ["f", "ff", "p", "x", "c", "\r", "d", "D"] {
       for leave in ["q", "O"] {
         press(lace, change + leave, "Unsaved changes")
-        press(lace, escape + "uuu", "nothing to undo")
+        type_and_wait(lace, escape)
+        press(lace, "uuu", "nothing to undo")
       }
     }
 
@@ -136,7 +144,8 @@ test "a typed name may be spelled in any way that stays inside the working folde
     lace = start("")
     for refused in ["", "..", "b/", "../a.lace", "/tmp/a.lace", "b/../../a.lace"] {
       press(lace, "kS{clear_line}{refused}\r", "Type a name inside the working folder")
-      press(lace, escape + "u", "no stitches")
+      type_and_wait(lace, escape)
+      press(lace, "u", "no stitches")
     }
 
     press(lace, "kS{clear_line}{each("./a.lace", "/here/a.lace")}\r", "Saved a.lace.")
@@ -185,7 +194,8 @@ test "an export asks before replacing notes, and never replaces the chart" with 
     write_file("a.txt", "my notes")
     lace = start("a.lace")
     press(lace, "e\r", "Replace a.txt?")
-    press(lace, "{escape}e{clear_line}a.lace\r", "a.lace is the chart itself")
+    type_and_wait(lace, escape)
+    press(lace, "e{clear_line}a.lace\r", "a.lace is the chart itself")
     expect read_file("a.txt") == "my notes" and read_file("a.lace") == one_knit
     press(lace, "e\ry", "Exported a.txt.")
   })
@@ -206,7 +216,8 @@ test "an earlier export doesn't let a later one replace anything else" with scen
     press(lace, "ke\r", "Exported a.txt.")
     press(lace, "e{clear_line}notes\r", "Replace notes?")
     write_file("a.txt", "my corrections")
-    press(lace, "{escape}e\r", "Replace a.txt?")
+    type_and_wait(lace, escape)
+    press(lace, "e\r", "Replace a.txt?")
     expect read_file("notes") == "my notes" and read_file("a.txt") == "my corrections"
   })
 }
@@ -430,12 +441,6 @@ test "rounds, rows with gaps, boxed rows and wrong-side rows refer back" with sc
 }
 
 const alt_backspace = "\x1b\x7f"
-
-// Types the keys, and gives the editor time to act on them.
-fn type_and_wait(lace: HostProcess, keys: Str) {
-  lace.type_text(keys)
-  _ = tasks.sleep(100ms)
-}
 
 test "Alt-Backspace leaves a box for a name open, and the chart as it was" with scenarios {
   scenarios.run(main, autostart: false, () => {
