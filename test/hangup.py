@@ -1,17 +1,14 @@
 #!/usr/bin/env python3
 """Ends the built program, $PROGRAM, whatever it's doing, and looks for the unsaved changes."""
 import concurrent.futures
-import fcntl
 import itertools
 import json
 import os
-import select
 import signal
-import struct
-import subprocess
-import sys
 import termios
 import time
+
+from terminals import press, start
 
 # This is large enough for a held key to get far ahead of the screen.
 ROWS = [["knit"] * 1200] * 200
@@ -20,32 +17,10 @@ ROWS = [["knit"] * 1200] * 200
 ENDINGS = ["hangup", "closed", "SIGTERM", "SIGINT", "SIGQUIT"]
 ACTIVITIES = ["editing", "asked", "behind", "stalled"]
 
-TAKE_TERMINAL = (
-    "import fcntl, os, sys, termios;"
-    "fcntl.ioctl(0, termios.TIOCSCTTY, 0);"
-    "os.execv(sys.argv[1], sys.argv[1:])"
-)
-
-
-def press(keyboard, keys, expected):
-    """Types the keys, and reads the screen until the text is drawn and nothing more comes."""
-    os.write(keyboard, keys)
-    screen = b""
-    while expected not in screen or select.select([keyboard], [], [], 0.5)[0]:
-        assert select.select([keyboard], [], [], 60)[0], f"it didn't show {expected}"
-        screen += os.read(keyboard, 1 << 16)
-
 
 def end_editor(name, ending, activity):
     """Changes the chart, and ends the editor without an answer from the knitter."""
-    keyboard, terminal = os.openpty()
-    fcntl.ioctl(terminal, termios.TIOCSWINSZ, struct.pack("4H", 60, 200, 0, 0))
-    command = [os.path.abspath(os.environ["PROGRAM"]), f"{name}.lace"]
-    if ending != "closed":
-        command = [sys.executable, "-c", TAKE_TERMINAL] + command
-    program = subprocess.Popen(
-        command, stdin=terminal, stdout=terminal, stderr=terminal, start_new_session=True
-    )
+    program, keyboard, terminal = start(f"{name}.lace", is_controlled=ending != "closed")
     try:
         press(keyboard, b"", b"all rows add up")
         press(keyboard, b"ff", b"in the round")
