@@ -1,15 +1,20 @@
 #!/usr/bin/env python3
-"""Holds Ctrl-C in the built program, $PROGRAM, and looks for the unsaved changes."""
+"""Stops the built program, $PROGRAM, again and again, as a held Ctrl-C does, and looks for the
+unsaved changes."""
 import concurrent.futures
+import itertools
 import json
 import os
 import select
+import signal
 import tempfile
+import termios
 import time
 
 from terminals import press, start
 
-CTRL_C = b"\x03"
+KEYS = {"Ctrl-C": b"\x03", "Ctrl-Z": b"\x1a", "Ctrl-\\": b"\x1c"}
+SIGNALS = ["SIGINT", "SIGTERM", "SIGHUP", "SIGQUIT"]
 LARGE = [["knit"] * 1200] * 600
 
 # The rows of the file that's opened, if any, the keys that change it, and the rows after those.
@@ -27,8 +32,15 @@ def read_for(keyboard, seconds):
     return output
 
 
-def hold_ctrl_c(folder, chart, gap):
-    """Changes the chart and holds Ctrl-C until the editor has ended. Returns what it printed."""
+def send(program, keyboard, stop):
+    if stop in KEYS:
+        os.write(keyboard, KEYS[stop])
+    else:
+        program.send_signal(signal.Signals[stop])
+
+
+def stop_editor(folder, chart, gap, first, held, can_write):
+    """Changes the chart, and stops the editor until it has ended. Returns what it printed."""
     opened, keys, _ = CHARTS[chart]
     if opened:
         with open(f"{folder}/a.lace", "w") as file:
@@ -39,13 +51,18 @@ def hold_ctrl_c(folder, chart, gap):
         if opened:
             os.remove(f"{folder}/a.lace")
         press(keyboard, keys, b"in the round")
-        press(keyboard, CTRL_C, b"Unsaved")
+        press(keyboard, KEYS["Ctrl-C"], b"Unsaved")
+        if not can_write:
+            os.rmdir(folder)
 
+        send(program, keyboard, first)
         end, output = time.monotonic() + 60, b""
         while program.poll() is None:
             assert time.monotonic() < end, "it didn't end"
-            os.write(keyboard, CTRL_C)
+            send(program, keyboard, held)
             output += read_for(keyboard, gap)
+        modes = termios.tcgetattr(terminal)[3]
+        assert modes & termios.ECHO and modes & termios.ISIG, "the terminal wasn't put back"
         return output + read_for(keyboard, 0.5)
     finally:
         program.kill()
@@ -55,19 +72,32 @@ def hold_ctrl_c(folder, chart, gap):
 
 def check(case):
     """Returns what went wrong, if anything did."""
-    chart, gap = case
+    chart, _, _, _, can_write = case
+    changed = {"knitting": "round", "rows": CHARTS[chart][2]}
     folder = tempfile.mkdtemp(dir=".")
-    output = hold_ctrl_c(folder, chart, gap)
+    output = stop_editor(folder, *case)
+    if not can_write:
+        printed = json.dumps(changed, separators=(",", ":")).encode()
+        is_whole = printed + b"\r\nlace: the chart is printed above" in output
+        return None if is_whole else f"{case}: the chart wasn't printed whole"
+
     if os.listdir(folder) != ["a.recovered-1.lace"]:
         return f"{case}: the folder has {os.listdir(folder)}"
     with open(f"{folder}/a.recovered-1.lace") as file:
-        assert json.load(file) == {"knitting": "round", "rows": CHARTS[chart][2]}, case
+        assert json.load(file) == changed, case
     if b"the unsaved changes are in a.recovered-1.lace\r\n" not in output:
         return f"{case}: it ended with {output[-40:]}"
 
 
 # Typing the large chart takes half a minute, so the other runs open it.
-cases = [("typed", 0.033)] + [("opened", 0.033), ("small", 0.001)] * 5
+held_down = [("typed", 0.033)] + [("opened", 0.033), ("small", 0.001)] * 5
+cases = [(chart, gap, "Ctrl-C", "Ctrl-C", True) for chart, gap in held_down]
+
+# However the editor is first stopped, nothing that follows may cut the rescue short.
+pairs = [("Ctrl-C", held) for held in [*KEYS, *SIGNALS]] + [(first, "Ctrl-C") for first in SIGNALS]
+for (first, held), can_write in itertools.product(pairs, [True, False]):
+    cases.append(("opened", 0.001, first, held, can_write))
+
 with concurrent.futures.ThreadPoolExecutor(4) as pool:
     faults = [fault for fault in pool.map(check, cases) if fault]
 assert not faults, "\n".join(faults)
