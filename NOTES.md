@@ -28,6 +28,8 @@
 11. A chart in which no row comes again is exported with every row in full, and no word of
     references.
 12. What I type into a box for a name never changes my chart.
+13. No number of Ctrl-Cs loses my work. It's in one whole recovery file, which the message names, or
+    else it's printed. No stray file is left.
 
 ## Other rules
 - The cast-on is what row 1 uses.
@@ -76,6 +78,8 @@
 - Ctrl-S saves too. Ctrl-C asks as `q` does, and in a dialog it quits and keeps unsaved changes in a
   recovery file. If that can't be written, the chart is printed. The recovery file's name has at
   most 200 bytes of the chart's.
+- While it keeps unsaved changes, the editor ignores keys and signals. It then waits a quarter of a
+  second, so that a held Ctrl-C doesn't wipe out the message before the terminal has shown it.
 - After a signal, keys that the editor hasn't reached yet are dropped. If the terminal has stopped
   taking output, the editor waits for it to resume or close, and then writes the recovery file.
 - A file with an unknown stitch or field, or a box that doesn't fit its row, is refused whole.

@@ -144,8 +144,7 @@ is only printed, and is lost with the terminal.
 - **Leaving.** With changes unsaved, quitting or opening another chart goes ahead only after a `y` to
   the question about them. If the editor stops in any other way, it goes on to save the changes under
   a new name, or else to print them. That a signal or a closed terminal gets it that far, with your
-  latest changes, is only tested. It can also be killed before it has finished: holding Ctrl-C can
-  lose the changes to a large chart (see REVIEWS.md).
+  latest changes, and that more Ctrl-Cs or signals don't cut it short, are only tested.
 - **Replacing a file.** Unless you answer `y` to the question about a file, a save or an export writes
   over nothing but the same text, or what the editor remembers that file holding. Recovery takes a
   name that's free. That the editor remembers correctly, and asks when it should, is only tested. An
@@ -175,9 +174,10 @@ These gaps apply to all of the rules above:
   for a name.
 - A save meets a failing disk, a power cut and a second editor.
 - On the built program, test/hangup.py closes the terminal or sends a signal with changes unsaved,
-  while the editor is idle, asking, behind on its keys or stalled. test/shawl.py edits, saves and
-  exports a shawl of 600 rows, up to 1,205 stitches wide, and then boxes it and copies a row 100
-  times.
+  while the editor is idle, asking, behind on its keys or stalled. test/ctrl_c.py holds Ctrl-C, or
+  repeats a signal, until the editor has ended, and slow/ctrl_c_typed.py, which is run by hand, types
+  a large chart first. test/shawl.py edits, saves and exports a shawl of 600 rows, up to 1,205
+  stitches wide, and then boxes it and copies a row 100 times.
 
 ## The source
 | In src/ | What it has |

@@ -4,6 +4,7 @@
 import cli
 import io
 import screen_io { ScreenIo }
+import sockets
 import system
 import tasks
 import terminal
@@ -25,6 +26,9 @@ Options is cli.Cli { file as "FILE" }
 // The changes are rescued after the screen has ended, so a limit on how long that may take after a
 // signal would lose them.
 const time_to_stop = forever
+
+// Once the program has ended, Ctrl-C throws away any output that the terminal hasn't taken yet.
+const time_to_show = 250ms
 
 fn open_or_begin(path: Path) -> Workspace {
   Workspace.from_file(path) catch io.Error { reason: :missing, .. } { Workspace.named(path) }
@@ -54,12 +58,15 @@ fn rescue_changes(state: Workspace) {
   }
 
   if not state.has_changes() { return }
-  name = storage.save_recovery(state.stem(), state.chart()) catch e {
+  {
+    name = storage.save_recovery(state.stem(), state.chart())
+    Log.line("lace: the unsaved changes are in {name}")
+  } catch e {
     Console.print(storage.encode(state.chart()))
-    return Log.line("lace: the chart is printed above, since it couldn't be saved: {e}")
+    Log.line("lace: the chart is printed above, since it couldn't be saved: {e}")
   }
 
-  Log.line("lace: the unsaved changes are in {name}")
+  _ = tasks.sleep(time_to_show)
 }
 
 // Returns the exit code.
@@ -90,5 +97,9 @@ fn main() -> u8 {
     }
   }
 
-  edit_chart(edit state)
+  // Nothing may cut a rescue short. The screen hears signals while it runs, and then goes back to
+  // this mode, in which Ctrl-C is a plain byte that neither kills the program nor discards what it
+  // prints. The mode lasts until the program ends. If it can't be set, the screen will say why.
+  _ = Terminal.set_input_mode(:no_echo)
+  sockets.ignore_signals([:int, :term, :hup, :quit], () => edit_chart(edit state))
 }

@@ -89,15 +89,16 @@ def check(case):
         return f"{case}: it ended with {output[-40:]}"
 
 
-# Typing the large chart takes half a minute, so the other runs open it.
-held_down = [("typed", 0.033)] + [("opened", 0.033), ("small", 0.001)] * 5
-cases = [(chart, gap, "Ctrl-C", "Ctrl-C", True) for chart, gap in held_down]
+if __name__ == "__main__":
+    # Typing the large chart is left to slow/ctrl_c_typed.py.
+    held_down = [("opened", 0.033), ("small", 0.001)] * 5
+    cases = [(chart, gap, "Ctrl-C", "Ctrl-C", True) for chart, gap in held_down]
 
-# However the editor is first stopped, nothing that follows may cut the rescue short.
-pairs = [("Ctrl-C", held) for held in [*KEYS, *SIGNALS]] + [(first, "Ctrl-C") for first in SIGNALS]
-for (first, held), can_write in itertools.product(pairs, [True, False]):
-    cases.append(("opened", 0.001, first, held, can_write))
+    # However the editor is first stopped, nothing that follows may cut the rescue short.
+    pairs = [("Ctrl-C", held) for held in [*KEYS, *SIGNALS]] + [(first, "Ctrl-C") for first in SIGNALS]
+    for (first, held), can_write in itertools.product(pairs, [True, False]):
+        cases.append(("opened", 0.001, first, held, can_write))
 
-with concurrent.futures.ThreadPoolExecutor(4) as pool:
-    faults = [fault for fault in pool.map(check, cases) if fault]
-assert not faults, "\n".join(faults)
+    with concurrent.futures.ThreadPoolExecutor(4) as pool:
+        faults = [fault for fault in pool.map(check, cases) if fault]
+    assert not faults, "\n".join(faults)
