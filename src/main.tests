@@ -521,3 +521,44 @@ test "only Esc, Enter and Ctrl-C get out of a box for a name" with scenarios {
     expect screen(lace) == before and read_file("a.lace") == saved and read_file("a.txt") is none
   })
 }
+
+const three_knits = `{"knitting":"flat","rows":[["knit","knit","knit"]]}`
+
+test "a save on the way out goes on to quit, after a name or a y" with scenarios {
+  scenarios.run(main, autostart: false, () => {
+    finish(start(""), "kkkqs\r")
+    expect read_file("untitled.lace") == three_knits
+
+    write_file("untitled.lace", one_purl)
+    lace = start("")
+    press(lace, "kkkqs\r", "Replace untitled.lace?")
+    finish(lace, "y")
+    expect read_file("untitled.lace") == three_knits
+  })
+}
+
+test "a save on the way to another chart goes on to ask which" with scenarios {
+  scenarios.run(main, autostart: false, () => {
+    write_file("b.lace", one_purl)
+    lace = start("")
+    press(lace, "kkkOs\r", "Open a chart")
+    press(lace, "b.lace\r", "Row 1 (RS): p1.")
+    expect read_file("untitled.lace") == three_knits
+  })
+}
+
+test "after Esc or a failed save on the way out, a later save only saves" with scenarios {
+  scenarios.run(main, autostart: false, () => {
+    lace = start("")
+    press(lace, "kkkqs", "Save the chart as")
+    if each(false, true) {
+      press(lace, "{clear_line}no/a.lace\r", "Not saved")
+    } else {
+      type_and_wait(lace, escape)
+    }
+
+    press(lace, "s\r", "Saved untitled.lace.")
+    press(lace, "p", "k3, p1")
+    expect read_file("untitled.lace") == three_knits
+  })
+}
