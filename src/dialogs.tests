@@ -10,12 +10,15 @@ import ./view
 
 with Fs, Disk, FileInfo, FileControl = FakeDisk.new()
 
-// There are so few names that steps often use the same one. Two of them differ only by folder.
-table Name | path: Str | title: Str {
-  a        | "a"       | "a"
-  b        | "b"       | "b"
-  c        | "c"       | "c"
-  other_a  | "old/a"   | "a"
+// There are so few names that steps often use the same one. Two of them differ only by folder, and
+// one is in a folder that isn't there.
+table Name | path: Str       | title: Str {
+  a        | "a"             | "a"
+  b        | "b"             | "b"
+  c        | "c"             | "c"
+  other_a  | "old/a"         | "a"
+  nowhere  | "no/a"          | "a"
+  untitled | "untitled.lace" | "untitled.lace"
 }
 
 fn Name.file(self) -> Path {
@@ -24,7 +27,11 @@ fn Name.file(self) -> Path {
 }
 
 type Answer = yes | escape
-type Choice = save | discard | go_back
+
+// What's typed if a save asks for a name, where none is Esc, and the answer if it asks to replace.
+data Replies { name: Name?, answer: Answer }
+
+type Choice = save(Replies) | discard | go_back
 
 table Change | key: Str {
   knit       | "k"
@@ -38,7 +45,7 @@ type Meddling = write_notes | write_chart | copy_from(Name) | remove
 
 type Step =
   | change(Change)
-  | save(Answer)
+  | save(Replies)
   | save_as(Name, Answer)
   | save_as_offered(Answer)
   | export(Name, Answer)
@@ -65,8 +72,12 @@ fn Editor.enter_name(edit self, name: Name) { @press("\x15{name.path}\r") }
 type Model {
   files: Map<Name, Text>,
   saved: Chart,
-  own: (Name, Text?),
+  own: (Name, Text?)?,
   exported: (Name, Text?)? = none,
+}
+
+fn Model.offered_name(self) -> Name {
+  if @own is some((name, _)) { name } else { :untitled }
 }
 
 // Expects a question just if something would be lost, and answers it. Returns true if it's written.
@@ -78,6 +89,11 @@ fn Model.write(
   known: (Name, Text?)?,
   answer: Answer,
 ) -> Bool {
+  if name == :nowhere {
+    expect editor.screen.contains("Not saved")
+    return false
+  }
+
   would_lose = @files.get(name) is some(held)
     and held != text
     and not (known is some((file, some(left))) and file == name and left == held)
@@ -103,6 +119,19 @@ fn Model.save(edit self, edit editor: Editor, name: Name, answer: Answer) -> Boo
   true
 }
 
+// Expects to be asked for a name just if the chart has none. Returns true if it's saved.
+fn Model.save_own(edit self, edit editor: Editor, replies: Replies) -> Bool {
+  expect editor.screen.contains("Save the chart as") == (@own is none)
+  if @own is some((name, _)) { return @save(edit editor, name, replies.answer) }
+  name = replies.name else {
+    editor.press("\x1b")
+    return false
+  }
+
+  editor.enter_name(name)
+  @save(edit editor, name, replies.answer)
+}
+
 // Expects a question just if there are changes, and answers it. Returns true if the chart is left.
 fn Model.leave(edit self, edit editor: Editor, choice: Choice) -> Bool {
   has_changes = editor.state.chart() != @saved
@@ -110,15 +139,16 @@ fn Model.leave(edit self, edit editor: Editor, choice: Choice) -> Bool {
   if not has_changes { return true }
   expect not editor.session.has_quit()
   editor.press(match choice {
-    :save => "s"
+    :save(_) => "s"
     :discard => "y"
     :go_back => "\x1b"
   })
 
-  if choice == :save { @save(edit editor, @own.0, :escape) } else { choice == :discard }
+  if choice is :save(replies) { @save_own(edit editor, replies) } else { choice == :discard }
 }
 
 fn Model.meddle(edit self, name: Name, meddling: Meddling) {
+  if name == :nowhere { return }
   text: Text? = match meddling {
     :write_notes => "my notes"
     :write_chart => storage.encode(chart_of(["pp"], :round))
@@ -140,17 +170,19 @@ fn Model.expect_on_disk(self) {
   for name, text in @files { expect io.read_text(name.file()) == text }
 }
 
-fn follow(start: Name, steps: [Step]) {
+// With no `start`, the chart is a new one that has no name.
+fn follow(start: Name?, steps: [Step]) {
   first = chart_of(["kk"])
   text = storage.encode(first)
   io.make_folders("old")
-  io.save(start.file(), text)
   io.save("c", "my notes")
-  var editor = Editor { state: Workspace.from_file(start.file()) }
-  var model = Model {
-    files: Map.of_pairs([(start, text), (Name.c, "my notes")]),
-    saved: first,
-    own: (start, text),
+  var editor = Editor { state: Workspace.new() }
+  var model = Model { files: Map.of_pairs([(Name.c, "my notes")]), saved: Chart.new(), own: none }
+  if start is some(name) {
+    io.save(name.file(), text)
+    editor.state = Workspace.from_file(name.file())
+    model.files[name] = text
+    (model.saved, model.own) = (first, (name, text))
   }
 
   for step in steps {
@@ -160,9 +192,9 @@ fn follow(start: Name, steps: [Step]) {
         editor.press(change.key)
         chart = editor.state.chart()
       }
-      :save(answer) => {
+      :save(replies) => {
         editor.press("s")
-        _ = model.save(edit editor, model.own.0, answer)
+        _ = model.save_own(edit editor, replies)
       }
       :save_as(name, answer) => {
         editor.press("S")
@@ -171,13 +203,13 @@ fn follow(start: Name, steps: [Step]) {
       }
       :save_as_offered(answer) => {
         editor.press("S\r")
-        _ = model.save(edit editor, model.own.0, answer)
+        _ = model.save(edit editor, model.offered_name(), answer)
       }
       :export(name, answer) => {
         editor.press("e")
         editor.enter_name(name)
         pattern = instructions.document(chart)
-        if name == model.own.0 {
+        if model.own is some((own, _)) and own == name {
           expect editor.screen.contains("is the chart itself")
         } else if model.write(edit editor, name, pattern, model.exported, answer) {
           model.exported = (name, pattern)
@@ -185,7 +217,9 @@ fn follow(start: Name, steps: [Step]) {
       }
       :open(name, choice) => {
         editor.press("O")
-        if model.leave(edit editor, choice) {
+        has_left = model.leave(edit editor, choice)
+        expect has_left == editor.screen.contains("Open a chart")
+        if has_left {
           editor.enter_name(name)
           if model.files.get(name) is some(held) and held.starts_with("\{") {
             chart = editor.state.chart()
@@ -207,17 +241,27 @@ fn follow(start: Name, steps: [Step]) {
     model.expect_on_disk()
     editor.press("")
     expect editor.state.chart() == chart and editor.state.dialog is none
+    expect not editor.session.has_quit()
     expect editor.screen.starts_with(
-      " {model.own.0.title}{if chart == model.saved { " " } else { "*" }}"
+      " {model.offered_name().title}{if chart == model.saved { " " } else { "*" }}"
     )
   }
 }
 
 test "it asks just when work would be lost, and changes only the file that was named" (
-  is_in_folder: Bool,
   steps: Steps,
 ) {
-  follow(if is_in_folder { :other_a } else { :a }, steps)
+  follow(each<Name?>(:a, :other_a, none), steps)
+}
+
+test "whatever a save on the way out asks, it goes on just if it succeeds, and just that once" {
+  choice =
+    Choice.save(Replies { name: each<Name?>(:b, :c, :nowhere, none), answer: each(:yes, :escape) })
+  var steps: List<Step> = [:change(:knit), :change(:add_row)]
+  if each(false, true) { steps.push(:meddle(:a, :write_notes)) }
+  steps.push(each(Step.quit(choice), Step.open(:c, choice)))
+  steps.extend([:change(:knit), :save(Replies { name: :c, answer: :yes }), :export(:b, :yes)])
+  follow(each<Name?>(:a, none), steps)
 }
 
 test "a chart that's opened through a link is saved through it" {
