@@ -72,7 +72,9 @@
 - A save asks before it changes a file, unless that's the chart's own, by any name, and is as this
   editor last opened or saved it. An export asks unless it's the file of the latest export, and is as
   that left it. An export never takes the open chart's name, even if that isn't saved yet.
-- If a save on the way to quitting or opening needs a name or a question, the chart stays open.
+- A save on the way to quitting or opening goes on there once it succeeds, whether it needed a name,
+  a `y` or both. After Esc or a failed save, the chart stays open, and a later save only saves. A name
+  that's refused with its box still open can be corrected on the way.
 - A typed name that's a link stands for the file that it leads to. A link in the working folder can't
   lead out of it, even on the command line.
 - Ctrl-S saves too. Ctrl-C asks as `q` does, and in a dialog it quits and keeps unsaved changes in a

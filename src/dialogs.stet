@@ -4,7 +4,7 @@ import ./help
 import ./workspace { Purpose, Dialog, Workspace, name_of }
 
 table name_title(purpose: Purpose) -> Str {
-  :write(:chart)        => "Save the chart as"
+  :write(:chart(_))     => "Save the chart as"
   :write(:instructions) => "Export the instructions to"
   :open                 => "Open a chart"
 }
@@ -22,7 +22,7 @@ pub fn show(edit state: Workspace, dialog: Dialog) {
     })
     :unsaved(leaving) => ui.dialog("unsaved", "Unsaved changes", () => {
       ui.text("{state.name()} has changes that aren't saved.")
-      if ui.is_pressed(:char('s'), help: "save") { state.save_and_leave(leaving) }
+      if ui.is_pressed(:char('s'), help: "save") { state.save(then: leaving) }
       if ui.is_pressed(:char('y'), help: "discard them") { state.leave(leaving) }
       close_on_escape(edit state)
     })

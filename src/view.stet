@@ -99,7 +99,7 @@ fn draw_chart(edit frame: Frame, state: App) {
 
 fn file_keys(edit state: Workspace) {
   if ui.is_pressed(:char('s')) or ui.is_pressed(:char('s'), mods: :ctrl) { state.save() }
-  if ui.is_pressed(:char('S')) { state.ask_name(:write(:chart)) }
+  if ui.is_pressed(:char('S')) { state.ask_name(:write(:chart(none))) }
   if ui.is_pressed(:char('e')) { state.ask_name(:write(:instructions)) }
   if ui.is_pressed(:char('O')) { state.ask_to_leave(:open) }
   if ui.is_pressed(:char('q')) or ui.is_pressed(:char('c'), mods: :ctrl) {

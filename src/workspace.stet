@@ -6,7 +6,9 @@ import ./charts { Chart }
 import ./instructions
 import ./storage { Known }
 
-pub type Output = chart | instructions
+// A save on the way out carries where it's going through its own questions, so that's forgotten as
+// soon as one of them is closed or the save fails.
+pub type Output = chart(then: Leaving?) | instructions
 pub type Purpose = write(Output) | open
 
 // What the knitter was about to do when she was asked about unsaved changes.
@@ -69,7 +71,7 @@ pub fn name_of(path: Path) -> Text { path.display().trim_prefix("./") }
 pub fn Workspace.ask_name(edit self, purpose: Purpose) {
   @dialog = :name(purpose)
   @typed_name = match purpose {
-    :write(:chart) => @name()
+    :write(:chart(_)) => @name()
     :write(:instructions) => "{@stem()}.txt"
     :open => ""
   }
@@ -100,14 +102,18 @@ pub fn Workspace.accept_name(edit self, purpose: Purpose) {
   }
 }
 
-pub fn Workspace.save(edit self) {
-  if @file is some(file) { @write(:chart, file.path, false) } else { @ask_name(:write(:chart)) }
+pub fn Workspace.save(edit self, then: Leaving? = none) {
+  file = @file else return @ask_name(:write(:chart(then)))
+  @write(:chart(then), file.path, false)
 }
 
 pub fn Workspace.write(edit self, output: Output, path: Path, may_replace: Bool) {
   @dialog = none
   match output {
-    :chart => @save_to(path, may_replace)
+    :chart(then) => {
+      @save_to(path, may_replace)
+      if then is some(leaving) { @leave(leaving) }
+    }
     :instructions => @export_to(path, may_replace)
   } catch e {
     match e {
@@ -187,12 +193,6 @@ fn Workspace.report(edit self, take notice: Text) { @app.notice = notice }
 
 pub fn Workspace.ask_to_leave(edit self, leaving: Leaving) {
   if @has_changes() { @dialog = :unsaved(leaving) } else { @leave(leaving) }
-}
-
-// If the save fails or has a question of its own, the chart stays open.
-pub fn Workspace.save_and_leave(edit self, leaving: Leaving) {
-  @save()
-  if not @has_changes() { @leave(leaving) }
 }
 
 pub fn Workspace.leave(edit self, leaving: Leaving) {
