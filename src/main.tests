@@ -562,3 +562,28 @@ test "after Esc or a failed save on the way out, a later save only saves" with s
     expect read_file("untitled.lace") == three_knits
   })
 }
+
+const refusal = "A count can't be more than 9999."
+
+test "a count that's too large is refused, and the next one works" with scenarios {
+  scenarios.run(main, autostart: false, () => {
+    lace = start("a.lace")
+    press(lace, "123456k", refusal)
+    expect screen(lace).contains("no stitches") and screen(lace).starts_with(" a.lace ")
+    press(lace, "2k", "Row 1 (RS): k2. ")
+    expect not screen(lace).contains(refusal)
+
+    press(lace, "12345\x7f", refusal)
+    press(lace, "12345\rs", "Saved a.lace.")
+    expect read_file("a.lace") == `{"knitting":"flat","rows":[["knit","knit"],["knit","knit"]]}`
+  })
+}
+
+test "a repeat stays open after a count that's too large" with scenarios {
+  scenarios.run(main, autostart: false, () => {
+    lace = start("a.lace")
+    press(lace, "(o/123456)", refusal)
+    expect screen(lace).contains("Row 1 (RS): yo, k2tog. ") and screen(lace).contains("( repeat")
+    expect export_after(lace, "3)", "a.txt").contains("Row 1 (RS): (yo, k2tog) 3 times. ")
+  })
+}
