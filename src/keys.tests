@@ -16,6 +16,7 @@ table Press    | keys: Str {
   decrease     | "/"
   increase     | "w"
   no_stitch    | "x"
+  zero         | "0"
   two          | "2"
   three        | "3"
   open_repeat  | "("
@@ -45,6 +46,11 @@ table Press    | keys: Str {
   control_k    | "\x0b"
 }
 
+fn Press.uses_count(self) -> Bool {
+  self is :knit | :yarn_over | :decrease | :increase | :no_stitch | :close_repeat | :delete
+    | :backspace | :up | :down | :left | :right | :page_up | :page_down
+}
+
 // The model keeps no edges for a box. Each cell knows whether it's in one.
 data Cell { stitch: Stitch, is_boxed: Bool }
 
@@ -53,7 +59,9 @@ data Version { rows: List<List<Cell>>, knitting: Knitting, row: Int = 0, column:
 type Model {
   now: Version,
   is_inserting: Bool = false,
-  count: Int = 0,
+  // Every digit that's been typed since the last command, however many there are.
+  digits: Text = "",
+  shows_refusal: Bool = false,
   repeat_start: Int? = none,
   // Each change has the version before it, and the one after.
   done: List<(Version, Version)> = [],
@@ -93,24 +101,27 @@ fn Version.move(edit self, rows: Int, columns: Int) {
 
 fn Model.press(edit self, press: Press) {
   if press == :control_k { return }
+  is_digit = press is :zero | :two | :three
+  if is_digit { @digits.add(press.keys) }
+  is_too_large = @digits.bytes[@digits.skip(0, "0")..].size > 4
+  @shows_refusal = is_too_large and (is_digit or press.uses_count())
+  if is_digit { return }
+  count = replace(edit @digits, "").to_int()
+  if @shows_refusal { return }
+
   before = copy @now
   cells = before.rows[before.row]
-  count = replace(edit @count, 0)
-  times = max(count, 1)
+  times = count else 1
   match press {
     :knit => @place(List.filled(times, Stitch.knit))
     :yarn_over => @place(List.filled(times, Stitch.yarn_over))
     :decrease => @place(List.filled(times, Stitch.right_decrease))
     :increase => @place(List.filled(times, Stitch.three_from_one))
     :no_stitch => @place(List.filled(times, Stitch.no_stitch))
-    :two | :three => {
-      number = count * 10 + if press == :two { 2 } else { 3 }
-      if number <= 9999 { @count = number }
-    }
     :open_repeat => @repeat_start = before.column
     :close_repeat => if @repeat_start is some(start) and start < before.column {
-      copies = max(count, 2) - 1
-      if copies * (before.column - start) > 9999 { return }
+      copies = (count else 2) - 1
+      if copies < 0 or copies * (before.column - start) > 9999 { return }
       @place(cells[start..before.column].map(cell => cell.stitch).repeat(copies))
       @repeat_start = none
     }
@@ -177,7 +188,7 @@ fn Model.press(edit self, press: Press) {
       @now = change.1
       @done.push(change)
     }
-    :control_k => {}
+    :zero | :two | :three | :control_k => {}
   }
 
   if @now.row != before.row or press is :delete_row | :undo | :redo { @repeat_start = none }
@@ -209,6 +220,7 @@ fn follow(chart: Chart, presses: [Press]) {
     now = state.app.history.now
     expect version_of(now.chart, now.row, now.column) == model.now
     expect state.app.repeat_start == model.repeat_start
+    expect (state.app.notice == "A count can't be more than 9999.") == model.shows_refusal
   }
 }
 
@@ -239,6 +251,17 @@ test "every key does the same after a count, or in a repeat, and is undone and r
   }
 
   follow(chart, each([Press.escape], [Press.insert]) + presses)
+}
+
+test "every key does exactly the number that was typed before it, or refuses it" {
+  typed = each("0", "00", "02", "20", "000003", "2000", "20000", "200002", "2".repeat(25))
+  var presses: List<Press> = [:up, :left, :open_repeat, :two, :left]
+  for digit in typed.chars {
+    presses.push(Press.all.first_where(press => press.keys == "{digit}") else panic("no such key"))
+  }
+
+  presses.extend([each(Press.all), :knit, :close_repeat])
+  follow(chart_of(["ptvo/", "kpkpk", "kk"]), presses)
 }
 
 test "an open repeat keeps its stitches, whatever is edited before it or inside it" {

@@ -468,3 +468,18 @@ test "the title bar counts every flag, and the status line explains the cursor's
     expect status.starts_with("Row {draft.row + 1}, column {draft.column + 1}")
   }
 }
+
+test "a key for a file or the help drops a count that's too large, and its refusal" {
+  var state = Workspace.named("a.lace"), session = ui.Session.new((80, 24))
+  session.send_keys(
+    "p12345" + each("", "6", "k") + each("s", "\x13", "S", "e", "O", "q", "\x03", "?")
+  )
+  _ = session.render((edit provider) => with ui.View = edit provider { show(edit state) })
+  expect state.dialog is not none or state.app.notice == "Saved a.lace."
+  expect not state.app.notice.contains("A count")
+
+  if state.dialog is not none { session.send_keys("\x1b") }
+  session.send_keys("2o")
+  _ = session.render((edit provider) => with ui.View = edit provider { show(edit state) })
+  expect state.chart() == chart_of(["poo"])
+}
