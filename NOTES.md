@@ -1,6 +1,8 @@
 # Notes
 
 ## Open questions
+- **Should `0k` place nothing?** It does, since rule 14 asks for exactly the number typed. Ignoring the
+  0 would be kinder to someone who meant `o`.
 - **Should a row with an earlier row's stitches, but other words, refer to it?** It doesn't. After
   `ko/k` and `d` in flat knitting, row 2 is "p1, p2tog, yo, p1", and "same as row 1" would break
   rule 3. If the boxes differ, as in `k[o/]kk` and `k[o/k]k`, it would break rule 8. A row is also
@@ -30,6 +32,7 @@
 12. What I type into a box for a name never changes my chart.
 13. No number of Ctrl-Cs loses my work. It's in one whole recovery file, which the message names, or
     else it's printed. No stray file is left.
+14. A count does exactly the number that I typed, or is refused. Moving and erasing stop at the edge.
 
 ## Other rules
 - The cast-on is what row 1 uses.
@@ -64,8 +67,12 @@
 - Written repeats nest two deep, and the part that's repeated is at most 100 stitches.
 - A repeat runs from where `(` was typed to the cursor, and moves with its stitches. Leaving the row,
   undo and redo each cancel it.
-- One count or repeat places at most 9,999 stitches. A fifth digit drops the count, with a notice,
-  and the next key starts afresh. A chart has no limit on its size.
+- One count or repeat places at most 9,999 stitches. A chart has no limit on its size.
+- Once a count passes 9,999, further digits belong to it, and the key that would use it does nothing.
+  The refusal stays until the key after that one. Esc, or a key that ignores counts, drops the count
+  and works as usual.
+- A count of 0 places, moves or erases nothing, and `)` refuses it.
+- A count of 9,999 or less is still there after a save, a dialog or the help.
 - Pasted text places no stitches.
 - A key with Alt, like any key that has no use, leaves a count, an open repeat and a notice alone.
 - A change of flat or round is saved with the chart, and can be undone. Opening a chart clears undo.

@@ -79,7 +79,7 @@ number is the way that it's worked. `?` lists the keys on the screen.
 | Key | What it does |
 |-|-|
 | Arrows, Home, End, PgUp, PgDn | Move |
-| A number first, as in `12k` | Places, moves or erases that many |
+| A number first, as in `12k` | Places, moves or erases that many. More than 9,999 is refused |
 | `(` … `)`, as in `(o/6)` | Repeats the stitches 6 times in all, or twice with no number. Esc cancels |
 | `(` … `b`, as in `(o/b` | Boxes the stitches as the row's pattern repeat. With no `(`, `b` removes the box |
 | `B` | Boxes the same columns in every row, or removes all boxes if this row has none |

@@ -9,13 +9,18 @@ import ./stitches { Stitch }
 // This keeps a slip of the fingers from filling the memory. A row can be any length.
 const most_at_once = 9999
 
-type Count = Int where 1 <= it <= most_at_once
+const count_refusal: Text = "A count can't be more than {most_at_once}."
+
+type Count = Int where 0 <= it <= most_at_once
+
+// A count that's too large is remembered, so that the key which would use it can be refused.
+pub type TypedCount = exactly(Count) | too_large
 
 pub data App {
   history: History,
   mode: Mode = :overwrite,
   // The number that's been typed for the next command.
-  count: Count? = none,
+  count: TypedCount? = none,
   // The column of the cursor's row where an open repeat begins.
   repeat_start: Size? = none,
   shows_instructions: Bool = true,
@@ -46,6 +51,10 @@ pub type Command =
   | switch_instructions
   | undo
   | redo
+
+fn Command.uses_count(self) -> Bool {
+  self is :digit(_) | :place(_) | :close_repeat | :move(_, _) | :erase_next | :erase_previous
+}
 
 pub fn App.new(take chart: Chart) -> App { App { history: History.new(chart) } }
 
@@ -79,8 +88,14 @@ pub fn App.perform(edit self, command: Command) {
   }
 
   @notice.clear()
+  typed = @count.take()
+  if typed is some(:too_large) and command.uses_count() {
+    if command is :digit(_) { @count = typed }
+    return @notice.add(count_refusal)
+  }
+
   now = @history.now
-  count = @count.take()
+  count: Count? = if typed is some(:exactly(number)) { number } else { none }
   times = count else 1
   match command {
     :place(stitch) => @history.go_to(now.with_stitches(List.filled(times, stitch), @mode))
@@ -122,8 +137,18 @@ fn App.shift_repeat(edit self, before: Draft) {
 }
 
 fn App.set_count(edit self, number: Int) {
-  @count = Count.of(number)
-  if number > most_at_once { @notice = "A count can't be more than {most_at_once}." }
+  if Count.of(number) is some(count) {
+    @count = :exactly(count)
+  } else {
+    @count = :too_large
+    @notice = count_refusal
+  }
+}
+
+// For a key that does something other than a command. It leaves any other count or notice alone.
+pub fn App.drop_refused_count(edit self) {
+  if @count is some(:too_large) { @count = none }
+  if @notice == count_refusal { @notice.clear() }
 }
 
 // Returns the cells that closing the repeat would repeat.
@@ -136,7 +161,7 @@ pub fn App.marked(self) -> Span {
 fn App.close_repeat(edit self, times: Count) {
   now = @history.now
   body = now.stitches()[@marked().start..@marked().end]
-  if body.is_empty() {
+  if body.is_empty() or times == 0 {
     @notice = "To repeat, type ( and some stitches, then how many times and )."
   } else if body.size * (times - 1) > most_at_once {
     @notice = "That would place more than {most_at_once} stitches at once."

@@ -17,7 +17,7 @@ fn charted(typed: Str) -> Chart { after_typing(typed).history.now.chart }
 test "a count places that many of one stitch, as one change" {
   expect charted("12kp") == chart_of(["kkkkkkkkkkkkp"])
   expect charted("p12ku") == chart_of(["p"])
-  expect charted("0k") == chart_of(["k"])
+  expect charted("0k") == chart_of([""]) and charted("02k") == chart_of(["kk"])
 }
 
 test "brackets repeat the stitches between them" {
@@ -60,6 +60,11 @@ test "too many stitches at once are refused" {
   expect after_typing("10000").notice == "A count can't be more than 9999."
   expect after_typing("(9999k)").history.now.stitches().size == 19998
   expect after_typing("(5000k3)").history.now.stitches().size == 5000
+}
+
+test "a repeat can't be made no times" {
+  state = after_typing("(o/0)")
+  expect state.history.now.chart == chart_of(["o/"]) and state.notice.starts_with("To repeat")
 }
 
 test "whatever is typed, undo goes back through every version of the chart" (choices: List<u8>) {

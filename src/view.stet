@@ -1,6 +1,6 @@
 // Lays out the screen, and passes keys on to the editor.
 import extra/term_ui as ui
-import extra/tui { Event, Frame, Style }
+import extra/tui { Event, Frame, Key, Mods, Style }
 import ./actions
 import ./app { App }
 import ./chart_view { flag_style, muted }
@@ -67,7 +67,7 @@ pub fn show(edit state: Workspace) {
     dialogs.show(edit state, dialog)
   } else {
     file_keys(edit state)
-    if ui.is_pressed(:char('?')) { state.dialog = :help }
+    if takes_key(edit state.app, :char('?')) { state.dialog = :help }
     ui.on_event(event => edit_with(edit state.app, event))
   }
 
@@ -98,13 +98,23 @@ fn draw_chart(edit frame: Frame, state: App) {
 }
 
 fn file_keys(edit state: Workspace) {
-  if ui.is_pressed(:char('s')) or ui.is_pressed(:char('s'), mods: :ctrl) { state.save() }
-  if ui.is_pressed(:char('S')) { state.ask_name(:write(:chart(none))) }
-  if ui.is_pressed(:char('e')) { state.ask_name(:write(:instructions)) }
-  if ui.is_pressed(:char('O')) { state.ask_to_leave(:open) }
-  if ui.is_pressed(:char('q')) or ui.is_pressed(:char('c'), mods: :ctrl) {
+  if takes_key(edit state.app, :char('s')) or takes_key(edit state.app, :char('s'), mods: :ctrl) {
+    state.save()
+  }
+
+  if takes_key(edit state.app, :char('S')) { state.ask_name(:write(:chart(none))) }
+  if takes_key(edit state.app, :char('e')) { state.ask_name(:write(:instructions)) }
+  if takes_key(edit state.app, :char('O')) { state.ask_to_leave(:open) }
+  if takes_key(edit state.app, :char('q')) or takes_key(edit state.app, :char('c'), mods: :ctrl) {
     state.ask_to_leave(:quit)
   }
+}
+
+// Whether the key is pressed. It isn't a command, and ignores counts.
+fn takes_key(edit state: App, key: Key, mods: Mods = :plain) -> Bool {
+  is_pressed = ui.is_pressed(key, mods: mods)
+  if is_pressed { state.drop_refused_count() }
+  is_pressed
 }
 
 fn edit_with(edit state: App, event: Event) -> Bool {
@@ -125,7 +135,7 @@ fn title_bar(state: Workspace) {
     ui.label(chart.knitting.title)
     ui.label(state.app.mode.name)
     if state.app.repeat_start is not none { ui.label("( repeat") }
-    if state.app.count is some(count) { ui.label("× {count}") }
+    if state.app.count is some(:exactly(count)) { ui.label("× {count}") }
     ui.spacer()
     if flags > 0 {
       ui.label("! {flags.with_noun("row", "rows")} flagged", style: flag_style)
