@@ -290,3 +290,15 @@ test "wherever the disk fails during a save, it quits only if the chart is safel
   Disk.restart(each(0..10))
   expect io.read_text("a") == after or (not has_quit and io.read_text("a") == before)
 }
+
+test "an export doesn't take the missing file that the chart's name links to" {
+  file_details.make_symlink("r.lace", "a.lace")
+  var editor = Editor { state: Workspace.named("a.lace") }
+  editor.press("ke\x15r.lace\r")
+  expect editor.screen.contains("Not exported: r.lace is the chart itself.")
+  expect io.list_names(".") == ["a.lace"]
+
+  editor.press("s")
+  expect editor.screen.contains("Saved a.lace.")
+  expect io.read_text("r.lace") == storage.encode(chart_of(["k"]))
+}
