@@ -302,3 +302,40 @@ test "an export doesn't take the missing file that the chart's name links to" {
   expect editor.screen.contains("Saved a.lace.")
   expect io.read_text("r.lace") == storage.encode(chart_of(["k"]))
 }
+
+test "an export is refused just if a save would go to the same file, through whatever links" {
+  io.make_folders("old")
+  file_details.make_symlink("old", "new")
+  file_details.make_symlink("r", "a")
+  file_details.make_symlink("a", "b")
+  file_details.make_symlink("../b", "old/c")
+  file_details.make_symlink("new/c", "d")
+
+  // The chart is named as on the command line.
+  own: Path = each<Path>("r", "./r", "a", "b", "old/c", "new/c", "d")
+  var editor = Editor { state: Workspace.named(own) }
+  editor.press("k")
+  if each(false, true) {
+    editor.press("s")
+    if each(false, true) { io.remove("r") }
+  }
+
+  was_there = io.exists("r")
+  (typed, is_own) = each(
+    ("r", true),
+    ("./a", true),
+    ("b", true),
+    ("old/c", true),
+    ("new/c", true),
+    ("d", true),
+    ("old/r", false),
+    ("new/r", false),
+    ("other", false),
+  )
+  editor.press("e\x15{typed}\r")
+  expect editor.screen.contains(if is_own { "is the chart itself." } else { "Exported" })
+  expect io.exists("r") == was_there
+
+  editor.press("s")
+  expect editor.screen.contains("Saved") and io.read_text("r") == storage.encode(chart_of(["k"]))
+}
