@@ -78,7 +78,8 @@
 - A change of flat or round is saved with the chart, and can be undone. Opening a chart clears undo.
 - A save asks before it changes a file, unless that's the chart's own, by any name, and is as this
   editor last opened or saved it. An export asks unless it's the file of the latest export, and is as
-  that left it. An export never takes the open chart's name, even if that isn't saved yet.
+  that left it. An export never takes the open chart's file, even if that isn't saved yet, however
+  many links lead there.
 - A save on the way to quitting or opening goes on there once it succeeds, whether it needed a name,
   a `y` or both. After Esc or a failed save, the chart stays open, and a later save only saves. A name
   that's refused with its box still open can be corrected on the way.

@@ -148,8 +148,8 @@ is only printed, and is lost with the terminal.
 - **Replacing a file.** Unless you answer `y` to the question about a file, a save or an export writes
   over nothing but the same text, or what the editor remembers that file holding. Recovery takes a
   name that's free. That the editor remembers correctly, and asks when it should, is only tested. An
-  export first checks that it isn't the chart's own file, but that check misses a chart whose name is
-  a link to a file that isn't there yet.
+  export first checks that it isn't the chart's own file. That the check sees through every link,
+  even to a file that isn't there yet, is only tested.
 
 These gaps apply to all of the rules above:
 - **The stitches.** Which stitch each symbol stands for, and how many loops it uses and leaves, are

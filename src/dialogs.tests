@@ -339,3 +339,10 @@ test "an export is refused just if a save would go to the same file, through wha
   editor.press("s")
   expect editor.screen.contains("Saved") and io.read_text("r") == storage.encode(chart_of(["k"]))
 }
+
+test "a chart whose name links into a missing folder can still be exported" {
+  file_details.make_symlink("no/r.lace", "a.lace")
+  var editor = Editor { state: Workspace.named("a.lace") }
+  editor.press("ke\r")
+  expect editor.screen.contains("Exported a.txt.")
+}

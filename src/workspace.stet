@@ -148,13 +148,15 @@ fn Workspace.export_to(edit self, path: Path, may_replace: Bool) {
         first.display() == file.path.display() and second.display() == path.display()
       })
         and any io.is_within(inner, outer) returned false {
-          inner.display() == path.display() and outer.display() == file.path.display()
+          is_destination(inner, path) and is_destination(outer, file.path)
         }
     }
   }
 
   // Only the first call sees through a hard link, and only the second knows a file that's missing.
-  if @file is some(file) and (io.is_same_file(file.path, path) or io.is_within(path, file.path)) {
+  if @file is some(file)
+      and (io.is_same_file(file.path, path)
+        or io.is_within(destination(path), destination(file.path))) {
     return @report("Not exported: {name_of(path)} is the chart itself.")
   }
 
@@ -164,6 +166,21 @@ fn Workspace.export_to(edit self, path: Path, may_replace: Bool) {
   flags = chart.flagged_rows().size
   warning = if flags > 0 { ", with {flags.with_noun("row", "rows")} flagged" } else { "" }
   @report("Exported {name_of(path)}{warning}.")
+}
+
+// Where a save would put the file. `io.is_within` follows links by itself, but not to a file that's
+// missing. The result may be anywhere, so it's only for comparing.
+fn destination(path: Path) -> Path {
+  if io.stat(path) is not none { return path }
+
+  // A save wouldn't follow a link that's denied, such as one into a folder that isn't there.
+  file_details.resolve_link(path.any_links()) catch io.Error { reason: :denied, .. } { path }
+}
+
+spec fn is_destination(found: Path, path: Path) -> Bool {
+  any destination(given) returned place {
+    given.display() == path.display() and place.display() == found.display()
+  }
 }
 
 // Whether `target` is the file at `path`, and is expected to hold nothing but what was left there.
