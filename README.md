@@ -132,6 +132,10 @@ is only printed, and is lost with the terminal.
 - **Editing and undo.** Placing or erasing stitches changes only those cells, and adding or deleting
   a row leaves the other rows' stitches alone. After any edit, undo gives back the chart from before
   it, and redo the one from before the undo. Saving and exporting leave undo and redo as they were.
+- **Counts.** A count is the number that its digits spell, or else is too large, and the next command
+  ends it. A stitch is placed exactly that many times. A count that's too large places, moves, erases
+  and repeats nothing, and leaves its refusal as the notice. How far any other count moves, erases or
+  repeats, and what the keys for files and the help do to one, are only tested.
 - **Boxes.** Overwriting leaves a box alone. Inserting or erasing moves no other stitch into it or out
   of it, and an inserted stitch is inside exactly when both its neighbors are. A duplicate row has
   the same box. The row that Enter adds has no flag, and has a box exactly when the box below uses
@@ -142,9 +146,13 @@ is only printed, and is lost with the terminal.
   saved only once it has been written, whether the change is to its stitches, its boxes or between
   flat and round. That it's written to the file that you named is only tested.
 - **Leaving.** With changes unsaved, quitting or opening another chart goes ahead only after a `y` to
-  the question about them. If the editor stops in any other way, it goes on to save the changes under
-  a new name, or else to print them. That a signal or a closed terminal gets it that far, with your
-  latest changes, and that more Ctrl-Cs or signals don't cut it short, are only tested.
+  the question about them. A save that begins at that question goes on to quit or open once it's
+  written, whatever it asks on the way, and no other save does. If the editor stops in any other way,
+  it goes on to save the changes under a new name, or else to print them. That a signal or a closed
+  terminal gets it that far, with your latest changes, and that more Ctrl-Cs or signals don't cut it
+  short, are only tested.
+- **Dialogs.** While a dialog is open, nothing changes the chart but opening another. Which keys close
+  one is only tested.
 - **Replacing a file.** Unless you answer `y` to the question about a file, a save or an export writes
   over nothing but the same text, or what the editor remembers that file holding. Recovery takes a
   name that's free. That the editor remembers correctly, and asks when it should, is only tested. An
@@ -157,7 +165,7 @@ These gaps apply to all of the rules above:
 - **The words.** That a reader takes the brackets, the star and "to last 2 sts" as they're meant is
   only tested.
 - **The keys.** The proofs are about the edits themselves. That each key makes the right edit and does
-  nothing more, and what a count or `(` … `)` places, are only tested.
+  nothing more, and what `(` … `)` places, are only tested.
 - **The screen.** The proofs don't cover the layout around the chart, anything that's drawn over it,
   or a terminal too short to show a row.
 - **Files and crashes.** The proofs trust Stet's `io` to read and write files, and don't rule out a

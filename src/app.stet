@@ -87,6 +87,26 @@ pub fn App.perform(edit self, command: Command) {
     @history.now.chart == before.now.chart
   }
 
+  // A count is the number that its digits spell, and lasts for just one other command.
+  claim match command {
+    :digit(digit) => if 0 <= digit <= 9 { has_digit_added(@count, old @count, digit) }
+    else => @count is none
+  }
+
+  // A stitch is placed exactly that many times.
+  claim if command is :place(stitch) and old @count is some(:exactly(number)) {
+    @history.now.column == before.now.column + number
+      and every at in before.now.column..@history.now.column {
+        @history.now.stitches()[at] == stitch
+      }
+  }
+
+  // A count that's too large places, moves, erases and repeats nothing, and the notice says why.
+  claim if old @count is some(:too_large)
+      and command is :place(_) | :move(_, _) | :erase_next | :erase_previous | :close_repeat {
+    @history.now == before.now and @repeat_start == old @repeat_start and @notice == count_refusal
+  }
+
   @notice.clear()
   typed = @count.take()
   if typed is some(:too_large) and command.uses_count() {
@@ -126,6 +146,20 @@ pub fn App.perform(edit self, command: Command) {
   if @history.now.row != now.row or command is :remove_row | :undo | :redo { @repeat_start = none }
   is_overwrite = command is :place(_) and @mode == :overwrite
   if not is_overwrite { @shift_repeat(now) }
+}
+
+spec fn has_digit_added(after: TypedCount?, before: TypedCount?, digit: Int) -> Bool {
+  number = match before {
+    none => digit
+    some(:exactly(earlier)) => earlier * 10 + digit
+    some(:too_large) => return after is some(:too_large)
+  }
+
+  if number <= 9999 {
+    after is some(:exactly(count)) and count == number
+  } else {
+    after is some(:too_large)
+  }
 }
 
 // If cells were inserted or erased before an open repeat, its start moves with its stitches.

@@ -11,7 +11,7 @@ import ./instructions_view
 import ./keys
 import ./stitches { loops_left, loops_used }
 import ./storage
-import ./workspace { Workspace }
+import ./workspace { Dialog, Leaving, Workspace }
 
 const instructions_percent = 36
 
@@ -31,6 +31,20 @@ pub fn show(edit state: Workspace) {
   claim before Workspace.from_file(_) { old state.dialog is some(:name(:open)) }
   claim if state.dialog is some(:name(:open)) {
     old state.dialog is some(:name(:open)) or Workspace.leave(_, :open) called
+  }
+
+  // A save on the way out goes on once it's written, and no other save does.
+  claim after storage.write(_, _, _) returned _ {
+    if way_out(old state.dialog) is some(leaving) { Workspace.leave(_, leaving) called }
+  }
+
+  claim not Workspace.leave called
+    or Workspace.ask_to_leave called
+    or (way_out(old state.dialog) is some(leaving) and Workspace.leave(_, leaving) called)
+
+  // Its questions keep where it's going, and no other dialog is on the way anywhere.
+  claim if state.dialog is some(:name(:write(_)) | :replace(_, _)) {
+    way_out(state.dialog) == way_out(old state.dialog)
   }
 
   // A file is replaced regardless of what it holds only by a y, in answer to a question about it.
@@ -72,6 +86,15 @@ pub fn show(edit state: Workspace) {
   }
 
   if state.has_quit { ui.quit() }
+}
+
+// Where the knitter was going when this dialog was opened.
+spec fn way_out(dialog: Dialog?) -> Leaving? {
+  match dialog {
+    some(:unsaved(leaving)) => leaving
+    some(:name(:write(:chart(then)))) | some(:replace(:chart(then), _)) => then
+    else => none
+  }
 }
 
 // On a narrow terminal, the instructions give way to the chart.

@@ -37,6 +37,7 @@ pub fn Workspace.named(path: Path) -> Workspace {
 }
 
 pub fn Workspace.from_file(path: Path) -> Workspace {
+  claim if succeeds { result.dialog is none }
   claim if succeeds {
     not result.has_changes()
       and any storage.read_chart(_) returned opened { opened.0 == result.chart() }
@@ -108,6 +109,10 @@ pub fn Workspace.save(edit self, then: Leaving? = none) {
 }
 
 pub fn Workspace.write(edit self, output: Output, path: Path, may_replace: Bool) {
+  // The question about replacing a file is about this same save or export.
+  claim @dialog is none | some(:name(:open))
+    or (@dialog is some(:replace(asked, _)) and asked == output)
+
   @dialog = none
   match output {
     :chart(then) => {
