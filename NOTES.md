@@ -3,10 +3,8 @@
 ## Open questions
 - **Should `0k` place nothing?** It does, since rule 14 asks for exactly the number typed. Ignoring the
   0 would be kinder to someone who meant `o`.
-- **Should a row with an earlier row's stitches, but other words, refer to it?** It doesn't. After
-  `ko/k` and `d` in flat knitting, row 2 is "p1, p2tog, yo, p1", and "same as row 1" would break
-  rule 3. If the boxes differ, as in `k[o/]kk` and `k[o/k]k`, it would break rule 8. A row is also
-  written out if its star has only moved, as from `[o/]o/` to `o/[o/]`, though those two knit alike.
+- **Should Alt-Esc do nothing?** It acts as Esc, since it's the same bytes as Esc pressed twice.
+- **Should `s`, `?` and the like drop a count that isn't too large?** They don't, so `3sk` places 3 knits.
 
 ## Rules that must always hold
 1. A row that needs more or fewer loops than the row below leaves is flagged, on the screen and in
@@ -40,7 +38,7 @@
   both the row's count and its box's are wrong, that's about the row's.
 - In the export, a row refers to the lowest row with the same stitches and the same words for them,
   on either side: a rib of `kkpp` reads the same on both. The same words for other stitches aren't
-  enough. Cells with no stitch make no difference.
+  enough, and a row whose star has only moved is written out. Cells with no stitch make no difference.
 - A row that refers to another keeps its own heading, count and warning, and a flagged row can be
   referred to. A row of all knits, all purls or no stitches is written out, as is every row beside
   the chart.
@@ -72,7 +70,6 @@
   The refusal stays until the key after that one. Esc, or a key that ignores counts, drops the count
   and works as usual.
 - A count of 0 places, moves or erases nothing, and `)` refuses it.
-- A count of 9,999 or less is still there after a save, a dialog or the help.
 - Pasted text places no stitches.
 - A key with Alt, like any key that has no use, leaves a count, an open repeat and a notice alone.
 - A change of flat or round is saved with the chart, and can be undone. Opening a chart clears undo.
