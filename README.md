@@ -94,8 +94,9 @@ number is the way that it's worked. `?` lists the keys on the screen.
 
 A key with Alt does nothing, except that it may edit the name in a box that asks for one. A terminal
 sends Alt as Esc and then the key, so **a key within 50 ms of Esc counts as Alt**, and neither acts.
-Keys that you type while the editor or its connection is behind can arrive that close too. The one
-exception is Esc itself: Alt-Esc is read as Esc twice.
+Keys that you type while the editor or its connection is behind can arrive that close too, and a
+connection that holds back the second half of an Alt key for longer makes it Esc and the key. Alt-Esc
+is always read as Esc twice.
 
 Apart from the chart's own, which `S` offers, a name that you type is inside the folder where you
 started the editor. If the terminal closes with changes unsaved, they're kept in that folder too, as
@@ -147,10 +148,10 @@ is only printed, and is lost with the terminal.
   flat and round. That it's written to the file that you named is only tested.
 - **Leaving.** With changes unsaved, quitting or opening another chart goes ahead only after a `y` to
   the question about them. A save that begins at that question goes on to quit or open once it's
-  written, whatever it asks on the way, and no other save does. If the editor stops in any other way,
-  it goes on to save the changes under a new name, or else to print them. That a signal or a closed
-  terminal gets it that far, with your latest changes, and that more Ctrl-Cs or signals don't cut it
-  short, are only tested.
+  written, whatever it asks on the way. That `s` and `S` on the chart only save is only tested. If the
+  editor stops in any other way, it goes on to save the changes under a new name, or else to print
+  them. That a signal or a closed terminal gets it that far, with your latest changes, and that more
+  Ctrl-Cs or signals don't cut it short, are only tested.
 - **Dialogs.** While a dialog is open, nothing changes the chart but opening another. Which keys close
   one is only tested.
 - **Replacing a file.** Unless you answer `y` to the question about a file, a save or an export writes

@@ -218,6 +218,8 @@ pub fn Workspace.ask_to_leave(edit self, leaving: Leaving) {
 }
 
 pub fn Workspace.leave(edit self, leaving: Leaving) {
+  claim if leaving == :quit { @has_quit } else { @dialog is some(:name(:open)) }
+
   match leaving {
     :quit => @has_quit = true
     :open => @ask_name(:open)
