@@ -1,11 +1,5 @@
 # Notes
 
-## Open questions
-- **Should `0k` place nothing?** It does, since rule 14 asks for exactly the number typed. Ignoring the
-  0 would be kinder to someone who meant `o`.
-- **Should Alt-Esc do nothing?** It acts as Esc, since it's the same bytes as Esc pressed twice.
-- **Should `s`, `?` and the like drop a count that isn't too large?** They don't, so `3sk` places 3 knits.
-
 ## Rules that must always hold
 1. A row that needs more or fewer loops than the row below leaves is flagged, on the screen and in
    the export. So is a row whose box uses more or fewer than the box below leaves, where no box
@@ -43,7 +37,8 @@
   referred to. A row of all knits, all purls or no stitches is written out, as is every row beside
   the chart.
 - Quitting an unchanged chart never asks, even if another program has removed or replaced its file.
-- For flags and words, a box that uses no loops counts as no box. It's still drawn and saved.
+- For flags and words, a box that uses no loops counts as no box. It's still drawn and saved, and
+  `b` gives no notice of it.
 - Overwriting leaves a box where it is. Inserting or erasing moves it with its stitches, or resizes
   it if done inside. A stitch inserted at either edge is outside, and erasing all its cells removes
   it. `d` copies it, and Enter boxes the cells that come from it, unless it uses no loops.
@@ -53,7 +48,7 @@
   knits or all purls takes in those next to it, even across cells with no stitch.
 - A box's left edge gives way to the `‹` on a row that's cut off just there.
 - Every row is charted, including plain wrong-side rows. Adding or deleting one in flat knitting
-  changes the side of all the rows above it.
+  changes the side of all the rows above it, with no notice.
 - In a flagged row, loops are linked from the edge where the hands begin. So those that are missing
   or left over are at the left on the right side, and at the right on the wrong side.
 - A yarn over or a make one takes no loop, so it grew from nothing.
@@ -70,7 +65,9 @@
   The refusal stays until the key after that one. Esc, or a key that ignores counts, drops the count
   and works as usual.
 - A count of 0 places, moves or erases nothing, and `)` refuses it.
+- The keys for files and the help keep a count that isn't too large, so `3sk` places 3 knits.
 - Pasted text places no stitches.
+- Backspace does nothing on the chart if the terminal sends it as Ctrl-H.
 - A key with Alt, like any key that has no use, leaves a count, an open repeat and a notice alone.
 - A change of flat or round is saved with the chart, and can be undone. Opening a chart clears undo.
 - A save asks before it changes a file, unless that's the chart's own, by any name, and is as this
@@ -81,10 +78,10 @@
   a `y` or both. After Esc or a failed save, the chart stays open, and a later save only saves. A name
   that's refused with its box still open can be corrected on the way.
 - A typed name that's a link stands for the file that it leads to. A link in the working folder can't
-  lead out of it, even on the command line.
+  lead out of it, even on the command line, and is refused with "access is denied".
 - Ctrl-S saves too. Ctrl-C asks as `q` does, and in a dialog it quits and keeps unsaved changes in a
   recovery file. If that can't be written, the chart is printed. The recovery file's name has at
-  most 200 bytes of the chart's.
+  most 200 bytes of the chart's, and it doesn't take the chart's permissions.
 - While it keeps unsaved changes, the editor ignores keys and signals. It then waits a quarter of a
   second, so that a held Ctrl-C doesn't wipe out the message before the terminal has shown it.
 - After a signal, keys that the editor hasn't reached yet are dropped. If the terminal has stopped
