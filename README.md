@@ -1,33 +1,71 @@
 # Lace
-A knitting chart editor for the terminal. It traces every loop from row to row, flags counts that
-don't add up, and writes compact instructions as you chart.
+Lace is an editor for knitting charts that runs in a terminal. You place stitches with single keys,
+and it writes the instructions beside the chart as you go. It follows every loop from row to row, so
+it can flag a row that doesn't add up before anyone has spent hours knitting it.
+
+To build the editor and begin a chart named leaf.lace, run these commands in this folder. If that file
+is already there, the editor opens it. You need a terminal that shows Unicode.
 
     stet build
     tmp/main leaf.lace
 
-That opens leaf.lace, or begins it if there's no such file. It needs a terminal that shows Unicode.
-
 ## A first chart
-Type these lines. Press Enter twice after each of the first two, and once after the third. Enter adds
-a plain row, and what you type goes over it.
+Each key places a stitch: `k` is a knit, `o` is a yarn over, and `/`, `\` and `a` are decreases. A
+number places that many of the next stitch, and what you type between `(` and `)` is placed twice.
+Enter adds a plain row, and what you type next goes over it.
+
+Type these four lines. Press Enter twice after each of the first two, and once after the third.
 
     k(o\3k/ok)
     k(ko\k/okk)
     k(kkoao3k)
     /
 
-That last decrease has no yarn over to make up for it, so its row is flagged:
+That last decrease has no yarn over to make up for it, so its row is flagged. On a terminal of 80 by
+24, you see this:
 
-    · · · · · · · · · · · · · · · · / !  6→   18     17 │Row 4 (WS): p17. (17 sts)         │
-    · · · ○ ▲ ○ · · · · · ○ ▲ ○ · · ·    5←   17     17 │Row 5 (RS): (k3, yo, cdd, yo,     │
-    · · · · · · · · · · · · · · · · ·    4→   17     17 │  k2) twice, k1. (17 sts)         │
-    · · ○ / · \ ○ · · · ○ / · \ ○ · ·    3←   17     17 │Row 6 (WS): p16, p2tog. (17       │
-    · · · · · · · · · · · · · · · · ·    2→   17     17 │  sts) !! This row needs 18 loops,│
-    · ○ / · · · \ ○ · ○ / · · · \ ○ ·    1←   17     17 │  but the row below leaves 17.    │
-       15        10         5       1  row  uses leaves ╰──────────────────────────────────╯
+     leaf.lace*  flat, RS first  overwrite                          ! 1 row flagged
+                                                        ╭ Instructions ────────────╮
+                                                        │  work flat.              │
+                                                        │Row 1 (RS): (k1, yo,      │
+                                                        │  ssk, k3, k2tog, yo)     │
+                                                        │  twice, k1. (17 sts)     │
+                                                        │Row 2 (WS): p17. (17      │
+                                                        │  sts)                    │
+                                                        │Row 3 (RS): (k2, yo,      │
+                                                        │  ssk, k1, k2tog, yo, k1) │
+                                                        │  twice, k1. (17 sts)     │
+                                                        │Row 4 (WS): p17. (17      │
+                                                        │  sts)                    │
+                                                        │Row 5 (RS): (k3, yo,      │
+    ‹ · · · · · · · · · · · · · · · / !  6→   18     17 │  cdd, yo, k2) twice, k1. │
+    ‹ · · ○ ▲ ○ · · · · · ○ ▲ ○ · · ·    5←   17     17 │  (17 sts)                │
+    ‹ · · · · · · · · · · · · · · · ·    4→   17     17 │Row 6 (WS): p16, p2tog.   │
+    ‹ · ○ / · \ ○ · · · ○ / · \ ○ · ·    3←   17     17 │  (17 sts) !! This row    │
+    ‹ · · · · · · · · · · · · · · · ·    2→   17     17 │  needs 18 loops, but the │
+    ‹ ○ / · · · \ ○ · ○ / · · · \ ○ ·    1←   17     17 │  row below leaves 17.    │
+       15        10         5       1  row  uses leaves ╰──────────────────────────╯
+    ! Row 6 needs 18 loops, but the row below leaves 17.
+     k · knit  p – purl  o ○ yarn over  / / k2tog  \ \ ssk  a ▲ cdd
+     ? all keys  Enter new row  u undo  s save  O open  e export  q quit
 
-Press `u` to undo it. Move onto a ▲ with the arrows, and everything that it grew from lights up. `s`
-saves the chart, and `e` and Enter export it to leaf.txt.
+Press `u` to undo that stitch, and the flag goes away. Move onto a ▲ with the arrows, and everything
+that it grew from lights up.
+
+Now press `s` to save the chart as leaf.lace. Press `e` and then Enter to export the instructions to
+leaf.txt, and `q` to quit. The export has these lines, and then explains each abbreviation:
+
+    Cast on 17 stitches, and work flat.
+
+    Row 1 (RS): (k1, yo, ssk, k3, k2tog, yo) twice, k1. (17 sts)
+    Row 2 (WS): p17. (17 sts)
+    Row 3 (RS): (k2, yo, ssk, k1, k2tog, yo, k1) twice, k1. (17 sts)
+    Row 4 (WS): p17. (17 sts)
+    Row 5 (RS): (k3, yo, cdd, yo, k2) twice, k1. (17 sts)
+    Row 6 (WS): p17. (17 sts)
+
+You can export a chart that has flagged rows too. The text then begins with a warning, and each of
+those rows carries its own.
 
 ## One chart for every width
 Box the pattern repeat, and the instructions say "rep from *". Type `(`, then the repeat's stitches
@@ -40,13 +78,16 @@ or Left over them, and then `b`. For example, type `kk(o\kkbk` and press Enter:
     Row 1 (RS): k2, *yo, ssk, k2; rep from * to last st, k1. (4 sts per repeat + 3)
     Row 2 (WS): p to end. (4 sts per repeat + 3)
 
-A row has one box at most, which is worked at least once. It moves with its stitches as you edit, and
-a stitch that's inserted at either edge is outside it. Enter and `d` carry it up to the new row.
+A row has one box at most, which is worked at least once. The box moves with its stitches as you edit,
+and grows or shrinks if you insert or erase inside it. A stitch that's inserted at either edge is
+outside it, and erasing all its cells removes it. `d` copies the box with its row, and Enter boxes the
+cells that come from it. With the cursor in a box, the status line gives its counts, as "Box uses 3,
+leaves 4", or "Box 3→4" if the line is full.
 
 A row is also flagged if its box uses more or fewer loops than the box below leaves, since it would
 fail at other widths. No box counts as 0, so box every row or none. A box that uses no loops, such as
-a lone yarn over, counts as no box, and Enter doesn't carry it up. With the cursor in a box, the
-status line gives its counts, as "Box uses 3, leaves 4", or "Box 3→4" if the line is full.
+a lone yarn over, is drawn and saved like any other, with no notice. But it counts as no box in the
+flags and the instructions, and Enter doesn't carry it up.
 
 ## Rows that come again
 In the export, a row with the same stitches as an earlier one refers to the lowest such row. Cells
@@ -57,9 +98,30 @@ with no stitch make no difference, and the row keeps its own heading, count and 
     Row 3 (RS): same as row 1. (8 sts)
     Row 4 (WS): p8. (8 sts)
 
-In the round, it's "same as rnd 1". A row is still written out if it's all knits or all purls, or has
-no stitches, or if its side or its box gives it other words than the earlier row's. Beside the chart,
+In the round, it's "same as rnd 1". The earlier row may be flagged, and it may be on the other side,
+since a rib of `kkpp` reads the same on both. A row is still written out if it's all knits or all
+purls, or has no stitches, or if its side or its box gives it other words than the earlier row's, even
+by only moving the star. The same words for other stitches aren't enough either. Beside the chart,
 every row is written out.
+
+## Saving, exporting and quitting
+A name that you type is inside the folder where you started the editor. The one exception is the
+chart's own name, which `S` offers.
+
+A save asks before it changes a file, unless that's the chart's own, by any name, and is just as this
+editor last opened or saved it. An export asks too, unless the file is just as the latest export left
+it. An export never takes the open chart's file, even if that isn't saved yet, however many links lead
+there.
+
+If the chart has unsaved changes, `q` and `O` ask about them. A change between flat and round is one
+of those, and is saved and undone like any other. An unchanged chart is left with no question, even if
+another program has removed or replaced its file. If you choose to save, the editor goes on to quit or
+open once the save succeeds, and you can correct a refused name on the way. After Esc or a failed
+save, the chart stays open, and a later save only saves.
+
+Ctrl-C asks as `q` does, but in a dialog it quits at once. If that leaves changes unsaved, or a signal
+or a closed terminal does, they're kept in the working folder, as leaf.recovered-1.lace. If that file
+can't be written, the chart is only printed, and is lost with the terminal.
 
 ## Keys
 The chart shows the right side of the fabric, and grows up and to the left. The arrow beside a row's
@@ -90,18 +152,22 @@ number is the way that it's worked. `?` lists the keys on the screen.
 | `f` | Switches between flat from the right side, flat from the wrong side, and in the round |
 | Tab | Hides or shows the instructions |
 | `u`, `r` | Undo, redo |
-| `s`, `S`, `O`, `e`, `q` | Save, save as, open, export, quit |
+| `s` or Ctrl-S, `S` | Save, save as |
+| `O`, `e`, `q` | Open, export, quit |
+
+A number that you type first is a count. It applies to a stitch, an arrow, PgUp, PgDn, Delete,
+Backspace or `)`, and the other editing keys drop it. The keys for files and the help keep it, so `3sk`
+saves and then places 3 knits. A count of 0 places, moves or erases nothing, and `)` refuses it.
+
+One count or one `)` places at most 9,999 stitches. Once a count passes that, further digits belong to
+it, and the key that would use it does nothing. The refusal stays on the screen until the key after
+that one. Esc, or any other key that ignores counts, drops such a count and works as usual.
 
 A key with Alt does nothing, except that it may edit the name in a box that asks for one. A terminal
 sends Alt as Esc and then the key, so **a key within 50 ms of Esc counts as Alt**, and neither acts.
 Keys that you type while the editor or its connection is behind can arrive that close too, and a
 connection that holds back the second half of an Alt key for longer makes it Esc and the key. Alt-Esc
 is always read as Esc twice.
-
-Apart from the chart's own, which `S` offers, a name that you type is inside the folder where you
-started the editor. If the terminal closes with changes unsaved, they're kept in that folder too, as
-leaf.recovered-1.lace. So recovery needs a working folder that can be written. Without one, the chart
-is only printed, and is lost with the terminal.
 
 ## What's proved
 - **Flags.** A row above the first is flagged exactly when it uses more or fewer loops than the row
