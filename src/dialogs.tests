@@ -4,6 +4,7 @@ import io
 import system { FakeDisk }
 import ./charts { Chart }
 import ./instructions
+import ./keyboard { clear_line, escape }
 import ./samples { chart_of }
 import ./storage
 import ./view
@@ -65,7 +66,7 @@ fn Editor.press(edit self, keys: Str) {
     .text()
 }
 
-fn Editor.enter_name(edit self, name: Name) { @press("\x15{name.path}\r") }
+fn Editor.enter_name(edit self, name: Name) { @press("{clear_line}{name.path}\r") }
 
 // `own` is the chart's file, and `exported` the latest export, each with what the editor left
 // there.
@@ -100,7 +101,7 @@ fn Model.write(
   expect editor.screen.contains("Replace {name.path}?") == would_lose
   if would_lose {
     @expect_on_disk()
-    editor.press(if answer == :yes { "y" } else { "\x1b" })
+    editor.press(if answer == :yes { "y" } else { escape })
     if answer != :yes { return false }
   }
 
@@ -124,7 +125,7 @@ fn Model.save_own(edit self, edit editor: Editor, replies: Replies) -> Bool {
   expect editor.screen.contains("Save the chart as") == (@own is none)
   if @own is some((name, _)) { return @save(edit editor, name, replies.answer) }
   name = replies.name else {
-    editor.press("\x1b")
+    editor.press(escape)
     return false
   }
 
@@ -141,7 +142,7 @@ fn Model.leave(edit self, edit editor: Editor, choice: Choice) -> Bool {
   editor.press(match choice {
     :save(_) => "s"
     :discard => "y"
-    :go_back => "\x1b"
+    :go_back => escape
   })
 
   if choice is :save(replies) { @save_own(edit editor, replies) } else { choice == :discard }
@@ -294,7 +295,7 @@ test "wherever the disk fails during a save, it quits only if the chart is safel
 test "an export doesn't take the missing file that the chart's name links to" {
   file_details.make_symlink("r.lace", "a.lace")
   var editor = Editor { state: Workspace.named("a.lace") }
-  editor.press("ke\x15r.lace\r")
+  editor.press("ke{clear_line}r.lace\r")
   expect editor.screen.contains("Not exported: r.lace is the chart itself.")
   expect io.list_names(".") == ["a.lace"]
 
@@ -332,7 +333,7 @@ test "an export is refused just if a save would go to the same file, through wha
     ("new/r", false),
     ("other", false),
   )
-  editor.press("e\x15{typed}\r")
+  editor.press("e{clear_line}{typed}\r")
   expect editor.screen.contains(if is_own { "is the chart itself." } else { "Exported" })
   expect io.exists("r") == was_there
 

@@ -3,6 +3,7 @@ import io
 import system { FakeDisk }
 import extra/term_ui as ui
 import ./charts { Chart, Knitting }
+import ./keyboard
 import ./samples { chart_of, random_boxed_chart, random_chart }
 import ./storage
 import ./view
@@ -23,19 +24,19 @@ table Press    | keys: Str {
   close_repeat | ")"
   box          | "b"
   box_all      | "B"
-  escape       | "\x1b"
-  up           | "\x1b[A"
-  down         | "\x1b[B"
-  right        | "\x1b[C"
-  left         | "\x1b[D"
-  page_up      | "\x1b[5~"
-  page_down    | "\x1b[6~"
-  home         | "\x1b[H"
-  end          | "\x1b[F"
-  insert       | "\x1b[2~"
+  escape       | keyboard.escape
+  up           | keyboard.up
+  down         | keyboard.down
+  right        | keyboard.right
+  left         | keyboard.left
+  page_up      | keyboard.page_up
+  page_down    | keyboard.page_down
+  home         | keyboard.home
+  end          | keyboard.end
+  insert       | keyboard.insert
   letter_i     | "i"
-  delete       | "\x1b[3~"
-  backspace    | "\x7f"
+  delete       | keyboard.delete
+  backspace    | keyboard.backspace
   clear        | "c"
   enter        | "\r"
   duplicate    | "d"
@@ -43,7 +44,7 @@ table Press    | keys: Str {
   knitting     | "f"
   undo         | "u"
   redo         | "r"
-  control_k    | "\x0b"
+  control_k    | keyboard.control_k
 }
 
 fn Press.uses_count(self) -> Bool {

@@ -4,10 +4,11 @@ import extra/tui
 import server/scenarios {
   HostProcess, becomes_true, main_host, read_file, run_command, start_command, write_file,
 }
+import ./keyboard {
+  alt, alt_keys, backspace, clear_line, control_c, control_s, control_z, escape, home, left,
+  page_down, plain_keys, up,
+}
 
-const escape = "\x1b"
-const clear_line = "\x15"
-const control_s = "\x13"
 const one_knit = `{"knitting":"flat","rows":[["knit"]]}`
 const one_purl = `{"knitting":"flat","rows":[["purl"]]}`
 
@@ -64,7 +65,7 @@ test "undo and redo reach back past a save and an export" with scenarios {
 test "quitting asks about unsaved changes" with scenarios {
   scenarios.run(main, autostart: false, () => {
     discarded = start("a.lace")
-    press(discarded, "k\x03", "Unsaved changes")
+    press(discarded, "k{control_c}", "Unsaved changes")
     type_and_wait(discarded, escape)
     press(discarded, "p", "k1, p1")
     finish(discarded, "qy")
@@ -251,7 +252,7 @@ test "the changes to a chart with a long name are recovered too" with scenarios 
 test "a second Ctrl-C quits, and keeps the changes" with scenarios {
   scenarios.run(main, autostart: false, () => {
     lace = start("")
-    lace.type_text("k\x03\x03")
+    lace.type_text("k{control_c}{control_c}")
     expect lace.wait_for_exit(2s) == 130 and read_file("untitled.recovered-1.lace") == one_knit
   })
 }
@@ -272,7 +273,7 @@ test "a change between flat and round is saved, or else recovered" with scenario
     expect read_file("a.lace") == one_knit.replace("flat", "round")
 
     lace = start("a.lace")
-    lace.type_text("f\x03\x03")
+    lace.type_text("f{control_c}{control_c}")
     expect lace.wait_for_exit(2s) == 130 and read_file("a.recovered-1.lace") == one_knit
   })
 }
@@ -282,7 +283,7 @@ test "changes that can't be saved anywhere are printed" with scenarios {
     main_host().edit_disk(disk => disk.free_bytes = 0)
     lace = start("a.lace")
     press(lace, "ks", "Not saved")
-    lace.type_text("\x03\x03")
+    lace.type_text("{control_c}{control_c}")
     expect lace.wait_for_exit(2s) == 130 and lace.terminal_output().contains(one_knit)
   })
 }
@@ -319,9 +320,6 @@ test "it says so if there's no terminal" with scenarios {
   })
 }
 
-const left = "\x1b[D"
-const home = "\x1b[H"
-
 // Types the keys, exports the chart, and returns what's written.
 fn export_after(lace: HostProcess, keys: Str, name: Str) -> Text {
   press(lace, "{keys}e{clear_line}{name}\r", "Exported {name}")
@@ -344,7 +342,7 @@ test "a boxed chart is exported, reopened and turned over" with scenarios {
     expect screen(second).contains("·[· · \\ ○]· ·    1←")
       and screen(second).contains("·[· · · ·]· ·    2→")
     expect export_after(second, "", "2.txt") == pattern
-    press(second, "\x1b[Ab", "· · · · · · · !  2→")
+    press(second, "{up}b", "· · · · · · · !  2→")
     expect screen(second).contains("a.lace*")
     press(second, "u", "all rows add up")
     expect not screen(second).contains("a.lace*")
@@ -373,7 +371,9 @@ test "the words follow a box as it's edited, erased and brought back" with scena
     expect boxed.lines().has(
       "Row 1 (RS): k1, p1, *yo, ktbl, k2tog; rep from * to last st, k1. (3 sts per repeat + 3)"
     )
-    expect export_after(lace, "{left}3\x7f", "2.txt").lines().has("Row 1 (RS): k1, p1, k1. (3 sts)")
+    expect export_after(lace, "{left}3{backspace}", "2.txt")
+      .lines()
+      .has("Row 1 (RS): k1, p1, k1. (3 sts)")
     expect export_after(lace, "u", "3.txt") == boxed
   })
 }
@@ -388,8 +388,6 @@ test "Enter above a box that uses no loops flags nothing" with scenarios {
     }
   })
 }
-
-const page_down = "\x1b[6~"
 
 test "the export refers to the lowest like row, and follows a change to it" with scenarios {
   scenarios.run(main, autostart: false, () => {
@@ -440,15 +438,13 @@ test "rounds, rows with gaps, boxed rows and wrong-side rows refer back" with sc
   })
 }
 
-const alt_backspace = "\x1b\x7f"
-
 test "Alt-Backspace leaves a box for a name open, and the chart as it was" with scenarios {
   scenarios.run(main, autostart: false, () => {
     lace = start("a.lace")
     press(lace, "k(o/3)ks", "Saved a.lace.")
     saved = read_file("a.lace")
     for (key, title) in [("O", "Open a chart"), ("e", "Export the"), ("S", "Save the chart as")] {
-      type_and_wait(lace, key + alt_backspace)
+      type_and_wait(lace, key + alt(backspace))
       expect screen(lace).contains(title) and screen(lace).starts_with(" a.lace ")
       if key != "S" { type_and_wait(lace, escape) }
     }
@@ -464,26 +460,10 @@ test "Alt-B, Alt-F, Alt-D and Alt-Backspace leave the chart as it was saved" wit
   scenarios.run(main, autostart: false, () => {
     lace = start("a.lace")
     press(lace, "kk(o\\kkbks", "Saved a.lace.")
-    type_and_wait(lace, "\x1bb\x1bf\x1bd{alt_backspace}")
+    type_and_wait(lace, alt("b") + alt("f") + alt("d") + alt(backspace))
     expect screen(lace).contains("·[· · \\ ○]· ·    1←")
     finish(lace, "q")
   })
-}
-
-// Every key but Esc.
-fn plain_keys() -> List<Text> {
-  var keys = List.filled_by(128, code => "{Char(u8(code))}").filter(key => key != escape) + ["é"]
-  for letter in "ABCDHF".chars { keys.extend(["\x1b[{letter}", "\x1bO{letter}"]) }
-  for number in "2356".chars { keys.push("\x1b[{number}~") }
-  keys
-}
-
-// Some terminals send Alt as Esc before any key, and others put it inside an arrow's sequence.
-fn alt_keys() -> List<Text> {
-  var keys = plain_keys().map(key => escape + key)
-  for letter in "ABCDHF".chars { keys.push("\x1b[1;3{letter}") }
-  for number in "2356".chars { keys.push("\x1b[{number};3~") }
-  keys
 }
 
 test "no key does anything with Alt, on the chart or at a question" with scenarios {
@@ -513,7 +493,7 @@ test "only Esc, Enter and Ctrl-C get out of a box for a name" with scenarios {
 
     // Ctrl-Z would suspend the editor.
     for key in alt_keys() + plain_keys() {
-      if not ["\r", "\x03", "\x1a"].has(key) { type_and_wait(lace, key) }
+      if not ["\r", control_c, control_z].has(key) { type_and_wait(lace, key) }
     }
 
     expect screen(lace).contains(title)
@@ -573,7 +553,7 @@ test "a count that's too large is refused, and the next one works" with scenario
     press(lace, "2k", "Row 1 (RS): k2. ")
     expect not screen(lace).contains(refusal)
 
-    press(lace, "12345\x7f", refusal)
+    press(lace, "12345{backspace}", refusal)
     press(lace, "12345\rs", "Saved a.lace.")
     expect read_file("a.lace") == `{"knitting":"flat","rows":[["knit","knit"],["knit","knit"]]}`
   })

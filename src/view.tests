@@ -5,6 +5,7 @@ import extra/tui { Frame }
 import ./charts { Chart, Knitting }
 import ./folding { Phrase }
 import ./instructions
+import ./keyboard { backspace, control_c, control_s, delete, down, escape, home, left, right, up }
 import ./needles { knitted }
 import ./patterns { in_full }
 import ./samples { chart_of, random_boxed_chart, random_chart }
@@ -12,13 +13,6 @@ import ./screens { chart_lines, instruction_lines, text_of }
 import ./stitches { Stitch }
 
 with Fs, Disk, FileInfo, FileControl = FakeDisk.new()
-
-const up = "\x1b[A"
-const down = "\x1b[B"
-const right = "\x1b[C"
-const left = "\x1b[D"
-const home = "\x1b[H"
-const delete = "\x1b[3~"
 
 fn frame_after(typed: Str, size: (Int, Int) = (80, 24)) -> Frame {
   var state = Workspace.new(), session = ui.Session.new(size)
@@ -115,7 +109,7 @@ test "a full status line still has both the box's counts and the row's flag" {
 test "the editing keys" {
   expect screen_after("kpo{home}it").contains("○ – · Ω    1←")
   expect screen_after("kpo{home}{left}{delete}").contains("  ○ ·    1←")
-  expect screen_after("kpo\x7f").contains("  – ·    1←")
+  expect screen_after("kpo{backspace}").contains("  – ·    1←")
   expect screen_after("kpd").contains("– ·    2→")
   expect screen_after("kpdo{down}D{up}").contains("○ – ·    1←")
   expect screen_after("kdff").contains("·    2←")
@@ -193,7 +187,7 @@ test "the stitches of an open repeat are underlined" {
 }
 
 test "a repeat keeps its stitches when one before it is erased" {
-  expect screen_after("kk(\x7fo/3)").contains("  / ○ / ○ / ○ ·    1←")
+  expect screen_after("kk({backspace}o/3)").contains("  / ○ / ○ / ○ ·    1←")
 }
 
 test "? lists every stitch, and takes no stitches while it's open" {
@@ -210,8 +204,8 @@ test "? explains boxes" {
 }
 
 test "no keys can crash the editor, or hide a flag in the cursor's row" (choices: List<u8>) {
-  pool = "ko/awx\r\r2()bBcdDifnurysSeO?q\t\x7f\x1b".char_list().map(char => "{char}")
-    + [up, down, left, right, home, delete]
+  pool = "ko/awx\r\r2()bBcdDifnurysSeO?q\t".char_list().map(char => "{char}")
+    + [backspace, escape, up, down, left, right, home, delete]
   var state = Workspace.new(), session = ui.Session.new((70, 14))
   for choice in choices.first_items(40) {
     session.send_keys(pool[choice % pool.size])
@@ -472,13 +466,13 @@ test "the title bar counts every flag, and the status line explains the cursor's
 test "a key for a file or the help drops a count that's too large, and its refusal" {
   var state = Workspace.named("a.lace"), session = ui.Session.new((80, 24))
   session.send_keys(
-    "p12345" + each("", "6", "k") + each("s", "\x13", "S", "e", "O", "q", "\x03", "?")
+    "p12345" + each("", "6", "k") + each("s", control_s, "S", "e", "O", "q", control_c, "?")
   )
   _ = session.render((edit provider) => with ui.View = edit provider { show(edit state) })
   expect state.dialog is not none or state.app.notice == "Saved a.lace."
   expect not state.app.notice.contains("A count")
 
-  if state.dialog is not none { session.send_keys("\x1b") }
+  if state.dialog is not none { session.send_keys(escape) }
   session.send_keys("2o")
   _ = session.render((edit provider) => with ui.View = edit provider { show(edit state) })
   expect state.chart() == chart_of(["poo"])
