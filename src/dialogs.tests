@@ -3,13 +3,15 @@ import file_details
 import io
 import system { FakeDisk }
 import ./charts { Chart }
+import ./editors { Editor }
 import ./instructions
 import ./keyboard { clear_line, escape }
 import ./samples { chart_of }
 import ./storage
-import ./view
 
 with Fs, Disk, FileInfo, FileControl = FakeDisk.new()
+
+const small_screen = (60, 12)
 
 // There are so few names that steps often use the same one. Two of them differ only by folder, and
 // one is in a folder that isn't there.
@@ -56,16 +58,6 @@ type Step =
 
 type Steps = List<Step> where it.size <= 30
 
-type Editor { state: Workspace, session: ui.Session = ui.Session.new((60, 12)), screen: Text = "" }
-
-fn Editor.press(edit self, keys: Str) {
-  @session.send_keys(keys)
-  edit state = @state
-  @screen = @session
-    .render((edit provider) => with ui.View = edit provider { view.show(edit state) })
-    .text()
-}
-
 fn Editor.enter_name(edit self, name: Name) { @press("{clear_line}{name.path}\r") }
 
 // `own` is the chart's file, and `exported` the latest export, each with what the editor left
@@ -91,22 +83,22 @@ fn Model.write(
   answer: Answer,
 ) -> Bool {
   if name == :nowhere {
-    expect editor.screen.contains("Not saved")
+    expect editor.screen().contains("Not saved")
     return false
   }
 
   would_lose = @files.get(name) is some(held)
     and held != text
     and not (known is some((file, some(left))) and file == name and left == held)
-  expect editor.screen.contains("Replace {name.path}?") == would_lose
+  expect editor.screen().contains("Replace {name.path}?") == would_lose
   if would_lose {
     @expect_on_disk()
     editor.press(if answer == :yes { "y" } else { escape })
     if answer != :yes { return false }
   }
 
-  expect editor.screen.contains("Saved {name.path}.")
-    or editor.screen.contains("Exported {name.path}")
+  expect editor.screen().contains("Saved {name.path}.")
+    or editor.screen().contains("Exported {name.path}")
   @files[name] = text
   true
 }
@@ -122,7 +114,7 @@ fn Model.save(edit self, edit editor: Editor, name: Name, answer: Answer) -> Boo
 
 // Expects to be asked for a name just if the chart has none. Returns true if it's saved.
 fn Model.save_own(edit self, edit editor: Editor, replies: Replies) -> Bool {
-  expect editor.screen.contains("Save the chart as") == (@own is none)
+  expect editor.screen().contains("Save the chart as") == (@own is none)
   if @own is some((name, _)) { return @save(edit editor, name, replies.answer) }
   name = replies.name else {
     editor.press(escape)
@@ -136,9 +128,9 @@ fn Model.save_own(edit self, edit editor: Editor, replies: Replies) -> Bool {
 // Expects a question just if there are changes, and answers it. Returns true if the chart is left.
 fn Model.leave(edit self, edit editor: Editor, choice: Choice) -> Bool {
   has_changes = editor.state.chart() != @saved
-  expect editor.screen.contains("Unsaved changes") == has_changes
+  expect editor.screen().contains("Unsaved changes") == has_changes
   if not has_changes { return true }
-  expect not editor.session.has_quit()
+  expect not editor.has_quit()
   editor.press(match choice {
     :save(_) => "s"
     :discard => "y"
@@ -177,7 +169,7 @@ fn follow(start: Name?, steps: [Step]) {
   text = storage.encode(first)
   io.make_folders("old")
   io.save("c", "my notes")
-  var editor = Editor { state: Workspace.new() }
+  var editor = Editor(size: small_screen)
   var model = Model { files: Map.of_pairs([(Name.c, "my notes")]), saved: Chart.new(), own: none }
   if start is some(name) {
     io.save(name.file(), text)
@@ -211,7 +203,7 @@ fn follow(start: Name?, steps: [Step]) {
         editor.enter_name(name)
         pattern = instructions.document(chart)
         if model.own is some((own, _)) and own == name {
-          expect editor.screen.contains("is the chart itself")
+          expect editor.screen().contains("is the chart itself")
         } else if model.write(edit editor, name, pattern, model.exported, answer) {
           model.exported = (name, pattern)
         }
@@ -219,7 +211,7 @@ fn follow(start: Name?, steps: [Step]) {
       :open(name, choice) => {
         editor.press("O")
         has_left = model.leave(edit editor, choice)
-        expect has_left == editor.screen.contains("Open a chart")
+        expect has_left == editor.screen().contains("Open a chart")
         if has_left {
           editor.enter_name(name)
           if model.files.get(name) is some(held) and held.starts_with("\{") {
@@ -227,14 +219,14 @@ fn follow(start: Name?, steps: [Step]) {
             expect storage.encode(chart) == held and not editor.state.app.history.undo()
             model = Model { files: model.files, saved: chart, own: (name, held) }
           } else {
-            expect editor.screen.contains("Not opened")
+            expect editor.screen().contains("Not opened")
           }
         }
       }
       :quit(choice) => {
         editor.press("q")
-        expect model.leave(edit editor, choice) == editor.session.has_quit()
-        if editor.session.has_quit() { return model.expect_on_disk() }
+        expect model.leave(edit editor, choice) == editor.has_quit()
+        if editor.has_quit() { return model.expect_on_disk() }
       }
       :meddle(name, meddling) => model.meddle(name, meddling)
     }
@@ -242,10 +234,9 @@ fn follow(start: Name?, steps: [Step]) {
     model.expect_on_disk()
     editor.press("")
     expect editor.state.chart() == chart and editor.state.dialog is none
-    expect not editor.session.has_quit()
-    expect editor.screen.starts_with(
-      " {model.offered_name().title}{if chart == model.saved { " " } else { "*" }}"
-    )
+    expect not editor.has_quit()
+    expect editor.screen()
+      .starts_with(" {model.offered_name().title}{if chart == model.saved { " " } else { "*" }}")
   }
 }
 
@@ -268,25 +259,25 @@ test "whatever a save on the way out asks, it goes on just if it succeeds, and j
 test "a chart that's opened through a link is saved through it" {
   io.save("a", storage.encode(chart_of(["k"])))
   file_details.make_symlink("a", "b")
-  var editor = Editor { state: Workspace.new() }
+  var editor = Editor(size: small_screen)
   editor.press("Ob\rps")
   expect io.read_text("a") == storage.encode(chart_of(["p"]))
   expect file_details.link_target("b") == "a".bytes
 
   editor.press("e")
   editor.enter_name(each(:a, :b))
-  expect editor.screen.contains("is the chart itself")
+  expect editor.screen().contains("is the chart itself")
 }
 
 test "wherever the disk fails during a save, it quits only if the chart is safely written" {
   before = storage.encode(chart_of(["k"]))
   after = storage.encode(chart_of(["p"]))
   io.save("a", before)
-  var editor = Editor { state: Workspace.from_file("a") }
+  var editor = Editor(Workspace.from_file("a"), small_screen)
   Fs.failing_changes = [each(0..10)]
   editor.press("pqs")
-  has_quit = editor.session.has_quit()
-  expect has_quit or (editor.screen.contains("Not saved") and editor.screen.starts_with(" a*"))
+  has_quit = editor.has_quit()
+  expect has_quit or (editor.screen().contains("Not saved") and editor.screen().starts_with(" a*"))
 
   Disk.restart(each(0..10))
   expect io.read_text("a") == after or (not has_quit and io.read_text("a") == before)
@@ -294,13 +285,13 @@ test "wherever the disk fails during a save, it quits only if the chart is safel
 
 test "an export doesn't take the missing file that the chart's name links to" {
   file_details.make_symlink("r.lace", "a.lace")
-  var editor = Editor { state: Workspace.named("a.lace") }
+  var editor = Editor(Workspace.named("a.lace"), small_screen)
   editor.press("ke{clear_line}r.lace\r")
-  expect editor.screen.contains("Not exported: r.lace is the chart itself.")
+  expect editor.screen().contains("Not exported: r.lace is the chart itself.")
   expect io.list_names(".") == ["a.lace"]
 
   editor.press("s")
-  expect editor.screen.contains("Saved a.lace.")
+  expect editor.screen().contains("Saved a.lace.")
   expect io.read_text("r.lace") == storage.encode(chart_of(["k"]))
 }
 
@@ -314,7 +305,7 @@ test "an export is refused just if a save would go to the same file, through wha
 
   // The chart is named as on the command line.
   own: Path = each<Path>("r", "./r", "a", "b", "old/c", "new/c", "d")
-  var editor = Editor { state: Workspace.named(own) }
+  var editor = Editor(Workspace.named(own), small_screen)
   editor.press("k")
   if each(false, true) {
     editor.press("s")
@@ -334,16 +325,16 @@ test "an export is refused just if a save would go to the same file, through wha
     ("other", false),
   )
   editor.press("e{clear_line}{typed}\r")
-  expect editor.screen.contains(if is_own { "is the chart itself." } else { "Exported" })
+  expect editor.screen().contains(if is_own { "is the chart itself." } else { "Exported" })
   expect io.exists("r") == was_there
 
   editor.press("s")
-  expect editor.screen.contains("Saved") and io.read_text("r") == storage.encode(chart_of(["k"]))
+  expect editor.screen().contains("Saved") and io.read_text("r") == storage.encode(chart_of(["k"]))
 }
 
 test "a chart whose name links into a missing folder can still be exported" {
   file_details.make_symlink("no/r.lace", "a.lace")
-  var editor = Editor { state: Workspace.named("a.lace") }
+  var editor = Editor(Workspace.named("a.lace"), small_screen)
   editor.press("ke\r")
-  expect editor.screen.contains("Exported a.txt.")
+  expect editor.screen().contains("Exported a.txt.")
 }

@@ -1,12 +1,11 @@
 // Types on the real screen, beside a plain model of the keys in README.md.
 import io
 import system { FakeDisk }
-import extra/term_ui as ui
 import ./charts { Chart, Knitting }
+import ./editors { Editor }
 import ./keyboard
 import ./samples { chart_of, random_boxed_chart, random_chart }
 import ./storage
-import ./view
 import ./workspace { Workspace }
 
 with Fs, Disk, FileInfo, FileControl = FakeDisk.new()
@@ -212,16 +211,15 @@ fn version_of(chart: Chart, row: Int, column: Int) -> Version {
 
 fn follow(chart: Chart, presses: [Press]) {
   io.save("a", storage.encode(chart))
-  var state = Workspace.from_file("a"), session = ui.Session.new((30, 6))
+  var editor = Editor(Workspace.from_file("a"), (30, 6))
   var model = Model { now: version_of(chart, 0, 0) }
   for press in presses {
     model.press(press)
-    session.send_keys(press.keys)
-    _ = session.render((edit provider) => with ui.View = edit provider { view.show(edit state) })
-    now = state.app.history.now
+    editor.press(press.keys)
+    now = editor.state.app.history.now
     expect version_of(now.chart, now.row, now.column) == model.now
-    expect state.app.repeat_start == model.repeat_start
-    expect (state.app.notice == "A count can't be more than 9999.") == model.shows_refusal
+    expect editor.state.app.repeat_start == model.repeat_start
+    expect (editor.state.app.notice == "A count can't be more than 9999.") == model.shows_refusal
   }
 }
 

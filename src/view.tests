@@ -1,8 +1,9 @@
-// A Session runs the view with no terminal.
+// Reads back what the screen shows.
 import random
 import system { FakeDisk }
 import extra/tui { Frame }
 import ./charts { Chart, Knitting }
+import ./editors { Editor }
 import ./folding { Phrase }
 import ./instructions
 import ./keyboard { backspace, control_c, control_s, delete, down, escape, home, left, right, up }
@@ -15,9 +16,9 @@ import ./stitches { Stitch }
 with Fs, Disk, FileInfo, FileControl = FakeDisk.new()
 
 fn frame_after(typed: Str, size: (Int, Int) = (80, 24)) -> Frame {
-  var state = Workspace.new(), session = ui.Session.new(size)
-  session.send_keys(typed)
-  session.render((edit provider) => with ui.View = edit provider { show(edit state) })
+  var editor = Editor(size: size)
+  editor.press(typed)
+  editor.frame
 }
 
 fn screen_after(typed: Str) -> Text { frame_after(typed).text() }
@@ -206,13 +207,12 @@ test "? explains boxes" {
 test "no keys can crash the editor, or hide a flag in the cursor's row" (choices: List<u8>) {
   pool = "ko/awx\r\r2()bBcdDifnurysSeO?q\t".char_list().map(char => "{char}")
     + [backspace, escape, up, down, left, right, home, delete]
-  var state = Workspace.new(), session = ui.Session.new((70, 14))
+  var editor = Editor(size: (70, 14))
   for choice in choices.first_items(40) {
-    session.send_keys(pool[choice % pool.size])
-    screen =
-      session.render((edit provider) => with ui.View = edit provider { show(edit state) }).text()
-    now = state.app.history.now
-    if state.dialog is none and state.app.notice.is_empty() {
+    editor.press(pool[choice % pool.size])
+    screen = editor.screen()
+    now = editor.state.app.history.now
+    if editor.state.dialog is none and editor.state.app.notice.is_empty() {
       expect ["", "'s repeat"].any(part => screen.contains("! Row {now.row + 1}{part} needs"))
         == (now.chart.mismatch(now.row) is not none)
     }
@@ -220,9 +220,10 @@ test "no keys can crash the editor, or hide a flag in the cursor's row" (choices
 }
 
 fn frame_of(draft: Draft, size: (Int, Int)) -> Frame {
-  var state = Workspace.new(), session = ui.Session.new(size)
-  state.app.history.go_to(draft)
-  session.render((edit provider) => with ui.View = edit provider { show(edit state) })
+  var editor = Editor(size: size)
+  editor.state.app.history.go_to(draft)
+  editor.press("")
+  editor.frame
 }
 
 // Returns a chart with the cursor anywhere in it, and the size of a terminal.
@@ -464,16 +465,13 @@ test "the title bar counts every flag, and the status line explains the cursor's
 }
 
 test "a key for a file or the help drops a count that's too large, and its refusal" {
-  var state = Workspace.named("a.lace"), session = ui.Session.new((80, 24))
-  session.send_keys(
-    "p12345" + each("", "6", "k") + each("s", control_s, "S", "e", "O", "q", control_c, "?")
-  )
-  _ = session.render((edit provider) => with ui.View = edit provider { show(edit state) })
-  expect state.dialog is not none or state.app.notice == "Saved a.lace."
-  expect not state.app.notice.contains("A count")
+  var editor = Editor(Workspace.named("a.lace"))
+  key = each("s", control_s, "S", "e", "O", "q", control_c, "?")
+  editor.press("p12345" + each("", "6", "k") + key)
+  expect editor.state.dialog is not none or editor.state.app.notice == "Saved a.lace."
+  expect not editor.state.app.notice.contains("A count")
 
-  if state.dialog is not none { session.send_keys(escape) }
-  session.send_keys("2o")
-  _ = session.render((edit provider) => with ui.View = edit provider { show(edit state) })
-  expect state.chart() == chart_of(["poo"])
+  if editor.state.dialog is not none { editor.press(escape) }
+  editor.press("2o")
+  expect editor.state.chart() == chart_of(["poo"])
 }
