@@ -8,41 +8,48 @@ import ./keyboard {
   alt, alt_keys, backspace, clear_line, control_c, control_s, control_z, escape, home, left,
   page_down, plain_keys, up,
 }
+import ./samples { one_knit, one_purl, three_knits }
 
-const one_knit = `{"knitting":"flat","rows":[["knit"]]}`
-const one_purl = `{"knitting":"flat","rows":[["purl"]]}`
+// Runs a scene on a machine that has the editor installed.
+pub fn play(scene: fn()) { scenarios.run(main, autostart: false, scene) }
 
-fn screen(lace: HostProcess) -> Text {
+pub fn screen(lace: HostProcess) -> Text {
   var pane = tui.Pane.new(80, 24, 0)
   _ = pane.push(lace.terminal_output().bytes)
   pane.frame(0).text()
 }
 
-fn start(arguments: Str) -> HostProcess {
+pub fn start(arguments: Str) -> HostProcess {
   lace = start_command(arguments, has_terminal: true)
   press(lace, "", "uses leaves")
   lace
 }
 
 // Types the keys, and waits for the screen to show the text.
-fn press(lace: HostProcess, keys: Str, expected: Str) {
+pub fn press(lace: HostProcess, keys: Str, expected: Str) {
   lace.type_text(keys)
   expect becomes_true(2s, () => screen(lace).contains(expected))
 }
 
 // Types the keys, and gives the editor time to act on them. With a key hard behind it, Esc is Alt.
-fn type_and_wait(lace: HostProcess, keys: Str) {
+pub fn type_and_wait(lace: HostProcess, keys: Str) {
   lace.type_text(keys)
   _ = tasks.sleep(100ms)
 }
 
-fn finish(lace: HostProcess, keys: Str) {
+pub fn finish(lace: HostProcess, keys: Str) {
   lace.type_text(keys)
   expect lace.wait_for_exit(2s) == 0
 }
 
+// Types the keys, exports the chart, and returns what's written.
+pub fn export_after(lace: HostProcess, keys: Str, name: Str) -> Text {
+  press(lace, "{keys}e{clear_line}{name}\r", "Exported {name}")
+  read_file("./{name}") else panic("there's no export")
+}
+
 test "a chart is saved, and reopens" with scenarios {
-  scenarios.run(main, autostart: false, () => {
+  play(() => {
     first = start("shawl.lace")
     press(first, "ko/\rf", "shawl.lace*")
     press(first, each("s", control_s), "Saved shawl.lace.")
@@ -55,7 +62,7 @@ test "a chart is saved, and reopens" with scenarios {
 }
 
 test "undo and redo reach back past a save and an export" with scenarios {
-  scenarios.run(main, autostart: false, () => {
+  play(() => {
     lace = start("a.lace")
     press(lace, "kpouse\ru", "Row 1 (RS): k1. ")
     press(lace, "rr", "k1, p1, yo.")
@@ -63,7 +70,7 @@ test "undo and redo reach back past a save and an export" with scenarios {
 }
 
 test "quitting asks about unsaved changes" with scenarios {
-  scenarios.run(main, autostart: false, () => {
+  play(() => {
     discarded = start("a.lace")
     press(discarded, "k{control_c}", "Unsaved changes")
     type_and_wait(discarded, escape)
@@ -78,7 +85,7 @@ test "quitting asks about unsaved changes" with scenarios {
 }
 
 test "every kind of change is asked about before quitting or opening" with scenarios {
-  scenarios.run(main, autostart: false, () => {
+  play(() => {
     write_file("a.lace", `{"knitting":"flat","rows":[["knit"],["knit"]]}`)
     lace = start("a.lace")
     for change in ["f", "ff", "p", "x", "c", "\r", "d", "D"] {
@@ -95,7 +102,7 @@ test "every kind of change is asked about before quitting or opening" with scena
 }
 
 test "a chart is named as it's saved, and another is opened" with scenarios {
-  scenarios.run(main, autostart: false, () => {
+  play(() => {
     write_file("b.lace", one_purl)
     lace = start("")
     press(lace, "ks{clear_line}../a.lace\r", "Type a name inside the working folder")
@@ -111,7 +118,7 @@ test "a chart is named as it's saved, and another is opened" with scenarios {
 }
 
 test "saving under another file's name asks first" with scenarios {
-  scenarios.run(main, autostart: false, () => {
+  play(() => {
     write_file("b.lace", one_purl)
     lace = start("a.lace")
     press(lace, "kS{clear_line}b.lace\r", "Replace b.lace?")
@@ -122,7 +129,7 @@ test "saving under another file's name asks first" with scenarios {
 }
 
 test "saving under the chart's own name doesn't ask, however that was spelled" with scenarios {
-  scenarios.run(main, autostart: false, () => {
+  play(() => {
     write_file("a.lace", one_purl)
     lace = start(each("a.lace", "./a.lace"))
     press(lace, "kS\r", "Saved a.lace.")
@@ -131,7 +138,7 @@ test "saving under the chart's own name doesn't ask, however that was spelled" w
 }
 
 test "the name that save-as offers is the chart's own, in whatever folder" with scenarios {
-  scenarios.run(main, autostart: false, () => {
+  play(() => {
     own = each("leaves/a.lace", "/tmp/a.lace")
     write_file(own, one_purl)
     lace = start(own)
@@ -141,7 +148,7 @@ test "the name that save-as offers is the chart's own, in whatever folder" with 
 }
 
 test "a typed name may be spelled in any way that stays inside the working folder" with scenarios {
-  scenarios.run(main, autostart: false, () => {
+  play(() => {
     lace = start("")
     for refused in ["", "..", "b/", "../a.lace", "/tmp/a.lace", "b/../../a.lace"] {
       press(lace, "kS{clear_line}{refused}\r", "Type a name inside the working folder")
@@ -155,7 +162,7 @@ test "a typed name may be spelled in any way that stays inside the working folde
 }
 
 test "of two editors that save one file at once, the later is asked" with scenarios {
-  scenarios.run(main, autostart: false, () => {
+  play(() => {
     editors = [start("a.lace"), start("a.lace")]
     editors[0].type_text("ks")
     editors[1].type_text("ps")
@@ -167,7 +174,7 @@ test "of two editors that save one file at once, the later is asked" with scenar
 }
 
 test "if the save fails, the chart stays open" with scenarios {
-  scenarios.run(main, autostart: false, () => {
+  play(() => {
     lace = start("missing/a.lace")
     press(lace, "kqs", "Not saved")
     press(lace, "S{clear_line}a.lace\r", "Saved a.lace.")
@@ -176,7 +183,7 @@ test "if the save fails, the chart stays open" with scenarios {
 }
 
 test "the instructions are exported, and a flag goes with them" with scenarios {
-  scenarios.run(main, autostart: false, () => {
+  play(() => {
     lace = start("a.lace")
     press(lace, "3k\re\r", "Exported a.txt.")
     expect read_file("a.txt") is some(text) and text.contains("Row 2 (WS): p3. (3 sts)\n")
@@ -190,7 +197,7 @@ test "the instructions are exported, and a flag goes with them" with scenarios {
 }
 
 test "an export asks before replacing notes, and never replaces the chart" with scenarios {
-  scenarios.run(main, autostart: false, () => {
+  play(() => {
     write_file("a.lace", one_knit)
     write_file("a.txt", "my notes")
     lace = start("a.lace")
@@ -203,7 +210,7 @@ test "an export asks before replacing notes, and never replaces the chart" with 
 }
 
 test "an export doesn't take the name of a chart that isn't saved yet" with scenarios {
-  scenarios.run(main, autostart: false, () => {
+  play(() => {
     lace = start("a.lace")
     press(lace, "ke{clear_line}{each("a.lace", "./a.lace")}\r", "a.lace is the chart itself")
     expect read_file("a.lace") is none
@@ -211,7 +218,7 @@ test "an export doesn't take the name of a chart that isn't saved yet" with scen
 }
 
 test "an earlier export doesn't let a later one replace anything else" with scenarios {
-  scenarios.run(main, autostart: false, () => {
+  play(() => {
     write_file("notes", "my notes")
     lace = start("a.lace")
     press(lace, "ke\r", "Exported a.txt.")
@@ -224,7 +231,7 @@ test "an earlier export doesn't let a later one replace anything else" with scen
 }
 
 test "a signal leaves unsaved changes in a new file" with scenarios {
-  scenarios.run(main, autostart: false, () => {
+  play(() => {
     write_file("a.lace", one_purl)
     write_file("a.recovered-1.lace", "earlier")
     lace = start("a.lace")
@@ -240,7 +247,7 @@ test "a signal leaves unsaved changes in a new file" with scenarios {
 }
 
 test "the changes to a chart with a long name are recovered too" with scenarios {
-  scenarios.run(main, autostart: false, () => {
+  play(() => {
     lace = start("x".repeat(245) + ".lace")
     press(lace, "k", "k1")
     lace.signal(:hup)
@@ -250,7 +257,7 @@ test "the changes to a chart with a long name are recovered too" with scenarios 
 }
 
 test "a second Ctrl-C quits, and keeps the changes" with scenarios {
-  scenarios.run(main, autostart: false, () => {
+  play(() => {
     lace = start("")
     lace.type_text("k{control_c}{control_c}")
     expect lace.wait_for_exit(2s) == 130 and read_file("untitled.recovered-1.lace") == one_knit
@@ -258,7 +265,7 @@ test "a second Ctrl-C quits, and keeps the changes" with scenarios {
 }
 
 test "a signal leaves no recovery file if everything is saved" with scenarios {
-  scenarios.run(main, autostart: false, () => {
+  play(() => {
     lace = start("a.lace")
     press(lace, "ks", "Saved a.lace.")
     lace.signal(:hup)
@@ -267,7 +274,7 @@ test "a signal leaves no recovery file if everything is saved" with scenarios {
 }
 
 test "a change between flat and round is saved, or else recovered" with scenarios {
-  scenarios.run(main, autostart: false, () => {
+  play(() => {
     write_file("a.lace", one_knit)
     finish(start("a.lace"), "ffqs")
     expect read_file("a.lace") == one_knit.replace("flat", "round")
@@ -279,7 +286,7 @@ test "a change between flat and round is saved, or else recovered" with scenario
 }
 
 test "changes that can't be saved anywhere are printed" with scenarios {
-  scenarios.run(main, autostart: false, () => {
+  play(() => {
     main_host().edit_disk(disk => disk.free_bytes = 0)
     lace = start("a.lace")
     press(lace, "ks", "Not saved")
@@ -289,7 +296,7 @@ test "changes that can't be saved anywhere are printed" with scenarios {
 }
 
 test "a file that isn't a chart is left alone" with scenarios {
-  scenarios.run(main, autostart: false, () => {
+  play(() => {
     write_file("list", "milk")
     outcome = run_command("list")
     expect outcome.exit_code == 1 and outcome.stderr.contains("list isn't a chart")
@@ -298,14 +305,14 @@ test "a file that isn't a chart is left alone" with scenarios {
 }
 
 test "the reason that a file isn't a chart is readable" with scenarios {
-  scenarios.run(main, autostart: false, () => {
+  play(() => {
     write_file("a.lace", one_knit.replace(`"knit"`, `"bobble"`))
     expect run_command("a.lace").stderr.starts_with(`lace: a.lace isn't a chart: "rows[0][0]": `)
   })
 }
 
 test "a chart that can't be read isn't taken for a new one" with scenarios {
-  scenarios.run(main, autostart: false, () => {
+  play(() => {
     write_file("a.lace", one_knit)
     main_host().edit_disk(disk => disk.denied = ["a.lace"])
     outcome = run_command("a.lace")
@@ -314,20 +321,14 @@ test "a chart that can't be read isn't taken for a new one" with scenarios {
 }
 
 test "it says so if there's no terminal" with scenarios {
-  scenarios.run(main, autostart: false, () => {
+  play(() => {
     outcome = run_command("")
     expect outcome.exit_code == 1 and outcome.stderr.contains("can't use the terminal")
   })
 }
 
-// Types the keys, exports the chart, and returns what's written.
-fn export_after(lace: HostProcess, keys: Str, name: Str) -> Text {
-  press(lace, "{keys}e{clear_line}{name}\r", "Exported {name}")
-  read_file("./{name}") else panic("there's no export")
-}
-
 test "a boxed chart is exported, reopened and turned over" with scenarios {
-  scenarios.run(main, autostart: false, () => {
+  play(() => {
     first = start("a.lace")
     pattern = export_after(first, "kk(o\\kkbk\r", "1.txt")
     expect pattern.starts_with("""
@@ -355,7 +356,7 @@ test "a boxed chart is exported, reopened and turned over" with scenarios {
 }
 
 test "an export warns of a repeat that fits only the chart's own width" with scenarios {
-  scenarios.run(main, autostart: false, () => {
+  play(() => {
     pattern = export_after(start("a.lace"), "k(4kbk\rkokkk/", "a.txt")
     expect pattern.starts_with("!! The counts don't add up in row 2.")
     expect pattern.lines().has(
@@ -365,7 +366,7 @@ test "an export warns of a repeat that fits only the chart's own width" with sce
 }
 
 test "the words follow a box as it's edited, erased and brought back" with scenarios {
-  scenarios.run(main, autostart: false, () => {
+  play(() => {
     lace = start("a.lace")
     boxed = export_after(lace, "k(o/bki{home}{left}p{left}t", "1.txt")
     expect boxed.lines().has(
@@ -379,7 +380,7 @@ test "the words follow a box as it's edited, erased and brought back" with scena
 }
 
 test "Enter above a box that uses no loops flags nothing" with scenarios {
-  scenarios.run(main, autostart: false, () => {
+  play(() => {
     lace = start("a.lace")
     pattern = export_after(lace, "k(obk\r", "a.txt")
     expect pattern.lines().has("Row 2 (WS): p3. (3 sts)") and not pattern.contains("!!")
@@ -390,7 +391,7 @@ test "Enter above a box that uses no loops flags nothing" with scenarios {
 }
 
 test "the export refers to the lowest like row, and follows a change to it" with scenarios {
-  scenarios.run(main, autostart: false, () => {
+  play(() => {
     lace = start("a.lace")
     expect export_after(lace, "k(o/3)k\r\rk(\\o3)k\r\rk(o/3)k\r", "1.txt").contains("""
       Row 1 (RS): k1, (yo, k2tog) 3 times, k1. (8 sts)
@@ -415,7 +416,7 @@ test "the export refers to the lowest like row, and follows a change to it" with
 }
 
 test "rounds, rows with gaps, boxed rows and wrong-side rows refer back" with scenarios {
-  scenarios.run(main, autostart: false, () => {
+  play(() => {
     expect export_after(start(""), "ffo/kkdd", "round.txt").contains("""
       Rnd 1: yo, k2tog, k2. (4 sts)
       Rnd 2: same as rnd 1. (4 sts)
@@ -439,7 +440,7 @@ test "rounds, rows with gaps, boxed rows and wrong-side rows refer back" with sc
 }
 
 test "Alt-Backspace leaves a box for a name open, and the chart as it was" with scenarios {
-  scenarios.run(main, autostart: false, () => {
+  play(() => {
     lace = start("a.lace")
     press(lace, "k(o/3)ks", "Saved a.lace.")
     saved = read_file("a.lace")
@@ -457,7 +458,7 @@ test "Alt-Backspace leaves a box for a name open, and the chart as it was" with 
 }
 
 test "Alt-B, Alt-F, Alt-D and Alt-Backspace leave the chart as it was saved" with scenarios {
-  scenarios.run(main, autostart: false, () => {
+  play(() => {
     lace = start("a.lace")
     press(lace, "kk(o\\kkbks", "Saved a.lace.")
     type_and_wait(lace, alt("b") + alt("f") + alt("d") + alt(backspace))
@@ -467,7 +468,7 @@ test "Alt-B, Alt-F, Alt-D and Alt-Backspace leave the chart as it was saved" wit
 }
 
 test "no key does anything with Alt, on the chart or at a question" with scenarios {
-  scenarios.run(main, autostart: false, () => {
+  play(() => {
     write_file("a.txt", "my notes")
     lace = start("a.lace")
     press(lace, "kk(o\\kkbk\r\r(pp", "a.lace*")
@@ -484,7 +485,7 @@ test "no key does anything with Alt, on the chart or at a question" with scenari
 }
 
 test "only Esc, Enter and Ctrl-C get out of a box for a name" with scenarios {
-  scenarios.run(main, autostart: false, () => {
+  play(() => {
     lace = start("a.lace")
     press(lace, "k(o/3)ks", "Saved a.lace.")
     (before, saved) = (screen(lace), read_file("a.lace"))
@@ -502,10 +503,8 @@ test "only Esc, Enter and Ctrl-C get out of a box for a name" with scenarios {
   })
 }
 
-const three_knits = `{"knitting":"flat","rows":[["knit","knit","knit"]]}`
-
 test "a save on the way out goes on to quit, after a name or a y" with scenarios {
-  scenarios.run(main, autostart: false, () => {
+  play(() => {
     finish(start(""), "kkkqs\r")
     expect read_file("untitled.lace") == three_knits
 
@@ -518,7 +517,7 @@ test "a save on the way out goes on to quit, after a name or a y" with scenarios
 }
 
 test "a save on the way to another chart goes on to ask which" with scenarios {
-  scenarios.run(main, autostart: false, () => {
+  play(() => {
     write_file("b.lace", one_purl)
     lace = start("")
     press(lace, "kkkOs\r", "Open a chart")
@@ -528,7 +527,7 @@ test "a save on the way to another chart goes on to ask which" with scenarios {
 }
 
 test "after Esc or a failed save on the way out, a later save only saves" with scenarios {
-  scenarios.run(main, autostart: false, () => {
+  play(() => {
     lace = start("")
     press(lace, "kkkqs", "Save the chart as")
     if each(false, true) {
@@ -546,7 +545,7 @@ test "after Esc or a failed save on the way out, a later save only saves" with s
 const refusal = "A count can't be more than 9999."
 
 test "a count that's too large is refused, and the next one works" with scenarios {
-  scenarios.run(main, autostart: false, () => {
+  play(() => {
     lace = start("a.lace")
     press(lace, "123456k", refusal)
     expect screen(lace).contains("no stitches") and screen(lace).starts_with(" a.lace ")
@@ -560,7 +559,7 @@ test "a count that's too large is refused, and the next one works" with scenario
 }
 
 test "a repeat stays open after a count that's too large" with scenarios {
-  scenarios.run(main, autostart: false, () => {
+  play(() => {
     lace = start("a.lace")
     press(lace, "(o/123456)", refusal)
     expect screen(lace).contains("Row 1 (RS): yo, k2tog. ") and screen(lace).contains("( repeat")

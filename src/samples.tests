@@ -4,6 +4,11 @@ import ./charts { Chart, Knitting }
 import ./rows { Row, Span }
 import ./stitches { Stitch }
 
+// These are as a file holds them.
+pub const one_knit = `{"knitting":"flat","rows":[["knit"]]}`
+pub const one_purl = `{"knitting":"flat","rows":[["purl"]]}`
+pub const three_knits = `{"knitting":"flat","rows":[["knit","knit","knit"]]}`
+
 pub fn typed(keys: Str) -> List<Stitch> {
   keys.char_list().map(key => Stitch.from_key(key) else panic("no stitch has the key {key}"))
 }
