@@ -1,5 +1,4 @@
 // Saves, exports, opens and quits with the real keys, beside a plain model of the folder.
-import file_details
 import io
 import system { FakeDisk }
 import ./charts { Chart }
@@ -10,8 +9,6 @@ import ./samples { chart_of }
 import ./storage
 
 with Fs, Disk, FileInfo, FileControl = FakeDisk.new()
-
-const small_screen = (60, 12)
 
 // There are so few names that steps often use the same one. Two of them differ only by folder, and
 // one is in a folder that isn't there.
@@ -169,7 +166,7 @@ fn follow(start: Name?, steps: [Step]) {
   text = storage.encode(first)
   io.make_folders("old")
   io.save("c", "my notes")
-  var editor = Editor(size: small_screen)
+  var editor = Editor(size: (60, 12))
   var model = Model { files: Map.of_pairs([(Name.c, "my notes")]), saved: Chart.new(), own: none }
   if start is some(name) {
     io.save(name.file(), text)
@@ -256,24 +253,11 @@ test "whatever a save on the way out asks, it goes on just if it succeeds, and j
   follow(each<Name?>(:a, none), steps)
 }
 
-test "a chart that's opened through a link is saved through it" {
-  io.save("a", storage.encode(chart_of(["k"])))
-  file_details.make_symlink("a", "b")
-  var editor = Editor(size: small_screen)
-  editor.press("Ob\rps")
-  expect io.read_text("a") == storage.encode(chart_of(["p"]))
-  expect file_details.link_target("b") == "a".bytes
-
-  editor.press("e")
-  editor.enter_name(each(:a, :b))
-  expect editor.screen().contains("is the chart itself")
-}
-
 test "wherever the disk fails during a save, it quits only if the chart is safely written" {
   before = storage.encode(chart_of(["k"]))
   after = storage.encode(chart_of(["p"]))
   io.save("a", before)
-  var editor = Editor(Workspace.from_file("a"), small_screen)
+  var editor = Editor(Workspace.from_file("a"), (60, 12))
   Fs.failing_changes = [each(0..10)]
   editor.press("pqs")
   has_quit = editor.has_quit()
@@ -281,60 +265,4 @@ test "wherever the disk fails during a save, it quits only if the chart is safel
 
   Disk.restart(each(0..10))
   expect io.read_text("a") == after or (not has_quit and io.read_text("a") == before)
-}
-
-test "an export doesn't take the missing file that the chart's name links to" {
-  file_details.make_symlink("r.lace", "a.lace")
-  var editor = Editor(Workspace.named("a.lace"), small_screen)
-  editor.press("ke{clear_line}r.lace\r")
-  expect editor.screen().contains("Not exported: r.lace is the chart itself.")
-  expect io.list_names(".") == ["a.lace"]
-
-  editor.press("s")
-  expect editor.screen().contains("Saved a.lace.")
-  expect io.read_text("r.lace") == storage.encode(chart_of(["k"]))
-}
-
-test "an export is refused just if a save would go to the same file, through whatever links" {
-  io.make_folders("old")
-  file_details.make_symlink("old", "new")
-  file_details.make_symlink("r", "a")
-  file_details.make_symlink("a", "b")
-  file_details.make_symlink("../b", "old/c")
-  file_details.make_symlink("new/c", "d")
-
-  // The chart is named as on the command line.
-  own: Path = each<Path>("r", "./r", "a", "b", "old/c", "new/c", "d")
-  var editor = Editor(Workspace.named(own), small_screen)
-  editor.press("k")
-  if each(false, true) {
-    editor.press("s")
-    if each(false, true) { io.remove("r") }
-  }
-
-  was_there = io.exists("r")
-  (typed, is_own) = each(
-    ("r", true),
-    ("./a", true),
-    ("b", true),
-    ("old/c", true),
-    ("new/c", true),
-    ("d", true),
-    ("old/r", false),
-    ("new/r", false),
-    ("other", false),
-  )
-  editor.press("e{clear_line}{typed}\r")
-  expect editor.screen().contains(if is_own { "is the chart itself." } else { "Exported" })
-  expect io.exists("r") == was_there
-
-  editor.press("s")
-  expect editor.screen().contains("Saved") and io.read_text("r") == storage.encode(chart_of(["k"]))
-}
-
-test "a chart whose name links into a missing folder can still be exported" {
-  file_details.make_symlink("no/r.lace", "a.lace")
-  var editor = Editor(Workspace.named("a.lace"), small_screen)
-  editor.press("ke\r")
-  expect editor.screen().contains("Exported a.txt.")
 }

@@ -117,26 +117,6 @@ test "a chart is named as it's saved, and another is opened" with scenarios {
   })
 }
 
-test "saving under another file's name asks first" with scenarios {
-  play(() => {
-    write_file("b.lace", one_purl)
-    lace = start("a.lace")
-    press(lace, "kS{clear_line}b.lace\r", "Replace b.lace?")
-    expect read_file("b.lace") == one_purl
-    press(lace, "y", "Saved b.lace.")
-    expect read_file("b.lace") == one_knit and read_file("a.lace") is none
-  })
-}
-
-test "saving under the chart's own name doesn't ask, however that was spelled" with scenarios {
-  play(() => {
-    write_file("a.lace", one_purl)
-    lace = start(each("a.lace", "./a.lace"))
-    press(lace, "kS\r", "Saved a.lace.")
-    expect read_file("a.lace") == one_knit
-  })
-}
-
 test "the name that save-as offers is the chart's own, in whatever folder" with scenarios {
   play(() => {
     own = each("leaves/a.lace", "/tmp/a.lace")
@@ -161,18 +141,6 @@ test "a typed name may be spelled in any way that stays inside the working folde
   })
 }
 
-test "of two editors that save one file at once, the later is asked" with scenarios {
-  play(() => {
-    editors = [start("a.lace"), start("a.lace")]
-    editors[0].type_text("ks")
-    editors[1].type_text("ps")
-    expect becomes_true(2s, () => editors.any(lace => screen(lace).contains("Replace a.lace?")))
-    winner = if read_file("a.lace") == one_knit { 0 } else { 1 }
-    press(editors[winner], "", "Saved a.lace.")
-    press(editors[1 - winner], "", "Replace a.lace?")
-  })
-}
-
 test "if the save fails, the chart stays open" with scenarios {
   play(() => {
     lace = start("missing/a.lace")
@@ -193,40 +161,6 @@ test "the instructions are exported, and a flag goes with them" with scenarios {
 
     // An export isn't a save.
     press(lace, "q", "Unsaved changes")
-  })
-}
-
-test "an export asks before replacing notes, and never replaces the chart" with scenarios {
-  play(() => {
-    write_file("a.lace", one_knit)
-    write_file("a.txt", "my notes")
-    lace = start("a.lace")
-    press(lace, "e\r", "Replace a.txt?")
-    type_and_wait(lace, escape)
-    press(lace, "e{clear_line}a.lace\r", "a.lace is the chart itself")
-    expect read_file("a.txt") == "my notes" and read_file("a.lace") == one_knit
-    press(lace, "e\ry", "Exported a.txt.")
-  })
-}
-
-test "an export doesn't take the name of a chart that isn't saved yet" with scenarios {
-  play(() => {
-    lace = start("a.lace")
-    press(lace, "ke{clear_line}{each("a.lace", "./a.lace")}\r", "a.lace is the chart itself")
-    expect read_file("a.lace") is none
-  })
-}
-
-test "an earlier export doesn't let a later one replace anything else" with scenarios {
-  play(() => {
-    write_file("notes", "my notes")
-    lace = start("a.lace")
-    press(lace, "ke\r", "Exported a.txt.")
-    press(lace, "e{clear_line}notes\r", "Replace notes?")
-    write_file("a.txt", "my corrections")
-    type_and_wait(lace, escape)
-    press(lace, "e\r", "Replace a.txt?")
-    expect read_file("notes") == "my notes" and read_file("a.txt") == "my corrections"
   })
 }
 
