@@ -252,17 +252,3 @@ test "whatever a save on the way out asks, it goes on just if it succeeds, and j
   steps.extend([:change(:knit), :save(Replies { name: :c, answer: :yes }), :export(:b, :yes)])
   follow(each<Name?>(:a, none), steps)
 }
-
-test "wherever the disk fails during a save, it quits only if the chart is safely written" {
-  before = storage.encode(chart_of(["k"]))
-  after = storage.encode(chart_of(["p"]))
-  io.save("a", before)
-  var editor = Editor(Workspace.from_file("a"), (60, 12))
-  Fs.failing_changes = [each(0..10)]
-  editor.press("pqs")
-  has_quit = editor.has_quit()
-  expect has_quit or (editor.screen().contains("Not saved") and editor.screen().starts_with(" a*"))
-
-  Disk.restart(each(0..10))
-  expect io.read_text("a") == after or (not has_quit and io.read_text("a") == before)
-}

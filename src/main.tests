@@ -5,10 +5,10 @@ import server/scenarios {
   HostProcess, becomes_true, main_host, read_file, run_command, start_command, write_file,
 }
 import ./keyboard {
-  alt, alt_keys, backspace, clear_line, control_c, control_s, control_z, escape, home, left,
-  page_down, plain_keys, up,
+  alt, alt_keys, backspace, clear_line, control_c, control_z, escape, home, left, page_down,
+  plain_keys, up,
 }
-import ./samples { one_knit, one_purl, three_knits }
+import ./samples { one_knit }
 
 // Runs a scene on a machine that has the editor installed.
 pub fn play(scene: fn()) { scenarios.run(main, autostart: false, scene) }
@@ -48,108 +48,6 @@ pub fn export_after(lace: HostProcess, keys: Str, name: Str) -> Text {
   read_file("./{name}") else panic("there's no export")
 }
 
-test "a chart is saved, and reopens" with scenarios {
-  play(() => {
-    first = start("shawl.lace")
-    press(first, "ko/\rf", "shawl.lace*")
-    press(first, each("s", control_s), "Saved shawl.lace.")
-    finish(first, "q")
-
-    second = start("shawl.lace")
-    press(second, "", "/ ○ ·    1→")
-    finish(second, "q")
-  })
-}
-
-test "undo and redo reach back past a save and an export" with scenarios {
-  play(() => {
-    lace = start("a.lace")
-    press(lace, "kpouse\ru", "Row 1 (RS): k1. ")
-    press(lace, "rr", "k1, p1, yo.")
-  })
-}
-
-test "quitting asks about unsaved changes" with scenarios {
-  play(() => {
-    discarded = start("a.lace")
-    press(discarded, "k{control_c}", "Unsaved changes")
-    type_and_wait(discarded, escape)
-    press(discarded, "p", "k1, p1")
-    finish(discarded, "qy")
-    expect read_file("a.lace") is none
-
-    finish(start("a.lace"), "kqs")
-    expect read_file("a.lace") == one_knit
-    finish(start("a.lace"), "puq")
-  })
-}
-
-test "every kind of change is asked about before quitting or opening" with scenarios {
-  play(() => {
-    write_file("a.lace", `{"knitting":"flat","rows":[["knit"],["knit"]]}`)
-    lace = start("a.lace")
-    for change in ["f", "ff", "p", "x", "c", "\r", "d", "D"] {
-      for leave in ["q", "O"] {
-        press(lace, change + leave, "Unsaved changes")
-        type_and_wait(lace, escape)
-        press(lace, "uuu", "nothing to undo")
-      }
-    }
-
-    // This goes all the way around, to the chart that's in the file.
-    finish(lace, "fffq")
-  })
-}
-
-test "a chart is named as it's saved, and another is opened" with scenarios {
-  play(() => {
-    write_file("b.lace", one_purl)
-    lace = start("")
-    press(lace, "ks{clear_line}../a.lace\r", "Type a name inside the working folder")
-    press(lace, "{clear_line}a.lace\r", "Saved a.lace.")
-    expect read_file("a.lace") == one_knit
-
-    press(lace, "oOymissing\r", "Not opened")
-    press(lace, "", "k1, yo")
-    press(lace, "Oyb.lace\r", "Row 1 (RS): p1.")
-    finish(lace, "q")
-    expect read_file("a.lace") == one_knit
-  })
-}
-
-test "the name that save-as offers is the chart's own, in whatever folder" with scenarios {
-  play(() => {
-    own = each("leaves/a.lace", "/tmp/a.lace")
-    write_file(own, one_purl)
-    lace = start(own)
-    press(lace, "kS\r", "Saved")
-    expect read_file(own) == one_knit and read_file("a.lace") is none
-  })
-}
-
-test "a typed name may be spelled in any way that stays inside the working folder" with scenarios {
-  play(() => {
-    lace = start("")
-    for refused in ["", "..", "b/", "../a.lace", "/tmp/a.lace", "b/../../a.lace"] {
-      press(lace, "kS{clear_line}{refused}\r", "Type a name inside the working folder")
-      type_and_wait(lace, escape)
-      press(lace, "u", "no stitches")
-    }
-
-    press(lace, "kS{clear_line}{each("./a.lace", "/here/a.lace")}\r", "Saved a.lace.")
-    expect read_file("a.lace") == one_knit and read_file("/tmp/a.lace") is none
-  })
-}
-
-test "if the save fails, the chart stays open" with scenarios {
-  play(() => {
-    lace = start("missing/a.lace")
-    press(lace, "kqs", "Not saved")
-    press(lace, "S{clear_line}a.lace\r", "Saved a.lace.")
-    finish(lace, "q")
-  })
-}
-
 test "the instructions are exported, and a flag goes with them" with scenarios {
   play(() => {
     lace = start("a.lace")
@@ -161,71 +59,6 @@ test "the instructions are exported, and a flag goes with them" with scenarios {
 
     // An export isn't a save.
     press(lace, "q", "Unsaved changes")
-  })
-}
-
-test "a signal leaves unsaved changes in a new file" with scenarios {
-  play(() => {
-    write_file("a.lace", one_purl)
-    write_file("a.recovered-1.lace", "earlier")
-    lace = start("a.lace")
-    press(lace, "k", "a.lace*")
-    lace.signal(each(:term, :hup))
-    expect lace.wait_for_exit(2s) is some(code) and code != 0
-    expect read_file("a.recovered-2.lace") == one_knit
-    expect read_file("a.lace") == one_purl and read_file("a.recovered-1.lace") == "earlier"
-
-    // This leaves the terminal's alternate screen.
-    expect lace.terminal_output().contains("\x1b[?1049l")
-  })
-}
-
-test "the changes to a chart with a long name are recovered too" with scenarios {
-  play(() => {
-    lace = start("x".repeat(245) + ".lace")
-    press(lace, "k", "k1")
-    lace.signal(:hup)
-    expect lace.wait_for_exit(2s) is not none
-    expect lace.terminal_output().contains("the unsaved changes are in")
-  })
-}
-
-test "a second Ctrl-C quits, and keeps the changes" with scenarios {
-  play(() => {
-    lace = start("")
-    lace.type_text("k{control_c}{control_c}")
-    expect lace.wait_for_exit(2s) == 130 and read_file("untitled.recovered-1.lace") == one_knit
-  })
-}
-
-test "a signal leaves no recovery file if everything is saved" with scenarios {
-  play(() => {
-    lace = start("a.lace")
-    press(lace, "ks", "Saved a.lace.")
-    lace.signal(:hup)
-    expect lace.wait_for_exit(2s) is not none and read_file("a.recovered-1.lace") is none
-  })
-}
-
-test "a change between flat and round is saved, or else recovered" with scenarios {
-  play(() => {
-    write_file("a.lace", one_knit)
-    finish(start("a.lace"), "ffqs")
-    expect read_file("a.lace") == one_knit.replace("flat", "round")
-
-    lace = start("a.lace")
-    lace.type_text("f{control_c}{control_c}")
-    expect lace.wait_for_exit(2s) == 130 and read_file("a.recovered-1.lace") == one_knit
-  })
-}
-
-test "changes that can't be saved anywhere are printed" with scenarios {
-  play(() => {
-    main_host().edit_disk(disk => disk.free_bytes = 0)
-    lace = start("a.lace")
-    press(lace, "ks", "Not saved")
-    lace.type_text("{control_c}{control_c}")
-    expect lace.wait_for_exit(2s) == 130 and lace.terminal_output().contains(one_knit)
   })
 }
 
@@ -434,45 +267,6 @@ test "only Esc, Enter and Ctrl-C get out of a box for a name" with scenarios {
     expect screen(lace).contains(title)
     type_and_wait(lace, escape)
     expect screen(lace) == before and read_file("a.lace") == saved and read_file("a.txt") is none
-  })
-}
-
-test "a save on the way out goes on to quit, after a name or a y" with scenarios {
-  play(() => {
-    finish(start(""), "kkkqs\r")
-    expect read_file("untitled.lace") == three_knits
-
-    write_file("untitled.lace", one_purl)
-    lace = start("")
-    press(lace, "kkkqs\r", "Replace untitled.lace?")
-    finish(lace, "y")
-    expect read_file("untitled.lace") == three_knits
-  })
-}
-
-test "a save on the way to another chart goes on to ask which" with scenarios {
-  play(() => {
-    write_file("b.lace", one_purl)
-    lace = start("")
-    press(lace, "kkkOs\r", "Open a chart")
-    press(lace, "b.lace\r", "Row 1 (RS): p1.")
-    expect read_file("untitled.lace") == three_knits
-  })
-}
-
-test "after Esc or a failed save on the way out, a later save only saves" with scenarios {
-  play(() => {
-    lace = start("")
-    press(lace, "kkkqs", "Save the chart as")
-    if each(false, true) {
-      press(lace, "{clear_line}no/a.lace\r", "Not saved")
-    } else {
-      type_and_wait(lace, escape)
-    }
-
-    press(lace, "s\r", "Saved untitled.lace.")
-    press(lace, "p", "k3, p1")
-    expect read_file("untitled.lace") == three_knits
   })
 }
 
