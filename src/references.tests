@@ -1,4 +1,7 @@
+import server/scenarios
 import ./charts { Knitting }
+import ./keyboard { home, page_down }
+import ./main { export_after, play, screen, start }
 import ./samples { chart_of }
 
 fn found(rows: [Str], knitting: Knitting = :round) -> List<Size?> {
@@ -41,4 +44,53 @@ test "a row whose box gives it other words is written out" {
 test "a box makes no difference where it doesn't change the words" {
   expect found(["p(kk)kp", "pk(kk)p", "p(k)kkp"]) == [none, 0, 0]
   expect found(["k(o)/", "ko/"]) == [none, 0]
+}
+
+test "the export refers to the lowest like row, and follows a change to it" with scenarios {
+  play(() => {
+    lace = start("a.lace")
+    expect export_after(lace, "k(o/3)k\r\rk(\\o3)k\r\rk(o/3)k\r", "1.txt").contains("""
+      Row 1 (RS): k1, (yo, k2tog) 3 times, k1. (8 sts)
+      Row 2 (WS): p8. (8 sts)
+      Row 3 (RS): k1, (ssk, yo) 3 times, k1. (8 sts)
+      Row 4 (WS): p8. (8 sts)
+      Row 5 (RS): same as row 1. (8 sts)
+      Row 6 (WS): p8. (8 sts)
+      """)
+    expect screen(lace).contains("Row 5 (RS): k1, (yo,") and not screen(lace).contains("same as")
+
+    longer = export_after(lace, "\rk(o/3)k", "2.txt")
+    for row in [5, 7] {
+      expect longer.lines().has("Row {row} (RS): same as row 1. (8 sts)")
+    }
+
+    changed = export_after(lace, "{page_down}{home}p", "3.txt")
+    expect changed.lines().has("Row 1 (RS): p1, (yo, k2tog) 3 times, k1. (8 sts)")
+    expect changed.lines().has("Row 5 (RS): k1, (yo, k2tog) 3 times, k1. (8 sts)")
+    expect changed.lines().has("Row 7 (RS): same as row 5. (8 sts)")
+  })
+}
+
+test "rounds, rows with gaps, boxed rows and wrong-side rows refer back" with scenarios {
+  play(() => {
+    expect export_after(start(""), "ffo/kkdd", "round.txt").contains("""
+      Rnd 1: yo, k2tog, k2. (4 sts)
+      Rnd 2: same as rnd 1. (4 sts)
+      Rnd 3: same as rnd 1. (4 sts)
+      """)
+    gaps = export_after(start(""), "xko/kx\r\rcko/k", "gaps.txt")
+    expect gaps.lines().has("Row 3 (RS): same as row 1. (4 sts)")
+    expect export_after(start(""), "kk(o\\kkbk\r\rkko\\\r", "boxed.txt").contains("""
+      Row 1 (RS): k2, *yo, ssk, k2; rep from * to last st, k1. (4 sts per repeat + 3)
+      Row 2 (WS): p to end. (4 sts per repeat + 3)
+      Row 3 (RS): same as row 1. (4 sts per repeat + 3)
+      Row 4 (WS): p to end. (4 sts per repeat + 3)
+      """)
+    expect export_after(start(""), "6k\rp4kp\r\rp4kp", "wrong.txt").contains("""
+      Row 1 (RS): k6. (6 sts)
+      Row 2 (WS): k1, p4, k1. (6 sts)
+      Row 3 (RS): k6. (6 sts)
+      Row 4 (WS): same as row 2. (6 sts)
+      """)
+  })
 }
