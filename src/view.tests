@@ -6,7 +6,7 @@ import ./charts { Chart, Knitting }
 import ./editors { Editor }
 import ./folding { Phrase }
 import ./instructions
-import ./keyboard { backspace, control_c, control_s, delete, down, escape, home, left, right, up }
+import ./keyboard { backspace, delete, down, escape, home, left, right, up }
 import ./needles { knitted }
 import ./patterns { in_full }
 import ./samples { chart_of, random_boxed_chart, random_chart }
@@ -462,16 +462,4 @@ test "the title bar counts every flag, and the status line explains the cursor's
   } else {
     expect status.starts_with("Row {draft.row + 1}, column {draft.column + 1}")
   }
-}
-
-test "a key for a file or the help drops a count that's too large, and its refusal" {
-  var editor = Editor(Workspace.named("a.lace"))
-  key = each("s", control_s, "S", "e", "O", "q", control_c, "?")
-  editor.press("p12345" + each("", "6", "k") + key)
-  expect editor.state.dialog is not none or editor.state.app.notice == "Saved a.lace."
-  expect not editor.state.app.notice.contains("A count")
-
-  if editor.state.dialog is not none { editor.press(escape) }
-  editor.press("2o")
-  expect editor.state.chart() == chart_of(["poo"])
 }

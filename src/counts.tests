@@ -1,0 +1,46 @@
+// The keys' model, in keys.tests, also tries every key after counts of every size.
+import system { FakeDisk }
+import server/scenarios { read_file }
+import ./editors { Editor }
+import ./keyboard { backspace, control_c, control_s, escape }
+import ./main { export_after, play, press, screen, start }
+import ./samples { chart_of }
+import ./workspace { Workspace }
+
+const refusal = "A count can't be more than 9999."
+
+test "a count that's too large is refused, and the next one works" with scenarios {
+  play(() => {
+    lace = start("a.lace")
+    press(lace, "123456k", refusal)
+    expect screen(lace).contains("no stitches") and screen(lace).starts_with(" a.lace ")
+    press(lace, "2k", "Row 1 (RS): k2. ")
+    expect not screen(lace).contains(refusal)
+
+    press(lace, "12345{backspace}", refusal)
+    press(lace, "12345\rs", "Saved a.lace.")
+    expect read_file("a.lace") == `{"knitting":"flat","rows":[["knit","knit"],["knit","knit"]]}`
+  })
+}
+
+test "a repeat stays open after a count that's too large" with scenarios {
+  play(() => {
+    lace = start("a.lace")
+    press(lace, "(o/123456)", refusal)
+    expect screen(lace).contains("Row 1 (RS): yo, k2tog. ") and screen(lace).contains("( repeat")
+    expect export_after(lace, "3)", "a.txt").contains("Row 1 (RS): (yo, k2tog) 3 times. ")
+  })
+}
+
+test "a key for a file or the help drops a count that's too large, and its refusal"
+    with Fs, Disk, FileInfo, FileControl = FakeDisk.new() {
+  var editor = Editor(Workspace.named("a.lace"))
+  key = each("s", control_s, "S", "e", "O", "q", control_c, "?")
+  editor.press("p12345" + each("", "6", "k") + key)
+  expect editor.state.dialog is not none or editor.state.app.notice == "Saved a.lace."
+  expect not editor.state.app.notice.contains("A count")
+
+  if editor.state.dialog is not none { editor.press(escape) }
+  editor.press("2o")
+  expect editor.state.chart() == chart_of(["poo"])
+}
