@@ -3,7 +3,7 @@ import system { FakeDisk }
 import server/scenarios { read_file }
 import ./editors { Editor }
 import ./keyboard { backspace, control_c, control_s, escape }
-import ./main { export_after, play, press, screen, start }
+import ./main { export_after, play, press, screen, start, type_and_wait }
 import ./samples { chart_of }
 import ./workspace { Workspace }
 
@@ -43,4 +43,27 @@ test "a key for a file or the help drops a count that's too large, and its refus
   if editor.state.dialog is not none { editor.press(escape) }
   editor.press("2o")
   expect editor.state.chart() == chart_of(["poo"])
+}
+
+test "a key for a file or the help keeps a count that isn't too large" with scenarios {
+  play(() => {
+    lace = start("a.lace")
+    press(lace, "3s", "Saved a.lace.")
+    expect screen(lace).lines()[0].contains("× 3")
+    press(lace, "k", "Row 1 (RS): k3. ")
+
+    press(lace, "2?", "go back")
+    type_and_wait(lace, escape)
+    press(lace, "p", "Row 1 (RS): k3, p2. ")
+  })
+}
+
+test "a repeat that would place too many stitches stays open for a smaller count" with scenarios {
+  play(() => {
+    lace = start("a.lace")
+    press(lace, "(5000k3)", "That would place more than 9999 stitches at once.")
+    expect screen(lace).contains("Row 1 (RS): k5000. ") and screen(lace).contains("( repeat")
+    press(lace, ")", "Row 1 (RS): k10000.")
+    expect not screen(lace).contains("( repeat")
+  })
 }

@@ -22,6 +22,8 @@ pub const clear_line = "\x15"
 
 pub fn alt(key: Str) -> Text { escape + key }
 
+pub fn pasted(text: Str) -> Text { "\x1b[200~{text}\x1b[201~" }
+
 // Every key but Esc.
 pub fn plain_keys() -> List<Text> {
   var keys = List.filled_by(128, code => "{Char(u8(code))}").filter(key => key != escape) + ["é"]

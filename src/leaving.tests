@@ -4,7 +4,7 @@ import system { FakeDisk }
 import server/scenarios { read_file, write_file }
 import ./editors { Editor }
 import ./keyboard { clear_line, control_c, escape }
-import ./main { finish, play, press, start, type_and_wait }
+import ./main { finish, play, press, screen, start, type_and_wait }
 import ./samples { chart_of, one_knit, one_purl, three_knits }
 import ./storage
 import ./workspace { Workspace }
@@ -51,6 +51,20 @@ test "a save on the way out goes on to quit, after a name or a y" with scenarios
     press(lace, "kkkqs\r", "Replace untitled.lace?")
     finish(lace, "y")
     expect read_file("untitled.lace") == three_knits
+  })
+}
+
+test "a name that's refused on the way out can be corrected" with scenarios {
+  play(() => {
+    lace = start("")
+    press(
+      lace,
+      "kkkqs{clear_line}../a.lace\r",
+      "Type a name inside the working folder, such as shawl.lace.",
+    )
+    expect screen(lace).contains("Save the chart as")
+    finish(lace, "{clear_line}a.lace\r")
+    expect read_file("a.lace") == three_knits
   })
 }
 

@@ -91,6 +91,16 @@ test "a chart that's opened through a link is saved through it"
   expect editor.screen().contains("is the chart itself")
 }
 
+test "an export doesn't take a hard link to the chart"
+    with Fs, Disk, FileInfo, FileControl = FakeDisk.new() {
+  var editor = Editor(Workspace.named("a.lace"))
+  editor.press("kks")
+  file_details.make_hard_link("a.lace", "b.lace")
+  editor.press("e{clear_line}b.lace\r")
+  expect editor.screen().contains("Not exported: b.lace is the chart itself.")
+  expect io.read_text(each<Path>("a.lace", "b.lace")) == storage.encode(chart_of(["kk"]))
+}
+
 test "an export doesn't take the missing file that the chart's name links to"
     with Fs, Disk, FileInfo, FileControl = FakeDisk.new() {
   file_details.make_symlink("r.lace", "a.lace")

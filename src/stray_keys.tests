@@ -1,6 +1,8 @@
-// Keys that mustn't reach the chart, such as those with Alt, or those in a box for a name.
+// Keys that mustn't reach the chart, because they're pasted, come with Alt or belong to a name.
 import server/scenarios { read_file, write_file }
-import ./keyboard { alt, alt_keys, backspace, clear_line, control_c, control_z, escape, plain_keys }
+import ./keyboard {
+  alt, alt_keys, backspace, clear_line, control_c, control_z, escape, pasted, plain_keys,
+}
 import ./main { finish, play, press, screen, start, type_and_wait }
 
 test "Alt-Backspace leaves a box for a name open, and the chart as it was" with scenarios {
@@ -64,5 +66,29 @@ test "only Esc, Enter and Ctrl-C get out of a box for a name" with scenarios {
     expect screen(lace).contains(title)
     type_and_wait(lace, escape)
     expect screen(lace) == before and read_file("a.lace") == saved and read_file("a.txt") is none
+  })
+}
+
+test "pasted text places no stitches, and gives no commands" with scenarios {
+  play(() => {
+    lace = start("a.lace")
+    press(lace, "kk", "Row 1 (RS): k2. ")
+    before = screen(lace)
+    type_and_wait(lace, pasted("pppDq"))
+    expect screen(lace) == before and lace.exit_code() is none
+
+    press(lace, "s", "Saved a.lace.")
+    expect read_file("a.lace") == `{"knitting":"flat","rows":[["knit","knit"]]}`
+  })
+}
+
+test "Esc twice, sent together, is Esc and not Alt" with scenarios {
+  play(() => {
+    lace = start("a.lace")
+    for (keys, shown) in [("k(o/", "( repeat"), ("S", "Save the chart as")] {
+      press(lace, keys, shown)
+      type_and_wait(lace, escape + escape)
+      expect not screen(lace).contains(shown) and screen(lace).contains("/ ○ ·    1←")
+    }
   })
 }

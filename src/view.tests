@@ -118,6 +118,11 @@ test "the editing keys" {
   expect screen_after("u").contains("nothing to undo")
 }
 
+test "n and r say so if they have nothing to do" {
+  expect screen_after("kk\rn").contains("Every row adds up.")
+  expect screen_after("kk\rnr").contains("There's nothing to redo.")
+}
+
 test "a wide chart scrolls to the cursor" {
   typed = "p" + "k".repeat(99) + "o"
   expect screen_after(typed).contains("○ · ·") and screen_after(typed).contains("100")
@@ -180,6 +185,13 @@ test "the title bar says how the chart is knitted, and how stitches are placed" 
   expect screen_after("").contains("untitled.lace  flat, RS first  overwrite")
   expect screen_after("fi").contains("untitled.lace*  flat, WS first  insert")
   expect screen_after("ff").contains("untitled.lace*  in the round")
+}
+
+test "a long name is cut short, so that the title bar still counts the flags" {
+  var editor = Editor(Workspace.named("a-very-long-name-for-a-lace-shawl.lace"))
+  editor.press("kk\r/")
+  title = editor.screen().lines()[0].trim()
+  expect title.starts_with("a-very-long-name-for-a-…*") and title.ends_with("! 1 row flagged")
 }
 
 test "the stitches of an open repeat are underlined" {
