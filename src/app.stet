@@ -1,26 +1,17 @@
 // The editor's state, and what the knitter can do to it. Nothing here knows about keys or the
 // screen.
 import ./charts { Chart }
+import ./counts { Count, Times, has_digit_added, most_at_once }
 import ./drafts { Draft, Mode }
 import ./history { History }
 import ./rows { Span }
 import ./stitches { Stitch }
 
-// This keeps a slip of the fingers from filling the memory. A row can be any length.
-const most_at_once = 9999
-
-const count_refusal: Text = "A count can't be more than {most_at_once}."
-
-type Count = Int where 0 <= it <= most_at_once
-
-// A count that's too large is remembered, so that the key which would use it can be refused.
-pub type TypedCount = exactly(Count) | too_large
-
 pub data App {
   history: History,
   mode: Mode = :overwrite,
   // The number that's been typed for the next command.
-  count: TypedCount? = none,
+  count: Count = :absent,
   // The column of the cursor's row where an open repeat begins.
   repeat_start: Size? = none,
   shows_instructions: Bool = true,
@@ -52,11 +43,12 @@ pub type Command =
   | undo
   | redo
 
-fn Command.uses_count(self) -> Bool {
-  self is :digit(_) | :place(_) | :close_repeat | :move(_, _) | :erase_next | :erase_previous
-}
-
 pub fn App.new(take chart: Chart) -> App { App { history: History.new(chart) } }
+
+// Returns what the status line has to say in place of describing the cursor. It may be empty.
+pub fn App.message(self) -> Text {
+  if @count.shows_refusal() { counts.refusal } else { @notice }
+}
 
 pub fn App.perform(edit self, command: Command) {
   spec before = old @history
@@ -90,38 +82,34 @@ pub fn App.perform(edit self, command: Command) {
   // A count is the number that its digits spell, and lasts for just one other command.
   claim match command {
     :digit(digit) => if 0 <= digit <= 9 { has_digit_added(@count, old @count, digit) }
-    else => @count is none
+    else => @count is :absent or (old @count is :too_large and @count is :refused)
   }
 
   // A stitch is placed exactly that many times.
-  claim if command is :place(stitch) and old @count is some(:exactly(number)) {
+  claim if command is :place(stitch) and old @count is :exactly(number) {
     @history.now.column == before.now.column + number
       and every at in before.now.column..@history.now.column {
         @history.now.stitches()[at] == stitch
       }
   }
 
-  // A count that's too large places, moves, erases and repeats nothing, and the notice says why.
-  claim if old @count is some(:too_large)
+  // A count that's too large places, moves, erases and repeats nothing, and the status line says
+  // why.
+  claim if old @count is :too_large
       and command is :place(_) | :move(_, _) | :erase_next | :erase_previous | :close_repeat {
-    @history.now == before.now and @repeat_start == old @repeat_start and @notice == count_refusal
+    @history.now == before.now
+      and @repeat_start == old @repeat_start
+      and @message() == counts.refusal
   }
 
   @notice.clear()
-  typed = @count.take()
-  if typed is some(:too_large) and command.uses_count() {
-    if command is :digit(_) { @count = typed }
-    return @notice.add(count_refusal)
-  }
-
+  times = @count.spend_on(command) else return
   now = @history.now
-  count: Count? = if typed is some(:exactly(number)) { number } else { none }
-  times = count else 1
   match command {
     :place(stitch) => @history.go_to(now.with_stitches(List.filled(times, stitch), @mode))
-    :digit(digit) => @set_count((count else 0) * 10 + digit)
+    :digit(_) => {}  // The count has taken it.
     :open_repeat => @repeat_start = now.column
-    :close_repeat => @close_repeat(count else 2)
+    :close_repeat => @close_repeat(times)
     :box => @box()
     :box_every_row => @box_every_row()
     :cancel => @repeat_start = none
@@ -148,41 +136,12 @@ pub fn App.perform(edit self, command: Command) {
   if not is_overwrite { @shift_repeat(now) }
 }
 
-spec fn has_digit_added(after: TypedCount?, before: TypedCount?, digit: Int) -> Bool {
-  number = match before {
-    none => digit
-    some(:exactly(earlier)) => earlier * 10 + digit
-    some(:too_large) => return after is some(:too_large)
-  }
-
-  if number <= 9999 {
-    after is some(:exactly(count)) and count == number
-  } else {
-    after is some(:too_large)
-  }
-}
-
 // If cells were inserted or erased before an open repeat, its start moves with its stitches.
 fn App.shift_repeat(edit self, before: Draft) {
   start = @repeat_start else return
   edited_at = min(before.column, @history.now.column)
   growth = @history.now.stitches().size - before.stitches().size
   if edited_at < start { @repeat_start = max(start + growth, edited_at) }
-}
-
-fn App.set_count(edit self, number: Int) {
-  if Count.of(number) is some(count) {
-    @count = :exactly(count)
-  } else {
-    @count = :too_large
-    @notice = count_refusal
-  }
-}
-
-// For a key that does something other than a command. It leaves any other count or notice alone.
-pub fn App.drop_refused_count(edit self) {
-  if @count is some(:too_large) { @count = none }
-  if @notice == count_refusal { @notice.clear() }
 }
 
 // Returns the cells that closing the repeat would repeat.
@@ -192,7 +151,7 @@ pub fn App.marked(self) -> Span {
 }
 
 // The marked stitches are already there once, so they're placed one time fewer.
-fn App.close_repeat(edit self, times: Count) {
+fn App.close_repeat(edit self, times: Times) {
   now = @history.now
   body = now.stitches()[@marked().start..@marked().end]
   if body.is_empty() or times == 0 {

@@ -1,7 +1,7 @@
 import ./keys
 import ./samples { chart_of }
 
-fn after_typing(typed: Str) -> App {
+pub fn after_typing(typed: Str) -> App {
   var state = App.new(Chart.new())
   for char in typed.chars {
     state.perform(
@@ -12,13 +12,7 @@ fn after_typing(typed: Str) -> App {
   state
 }
 
-fn charted(typed: Str) -> Chart { after_typing(typed).history.now.chart }
-
-test "a count places that many of one stitch, as one change" {
-  expect charted("12kp") == chart_of(["kkkkkkkkkkkkp"])
-  expect charted("p12ku") == chart_of(["p"])
-  expect charted("0k") == chart_of([""]) and charted("02k") == chart_of(["kk"])
-}
+pub fn charted(typed: Str) -> Chart { after_typing(typed).history.now.chart }
 
 test "brackets repeat the stitches between them" {
   expect charted("p(o/3)k") == chart_of(["po/o/o/k"])
@@ -29,7 +23,8 @@ test "brackets repeat the stitches between them" {
 
 test "a repeat doesn't carry over to another row" {
   state = after_typing("(kk\rp)")
-  expect state.history.now.chart == chart_of(["kk", "pk"]) and state.notice.starts_with("To repeat")
+  expect state.history.now.chart == chart_of(["kk", "pk"])
+    and state.message().starts_with("To repeat")
 }
 
 test "b boxes what ) would repeat, in place of the old box, and closes the repeat" {
@@ -40,7 +35,7 @@ test "b boxes what ) would repeat, in place of the old box, and closes the repea
 
 test "b only gives a notice if there's nothing to box" {
   state = after_typing("(kkb(b")
-  expect state.history.now.chart == chart_of(["(kk)"]) and state.notice.starts_with("To box")
+  expect state.history.now.chart == chart_of(["(kk)"]) and state.message().starts_with("To box")
   expect state.repeat_start == 2
 }
 
@@ -53,18 +48,7 @@ test "B boxes every row or none, in one step" {
 test "B names the lowest row that's too short, and changes nothing" {
   state = after_typing("4k\rkkc\r\r(4pbB")
   expect state.history.now.chart == chart_of(["kkkk", "kk", "kk", "(pppp)"])
-  expect state.notice.starts_with("Row 2 is too short")
-}
-
-test "too many stitches at once are refused" {
-  expect after_typing("10000").notice == "A count can't be more than 9999."
-  expect after_typing("(9999k)").history.now.stitches().size == 19998
-  expect after_typing("(5000k3)").history.now.stitches().size == 5000
-}
-
-test "a repeat can't be made no times" {
-  state = after_typing("(o/0)")
-  expect state.history.now.chart == chart_of(["o/"]) and state.notice.starts_with("To repeat")
+  expect state.message().starts_with("Row 2 is too short")
 }
 
 test "whatever is typed, undo goes back through every version of the chart" (choices: List<u8>) {
@@ -87,5 +71,5 @@ test "whatever is typed, undo goes back through every version of the chart" (cho
     state.perform(:undo)
   }
 
-  expect state.notice == "There's nothing to undo."
+  expect state.message() == "There's nothing to undo."
 }

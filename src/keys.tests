@@ -219,7 +219,7 @@ fn follow(chart: Chart, presses: [Press]) {
     now = editor.state.app.history.now
     expect version_of(now.chart, now.row, now.column) == model.now
     expect editor.state.app.repeat_start == model.repeat_start
-    expect (editor.state.app.notice == "A count can't be more than 9999.") == model.shows_refusal
+    expect (editor.state.app.message() == "A count can't be more than 9999.") == model.shows_refusal
   }
 }
 

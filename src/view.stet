@@ -1,6 +1,6 @@
 // Lays out the screen, and passes keys on to the editor.
 import extra/term_ui as ui
-import extra/tui { Event, Frame, Key, Mods, Style }
+import extra/tui { Event, Frame, Style }
 import ./actions
 import ./app { App }
 import ./chart_view { flag_style, muted }
@@ -14,6 +14,9 @@ import ./storage
 import ./workspace { Dialog, Leaving, Workspace }
 
 const instructions_percent = 36
+
+// What a key asks for, if it's about the files or the help, and isn't a command to the chart.
+type Shortcut = save | save_as | export | open | quit | help
 
 // This runs again after every key, so the state changes only inside a handler.
 pub fn show(edit state: Workspace) {
@@ -80,8 +83,7 @@ pub fn show(edit state: Workspace) {
   if state.dialog is some(dialog) {
     dialogs.show(edit state, dialog)
   } else {
-    file_keys(edit state)
-    if takes_key(edit state.app, :char('?')) { state.dialog = :help }
+    if pressed_shortcut() is some(shortcut) { follow_shortcut(edit state, shortcut) }
     ui.on_event(event => edit_with(edit state.app, event))
   }
 
@@ -120,24 +122,26 @@ fn draw_chart(edit frame: Frame, state: App) {
   }
 }
 
-fn file_keys(edit state: Workspace) {
-  if takes_key(edit state.app, :char('s')) or takes_key(edit state.app, :char('s'), mods: :ctrl) {
-    state.save()
-  }
-
-  if takes_key(edit state.app, :char('S')) { state.ask_name(:write(:chart(none))) }
-  if takes_key(edit state.app, :char('e')) { state.ask_name(:write(:instructions)) }
-  if takes_key(edit state.app, :char('O')) { state.ask_to_leave(:open) }
-  if takes_key(edit state.app, :char('q')) or takes_key(edit state.app, :char('c'), mods: :ctrl) {
-    state.ask_to_leave(:quit)
-  }
+fn pressed_shortcut() -> Shortcut? {
+  if ui.is_pressed(:char('s')) or ui.is_pressed(:char('s'), mods: :ctrl) { return :save }
+  if ui.is_pressed(:char('S')) { return :save_as }
+  if ui.is_pressed(:char('e')) { return :export }
+  if ui.is_pressed(:char('O')) { return :open }
+  if ui.is_pressed(:char('q')) or ui.is_pressed(:char('c'), mods: :ctrl) { return :quit }
+  if ui.is_pressed(:char('?')) { return :help }
+  none
 }
 
-// Whether the key is pressed. It isn't a command, and ignores counts.
-fn takes_key(edit state: App, key: Key, mods: Mods = :plain) -> Bool {
-  is_pressed = ui.is_pressed(key, mods: mods)
-  if is_pressed { state.drop_refused_count() }
-  is_pressed
+fn follow_shortcut(edit state: Workspace, shortcut: Shortcut) {
+  state.app.count = state.app.count.after_shortcut()
+  match shortcut {
+    :save => state.save()
+    :save_as => state.ask_name(:write(:chart(none)))
+    :export => state.ask_name(:write(:instructions))
+    :open => state.ask_to_leave(:open)
+    :quit => state.ask_to_leave(:quit)
+    :help => state.dialog = :help
+  }
 }
 
 fn edit_with(edit state: App, event: Event) -> Bool {
@@ -158,7 +162,7 @@ fn title_bar(state: Workspace) {
     ui.label(chart.knitting.title)
     ui.label(state.app.mode.name)
     if state.app.repeat_start is not none { ui.label("( repeat") }
-    if state.app.count is some(:exactly(count)) { ui.label("× {count}") }
+    if state.app.count is :exactly(count) { ui.label("× {count}") }
     ui.spacer()
     if flags > 0 {
       ui.label("! {flags.with_noun("row", "rows")} flagged", style: flag_style)
@@ -170,8 +174,9 @@ fn title_bar(state: Workspace) {
 
 fn status_line(state: App) {
   draft = state.history.now
-  if not state.notice.is_empty() {
-    ui.text(state.notice, style: Style { bold: true })
+  message = state.message()
+  if not message.is_empty() {
+    ui.text(message, style: Style { bold: true })
   } else if draft.chart.mismatch(draft.row) is some(mismatch) {
     status_label(draft, "! " + mismatch.explanation("Row {draft.row + 1}"), flag_style)
   } else {

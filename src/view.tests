@@ -224,7 +224,7 @@ test "no keys can crash the editor, or hide a flag in the cursor's row" (choices
     editor.press(pool[choice % pool.size])
     screen = editor.screen()
     now = editor.state.app.history.now
-    if editor.state.dialog is none and editor.state.app.notice.is_empty() {
+    if editor.state.dialog is none and editor.state.app.message().is_empty() {
       expect ["", "'s repeat"].any(part => screen.contains("! Row {now.row + 1}{part} needs"))
         == (now.chart.mismatch(now.row) is not none)
     }
