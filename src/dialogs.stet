@@ -1,7 +1,8 @@
 // The boxes that ask the knitter a question, or list the keys.
 import extra/term_ui as ui
 import ./help
-import ./workspace { Purpose, Dialog, Workspace, name_of }
+import ./locations { name_of }
+import ./workspace { Purpose, Dialog, Workspace }
 
 table name_title(purpose: Purpose) -> Str {
   :write(:chart(_))     => "Save the chart as"

@@ -1,9 +1,9 @@
 // The chart that's open, its file, and the questions that saving and opening have to ask.
-import file_details
 import io
 import ./app { App }
 import ./charts { Chart }
 import ./instructions
+import ./locations { expects_only, known_at, name_of }
 import ./storage { Known }
 
 // A save on the way out carries where it's going through its own questions, so that's forgotten as
@@ -66,9 +66,6 @@ pub fn Workspace.name_without_folder(self) -> Text {
 
 pub fn Workspace.stem(self) -> Text { @name_without_folder().trim_suffix(".lace") }
 
-// This keeps the folder, which may be all that tells two files apart.
-pub fn name_of(path: Path) -> Text { path.display().trim_prefix("./") }
-
 pub fn Workspace.ask_name(edit self, purpose: Purpose) {
   @dialog = :name(purpose)
   @typed_name = match purpose {
@@ -78,20 +75,8 @@ pub fn Workspace.ask_name(edit self, purpose: Purpose) {
   }
 }
 
-// A typed name is inside the working folder, unless it's the chart's own.
-fn Workspace.typed_path(self) -> Path? {
-  if @file is some(file) and @typed_name == @name() { return file.path }
-  if @typed_name.ends_with("/") { return none }
-  folder: Path = "."
-  relative = folder.relative_path_of(@typed_name) catch _ { return none }
-
-  // A save won't follow a link in a typed name by itself. If this can't either, the name is left as
-  // it is, so that using it gives the reason.
-  file_details.resolve_inside(folder, relative, :follow) catch _ { folder.inside(relative) }
-}
-
 pub fn Workspace.accept_name(edit self, purpose: Purpose) {
-  path = @typed_path() else {
+  path = locations.typed_path(@typed_name, @file) else {
     @app.notice = "Type a name inside the working folder, such as shawl.lace."
     return
   }
@@ -148,20 +133,10 @@ fn Workspace.export_to(edit self, path: Path, may_replace: Bool) {
 
   // Not even a y lets an export replace the chart's own file.
   claim before storage.write(_, _, _) {
-    if old @file is some(file) {
-      (any io.is_same_file(first, second) returned false {
-        first.display() == file.path.display() and second.display() == path.display()
-      })
-        and any io.is_within(inner, outer) returned false {
-          is_destination(inner, path) and is_destination(outer, file.path)
-        }
-    }
+    if old @file is some(own) { locations.were_told_apart(path, own.path) }
   }
 
-  // Only the first call sees through a hard link, and only the second knows a file that's missing.
-  if @file is some(file)
-      and (io.is_same_file(file.path, path)
-        or io.is_within(destination(path), destination(file.path))) {
+  if @file is some(own) and locations.would_take(path, own.path) {
     return @report("Not exported: {name_of(path)} is the chart itself.")
   }
 
@@ -171,44 +146,6 @@ fn Workspace.export_to(edit self, path: Path, may_replace: Bool) {
   flags = chart.flagged_rows().size
   warning = if flags > 0 { ", with {flags.with_noun("row", "rows")} flagged" } else { "" }
   @report("Exported {name_of(path)}{warning}.")
-}
-
-// Where a save would put the file. `io.is_within` follows links by itself, but not to a file that's
-// missing. The result may be anywhere, so it's only for comparing.
-fn destination(path: Path) -> Path {
-  if io.stat(path) is not none { return path }
-
-  // A save wouldn't follow a link that's denied, such as one into a folder that isn't there.
-  file_details.resolve_link(path.any_links()) catch io.Error { reason: :denied, .. } { path }
-}
-
-spec fn is_destination(found: Path, path: Path) -> Bool {
-  any destination(given) returned place {
-    given.display() == path.display() and place.display() == found.display()
-  }
-}
-
-// Whether `target` is the file at `path`, and is expected to hold nothing but what was left there.
-spec fn expects_only(target: Known, path: Path, last: Known?) -> Bool {
-  target.path.display() == path.display()
-    and (target.contents is none
-      or (last is some(known)
-        and known.contents == target.contents
-        and was_same_file(known.path, path)))
-}
-
-spec fn was_same_file(first: Path, second: Path) -> Bool {
-  any io.is_same_file(one, other) returned true {
-    one.display() == first.display() and other.display() == second.display()
-  }
-}
-
-// A typed name is spelled differently from the same one on the command line. If the last file can't
-// be looked at, it's taken to be another, so the worst that can follow is a question.
-fn known_at(path: Path, last: Known?) -> Known {
-  known = last else return Known { path }
-  is_same = io.is_same_file(known.path, path) catch _ { false }
-  if is_same { Known { path, contents: known.contents } } else { Known { path } }
 }
 
 fn Workspace.report(edit self, take notice: Text) { @app.notice = notice }
