@@ -18,12 +18,15 @@ pub fn show(edit state: Workspace, dialog: Dialog) {
     })
     :replace(output, path) => ui.dialog("replace", "Replace {name_of(path)}?", () => {
       ui.text("{name_of(path)} holds something else, which would be lost.")
-      if ui.is_pressed(:char('y'), help: "replace it") { state.write(output, path, true) }
+      if ui.is_pressed(:char('y'), help: "replace it") {
+        state.write_or_ask(output, path, may_replace: :anything)
+      }
+
       close_on_escape(edit state)
     })
     :unsaved(leaving) => ui.dialog("unsaved", "Unsaved changes", () => {
       ui.text("{state.name()} has changes that aren't saved.")
-      if ui.is_pressed(:char('s'), help: "save") { state.save(then: leaving) }
+      if ui.is_pressed(:char('s'), help: "save") { state.save_or_ask_name(then: leaving) }
       if ui.is_pressed(:char('y'), help: "discard them") { state.leave(leaving) }
       close_on_escape(edit state)
     })

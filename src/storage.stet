@@ -14,6 +14,9 @@ NotAChart is Shown {
   fn text(self) -> Text { "{@path} isn't a chart: {@reason}" }
 }
 
+// What a write may replace: just what the file is known to hold, or anything, once she has said so.
+pub type MayReplace = only_known | anything
+
 // The file holds something other than what was expected.
 pub data WouldReplace {}
 
@@ -74,9 +77,9 @@ pub fn read_chart(path: Path) -> (Chart, Known) {
   (chart, Known { path, contents: Frozen.of(contents) })
 }
 
-// Writes the whole file or none of it. Unless `may_replace` is set, it fails if the file holds
-// anything but what `target` says.
-pub fn write(target: Known, text: Str, may_replace: Bool) -> Known {
+// Writes the whole file or none of it. Unless it may replace anything, it fails if the file holds
+// something other than what `target` says.
+pub fn write(target: Known, text: Str, may_replace: MayReplace) -> Known {
   claim never uses files except [io.update]
   claim before io.update(path, _, _, _) { path.display() == target.path.display() }
   claim if succeeds { io.update returned _ }
@@ -91,7 +94,7 @@ pub fn write(target: Known, text: Str, may_replace: Bool) -> Known {
 
     // The only things written over are what the file was known to hold, and the same text again.
     claim fails
-      == (not may_replace
+      == (may_replace == :only_known
         and had is some(held)
         and held != text.bytes
         and not (target.contents is some(known) and held == known.value))
@@ -99,7 +102,7 @@ pub fn write(target: Known, text: Str, may_replace: Bool) -> Known {
     is_expected = had is none
       or had == text.bytes
       or (target.contents is some(known) and had == known.value[..])
-    if not (is_expected or may_replace) { fail WouldReplace {} }
+    if may_replace == :only_known and not is_expected { fail WouldReplace {} }
     copy text.bytes
   })
 

@@ -5,7 +5,7 @@ with Fs, Disk, FileInfo, FileControl = FakeDisk.new()
 
 test "a saved chart is plain JSON, which reads back the same" {
   chart = chart_of(["ko", ""], :round)
-  _ = write(Known { path: "a.lace" }, encode(chart), false)
+  _ = write(Known { path: "a.lace" }, encode(chart), :only_known)
   expect io.read_text("a.lace") == `{"knitting":"round","rows":[["knit","yarn_over"],[]]}`
   expect read_chart("a.lace").0 == chart
 }
@@ -53,22 +53,22 @@ test "a file whose box doesn't fit its row is refused" {
 }
 
 test "a file that has changed is replaced only if that is allowed" {
-  first = write(Known { path: "a" }, "one", false)
-  second = write(first, "two", false)
-  expect write(first, "three", false) fails WouldReplace {}
-  expect write(Known { path: "a" }, "three", false) fails WouldReplace {}
+  first = write(Known { path: "a" }, "one", :only_known)
+  second = write(first, "two", :only_known)
+  expect write(first, "three", :only_known) fails WouldReplace {}
+  expect write(Known { path: "a" }, "three", :only_known) fails WouldReplace {}
   expect io.read_text("a") == "two"
 
   io.remove("a")
-  _ = write(second, "three", false)
-  _ = write(first, "four", true)
+  _ = write(second, "three", :only_known)
+  _ = write(first, "four", :anything)
   expect io.read_text("a") == "four"
 }
 
 test "a power cut during a save leaves the old file or the new one" {
-  known = write(Known { path: "a" }, "old", false)
+  known = write(Known { path: "a" }, "old", :only_known)
   Disk.power_loss_after = each(0..10)
-  is_saved = (write(known, "new", false).contents is not none) catch _ { false }
+  is_saved = (write(known, "new", :only_known).contents is not none) catch _ { false }
   Disk.restart(each(0..10))
   expect io.read_text("a") == "new" or (not is_saved and io.read_text("a") == "old")
 }

@@ -52,7 +52,7 @@ pub fn show(edit state: Workspace) {
 
   // A file is replaced regardless of what it holds only by a y, in answer to a question about it.
   claim before storage.write(target, _, may_replace) {
-    if may_replace {
+    if may_replace == :anything {
       old state.dialog is some(:replace(_, asked))
         and asked.display() == target.path.display()
         and last ui.is_pressed(:char('y'), _, _) returned true
@@ -135,7 +135,7 @@ fn pressed_shortcut() -> Shortcut? {
 fn follow_shortcut(edit state: Workspace, shortcut: Shortcut) {
   state.app.count = state.app.count.after_shortcut()
   match shortcut {
-    :save => state.save()
+    :save => state.save_or_ask_name()
     :save_as => state.ask_name(:write(:chart(none)))
     :export => state.ask_name(:write(:instructions))
     :open => state.ask_to_leave(:open)

@@ -4,7 +4,7 @@ import ./app { App }
 import ./charts { Chart }
 import ./instructions
 import ./locations { expects_only, known_at, name_of }
-import ./storage { Known }
+import ./storage { Known, MayReplace }
 
 // A save on the way out carries where it's going through its own questions, so that's forgotten as
 // soon as one of them is closed or the save fails.
@@ -83,17 +83,19 @@ pub fn Workspace.accept_name(edit self, purpose: Purpose) {
 
   @dialog = none
   match purpose {
-    :write(output) => @write(output, path, false)
+    :write(output) => @write_or_ask(output, path, may_replace: :only_known)
     :open => self = Workspace.from_file(path) catch e { return @report("Not opened: {e}") }
   }
 }
 
-pub fn Workspace.save(edit self, then: Leaving? = none) {
+pub fn Workspace.save_or_ask_name(edit self, then: Leaving? = none) {
   file = @file else return @ask_name(:write(:chart(then)))
-  @write(:chart(then), file.path, false)
+  @write_or_ask(:chart(then), file.path, may_replace: :only_known)
 }
 
-pub fn Workspace.write(edit self, output: Output, path: Path, may_replace: Bool) {
+// Writes the output, or asks first if that would lose something. A failure becomes the notice, and
+// a save on the way out goes on only if there's none.
+pub fn Workspace.write_or_ask(edit self, output: Output, path: Path, may_replace: MayReplace) {
   // The question about replacing a file is about this same save or export.
   claim @dialog is none | some(:name(:open))
     or (@dialog is some(:replace(asked, _)) and asked == output)
@@ -101,10 +103,10 @@ pub fn Workspace.write(edit self, output: Output, path: Path, may_replace: Bool)
   @dialog = none
   match output {
     :chart(then) => {
-      @save_to(path, may_replace)
+      @write_chart(path, may_replace)
       if then is some(leaving) { @leave(leaving) }
     }
-    :instructions => @export_to(path, may_replace)
+    :instructions => @write_instructions(path, may_replace)
   } catch e {
     match e {
       storage.WouldReplace(_) => @dialog = :replace(output, path)
@@ -113,7 +115,7 @@ pub fn Workspace.write(edit self, output: Output, path: Path, may_replace: Bool)
   }
 }
 
-fn Workspace.save_to(edit self, path: Path, may_replace: Bool) {
+fn Workspace.write_chart(edit self, path: Path, may_replace: MayReplace) {
   // A save that fails leaves the changes unsaved, so that quitting still asks about them.
   claim if fails { @saved == old @saved }
   claim if succeeds { not @has_changes() }
@@ -125,7 +127,7 @@ fn Workspace.save_to(edit self, path: Path, may_replace: Bool) {
   @report("Saved {name_of(path)}.")
 }
 
-fn Workspace.export_to(edit self, path: Path, may_replace: Bool) {
+fn Workspace.write_instructions(edit self, path: Path, may_replace: MayReplace) {
   claim before storage.write(target, text, _) {
     expects_only(target, path, old @last_export)
       and text == instructions.document((old self).chart())
