@@ -3,7 +3,7 @@ import io
 import system { FakeDisk }
 import ./charts { Chart }
 import ./editors { Editor }
-import ./instructions
+import ./exports
 import ./keyboard { clear_line, escape }
 import ./samples { chart_of }
 import ./storage
@@ -198,7 +198,7 @@ fn follow(start: Name?, steps: [Step]) {
       :export(name, answer) => {
         editor.press("e")
         editor.enter_name(name)
-        pattern = instructions.document(chart)
+        pattern = exports.document(chart)
         if model.own is some((own, _)) and own == name {
           expect editor.screen().contains("is the chart itself")
         } else if model.write(edit editor, name, pattern, model.exported, answer) {

@@ -4,6 +4,7 @@ import system { FakeDisk }
 import extra/tui { Frame }
 import ./charts { Chart, Knitting }
 import ./editors { Editor }
+import ./exports
 import ./folding { Phrase }
 import ./instructions
 import ./keyboard { backspace, delete, down, escape, home, left, right, up }
@@ -424,7 +425,7 @@ test "the instructions beside the chart are a stretch of the export, warnings an
   lines = instruction_lines(frame_of(draft, (size.0, size.1 + 6)))
   shown = squeezed(text_of(lines.flatten()))
   (_, some(rest)) =
-    in_full(instructions.document(draft.chart)).cut_text("Cast on") else panic("no cast-on")
+    in_full(exports.document(draft.chart)).cut_text("Cast on") else panic("no cast-on")
   pattern = squeezed("Cast on" + rest.cut_text("Work what's").0)
   expect pattern.contains(shown)
 

@@ -1,6 +1,7 @@
 // Proves that the words for a chart with no flags serve every width. Nothing here is built.
 import ./actions { Action, Side, worked }
 import ./charts { Chart, is_split, left_by, left_by_box, needs_flag, used_by, used_by_box }
+import ./exports
 import ./folding { Phrase, unfolded_all }
 import ./instructions
 import ./references
@@ -80,7 +81,7 @@ pub proof fn reference_knits_at_any_width(chart: Chart, row: Size, times: Int) {
 
   knits_at_any_width(chart, row, times)
   if references.targets(chart) returns found and found[row] is some(earlier) {
-    instructions.refers_to_same_words(chart, row, earlier)
+    exports.refers_to_same_words(chart, row, earlier)
   }
 }
 

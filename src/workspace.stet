@@ -2,7 +2,7 @@
 import io
 import ./app { App }
 import ./charts { Chart }
-import ./instructions
+import ./exports
 import ./locations { expects_only, known_at, name_of }
 import ./storage { Known, MayReplace }
 
@@ -129,8 +129,7 @@ fn Workspace.write_chart(edit self, path: Path, may_replace: MayReplace) {
 
 fn Workspace.write_instructions(edit self, path: Path, may_replace: MayReplace) {
   claim before storage.write(target, text, _) {
-    expects_only(target, path, old @last_export)
-      and text == instructions.document((old self).chart())
+    expects_only(target, path, old @last_export) and text == exports.document((old self).chart())
   }
 
   // Not even a y lets an export replace the chart's own file.
@@ -143,8 +142,7 @@ fn Workspace.write_instructions(edit self, path: Path, may_replace: MayReplace) 
   }
 
   chart = @chart()
-  @last_export =
-    storage.write(known_at(path, @last_export), instructions.document(chart), may_replace)
+  @last_export = storage.write(known_at(path, @last_export), exports.document(chart), may_replace)
   flags = chart.flagged_rows().size
   warning = if flags > 0 { ", with {flags.with_noun("row", "rows")} flagged" } else { "" }
   @report("Exported {name_of(path)}{warning}.")
