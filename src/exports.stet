@@ -1,7 +1,7 @@
 // The whole pattern as it's exported, with its warning, its references and its glossary.
 import ./actions { Action }
 import ./charts { Chart, needs_flag }
-import ./instructions { Line, cast_on, line }
+import ./instructions { Line, cast_on, framed, line }
 import ./references
 import ./sections
 
@@ -42,24 +42,16 @@ fn exported(chart: Chart, row: Size, target: Size?) -> Text {
 
   // A reference replaces only the list of stitches.
   spec own = line(chart, row)
+  spec lead = if chart.knitting == :round { "same as rnd " } else { "same as row " }
   claim result == match target {
     none => own.text().bytes
-    some(named) => own.heading
-      + (if chart.knitting == :round { " same as rnd " } else { " same as row " })
-      + signed_decimal(named + 1)
-      + ". "
-      + own.count
-      + match own.warning {
-        some(warning) => " " + warning.bytes
-        none => []
-      }
+    some(named) => framed(own, lead + signed_decimal(named + 1))
   }
 
   full = line(chart, row)
   earlier = target else return full.text()
   noun = if chart.knitting == :round { "rnd" } else { "row" }
-  text = "{full.heading} same as {noun} {earlier + 1}. {full.count}"
-  if full.warning is some(warning) { "{text} {warning}" } else { text }
+  full.text_with("same as {noun} {earlier + 1}")
 }
 
 spec fn has_same_words(a: Line, b: Line) -> Bool { a.phrases == b.phrases and a.repeat == b.repeat }

@@ -142,6 +142,14 @@ spec fn worded_repeat(repeat: Repeat) -> [u8] {
     + if repeat.after.is_empty() { "".bytes } else { ", " + listed(repeat.after.map(phrase_text)) }
 }
 
+// A row's stitches come between its heading and its count, and any warning comes last.
+pub spec fn framed(row: Line, stitches: [u8]) -> [u8] {
+  row.heading + " " + stitches + ". " + row.count + match row.warning {
+    some(warning) => " " + warning.bytes
+    none => []
+  }
+}
+
 pub fn Line.parts(self) -> List<(Part, Text)> {
   spec first = listed(@phrases.map(phrase_text))
   spec stitches = match @repeat {
@@ -151,16 +159,10 @@ pub fn Line.parts(self) -> List<(Part, Text)> {
   }
 
   // The parts spell the whole row, and only a warning is marked as one.
-  claim spelled(result)
-    == @heading + " " + stitches + ". " + @count + match @warning {
-      some(warning) => " " + warning.bytes
-      none => []
-    }
-
+  claim spelled(result) == framed(self, stitches)
   claim result.any(part => part.0 == :warning) == (@warning is not none)
 
-  var parts: List<(Part, Text)> = [(:heading, @heading), (:plain, " ")]
-  parts.append(phrase_parts(@phrases, 0))
+  var parts = phrase_parts(@phrases, 0)
   if @repeat is some(repeat) {
     if not @phrases.is_empty() { parts.push((:plain, ", ")) }
     parts.append(repeat_parts(repeat, @phrases.sum(phrase => phrase.action_count())))
@@ -168,6 +170,12 @@ pub fn Line.parts(self) -> List<(Part, Text)> {
     parts.push((:plain, "no stitches"))
   }
 
+  @parts_around(parts)
+}
+
+fn Line.parts_around(self, take stitches: List<(Part, Text)>) -> List<(Part, Text)> {
+  var parts: List<(Part, Text)> = [(:heading, @heading), (:plain, " ")]
+  parts.append(stitches)
   parts.push((:plain, ". {@count}"))
   if @warning is some(warning) { parts.push((:warning, " {warning}")) }
   parts
@@ -218,10 +226,23 @@ fn repeat_parts(repeat: Repeat, done: Int) -> List<(Part, Text)> {
 }
 
 pub fn Line.text(self) -> Text {
-  claim result == @parts().flat_map(part => part.1.bytes)
+  claim result == spelled(@parts())
+
+  joined(@parts())
+}
+
+// Returns the row with other words in place of its stitches.
+pub fn Line.text_with(self, words: Str) -> Text {
+  claim result == framed(self, words.bytes)
+
+  joined(@parts_around([(:plain, words)]))
+}
+
+fn joined(parts: [(Part, Text)]) -> Text {
+  claim result == spelled(parts)
 
   var text = ""
-  for (_, words) in @parts() { text.add(words) }
+  for (_, words) in parts { text.add(words) }
   text
 }
 
