@@ -14,9 +14,9 @@ pub table Knitting     | title: Str {
 pub data Chart { knitting: Knitting, rows: List<Frozen<Row>> }
   where rows.size > 0, "a chart needs at least one row"
 
-pub type Scope = row | repeat
+pub type Scope = row | box
 
-// A row or its repeat that doesn't use exactly the loops that the one below leaves.
+// A row or its box that doesn't use exactly the loops that the one below leaves.
 pub data Mismatch { of: Scope = :row, needed: Int, provided: Int }
 
 pub fn Chart.new() -> Chart {
@@ -117,12 +117,12 @@ pub spec fn is_split(chart: Chart, row: Int, parts: Sections) -> Bool {
   }
 }
 
-// Returns what the hands do in this row, split at its repeat.
+// Returns what the hands do in this row, split at its box.
 pub fn Chart.sections(self, row: Size) -> Sections {
   require row < @rows.size
   claim is_split(self, row, result) and sections.is_well_formed(result)
 
-  box = @rows[row].repeat() else return Sections { before: @actions(row) }
+  box = @rows[row].effective_box() else return Sections { before: @actions(row) }
   cells = @rows[row].stitches
   side = @side(row)
   right = work(cells[..box.start], side)
@@ -146,7 +146,7 @@ pub fn Chart.mismatch(self, row: Size) -> Mismatch? {
         and flag.needed == used_by(self, row)
         and flag.provided == left_by(self, row - 1)
     } else {
-      flag.of == :repeat
+      flag.of == :box
         and flag.needed == used_by_box(self, row)
         and flag.provided == left_by_box(self, row - 1)
     }
@@ -154,7 +154,7 @@ pub fn Chart.mismatch(self, row: Size) -> Mismatch? {
 
   if row == 0 { return none }
   compare(:row, @rows[row].stitches, @rows[row - 1].stitches)
-    else compare(:repeat, @rows[row].repeated(), @rows[row - 1].repeated())
+    else compare(:box, @rows[row].effective_box_stitches(), @rows[row - 1].effective_box_stitches())
 }
 
 fn compare(of: Scope, above: [Stitch], below: [Stitch]) -> Mismatch? {
@@ -182,6 +182,6 @@ pub fn Mismatch.explanation(self, row: Str) -> Text {
   needs = "needs {@needed.with_noun("loop", "loops")}"
   match @of {
     :row => "{row} {needs}, but the row below leaves {@provided.with_commas()}."
-    :repeat => "{row}'s repeat {needs}, but the repeat below leaves {@provided.with_commas()}."
+    :box => "{row}'s repeat {needs}, but the repeat below leaves {@provided.with_commas()}."
   }
 }

@@ -29,9 +29,9 @@ test "a flag gives both counts" {
 test "a row is flagged if its box uses more or fewer loops than the box below leaves" {
   chart = chart_of(["k(kkkk)k", "k(okkk)/", "(kkkk)kk", "kkkkkk", "k(kk)kkk"])
   expect chart.flagged_rows() == [1, 3, 4]
-  expect chart.mismatch(1) == Mismatch { of: :repeat, needed: 3, provided: 4 }
-  expect chart.mismatch(3) == Mismatch { of: :repeat, needed: 0, provided: 4 }
-  expect chart.mismatch(4) == Mismatch { of: :repeat, needed: 2, provided: 0 }
+  expect chart.mismatch(1) == Mismatch { of: :box, needed: 3, provided: 4 }
+  expect chart.mismatch(3) == Mismatch { of: :box, needed: 0, provided: 4 }
+  expect chart.mismatch(4) == Mismatch { of: :box, needed: 2, provided: 0 }
 }
 
 test "if the whole row's count is wrong, the flag is about that" {
@@ -40,8 +40,7 @@ test "if the whole row's count is wrong, the flag is about that" {
 
 test "a box that uses no loops counts as no box" {
   expect chart_of(["k(o)k", "k(xm)kk", "kkkk"]).flagged_rows().is_empty()
-  expect chart_of(["k(o)k", "k(k)k"]).mismatch(1)
-    == Mismatch { of: :repeat, needed: 1, provided: 0 }
+  expect chart_of(["k(o)k", "k(k)k"]).mismatch(1) == Mismatch { of: :box, needed: 1, provided: 0 }
 }
 
 test "flat knitting works every other row from the wrong side" {

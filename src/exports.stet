@@ -54,7 +54,9 @@ fn exported(chart: Chart, row: Size, target: Size?) -> Text {
   full.text_with("same as {noun} {earlier + 1}")
 }
 
-spec fn has_same_words(a: Line, b: Line) -> Bool { a.phrases == b.phrases and a.repeat == b.repeat }
+spec fn has_same_words(a: Line, b: Line) -> Bool {
+  a.phrases == b.phrases and a.from_box == b.from_box
+}
 
 // A row that isn't plain refers to the lowest one with the same stitches and the same words for
 // them. No row refers to any other.
@@ -82,7 +84,7 @@ fn glossary(chart: Chart) -> Text {
   for row in 0..chart.rows.size { used.extend(chart.actions(row)) }
 
   var text = "Work what's in brackets as many times in all as it says.\n"
-  if chart.rows.any(row => row.repeat() is not none) {
+  if chart.rows.any(row => row.effective_box() is not none) {
     text.add(
       "A star (*) begins the repeat. Work from there to the semicolon, again and again, as far as the row says.\n"
     )

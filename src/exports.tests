@@ -146,8 +146,8 @@ test "an export with a box explains the star, and that the repeat is worked at l
 fn loops_taken(words: [Text]) -> Int { words.sum(word => meaning_of(word).2) }
 
 // Follows a boxed row's words with this many loops on the needle, and returns each abbreviation
-// that's worked. It returns none if the knitter would miss the place where the repeat stops.
-fn follow_repeat(text: Str, loops: Int) -> List<Text>? {
+// that's worked. It returns none if the knitter would miss the place where the box stops.
+fn follow_box(text: Str, loops: Int) -> List<Text>? {
   (start, some(rest)) = text.cut_text(" to ") else panic("no repeat in {text}")
   (goal, after) = rest.cut_text(", ")
   stop = match goal {
@@ -190,7 +190,7 @@ fn rows_knitted(chart: Chart, times: Int) -> Int {
   for row, text in rows {
     phrases = between(text, ": ", ".")
     words = if phrases.contains(" to ") {
-      follow_repeat(phrases, needle) else return row
+      follow_box(phrases, needle) else return row
     } else {
       read_back(phrases)
     }

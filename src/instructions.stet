@@ -3,11 +3,17 @@ import ./charts { Chart, is_wrong_side, left_by, left_by_box, needs_flag, used_b
 import ./folding { Phrase }
 import ./repeats { is_counted }
 import ./rows { Row, Span }
-import ./sections { Repeat }
+import ./sections { FromBox }
 import ./stitches { loops_left, loops_used }
 
-// One row's instructions. If it has a repeat, `phrases` are those that come before that.
-pub data Line { heading: Text, phrases: List<Phrase>, repeat: Repeat?, count: Text, warning: Text? }
+// One row's instructions. If it has a box, `phrases` are those that come before that.
+pub data Line {
+  heading: Text,
+  phrases: List<Phrase>,
+  from_box: FromBox?,
+  count: Text,
+  warning: Text?,
+}
 
 spec fn counted(number: Int, one: Str, many: Str) -> [u8] {
   decimal_with_commas(number) + " " + if number == 1 { one } else { many }
@@ -55,17 +61,17 @@ pub fn line(chart: Chart, row: Size) -> Line {
     }
 
   // What's written is the row as the hands work it.
-  claim sections.stands_for(result.phrases, result.repeat, chart.sections(row))
+  claim sections.stands_for(result.phrases, result.from_box, chart.sections(row))
   claim if used_by_box(chart, row) == 0 {
-    result.repeat is none and folding.unfolds_to(result.phrases, chart.actions(row))
+    result.from_box is none and folding.unfolds_to(result.phrases, chart.actions(row))
   }
 
   side = if chart.side(row) == :right { "RS" } else { "WS" }
-  (phrases, repeat) = chart.sections(row).folded()
+  (phrases, from_box) = chart.sections(row).folded()
   Line {
     heading: if chart.knitting == :round { "Rnd {row + 1}:" } else { "Row {row + 1} ({side}):" },
     phrases,
-    repeat,
+    from_box,
     count: count_text(chart.rows[row]),
     warning: chart.mismatch(row).map(mismatch => "!! " + mismatch.explanation("This row")),
   }
@@ -73,8 +79,8 @@ pub fn line(chart: Chart, row: Size) -> Line {
 
 fn count_text(row: Row) -> Text {
   total = loops_left(row.stitches)
-  if row.repeat() is none { return "({total.with_noun("st", "sts")})" }
-  inside = loops_left(row.repeated())
+  if row.effective_box() is none { return "({total.with_noun("st", "sts")})" }
+  inside = loops_left(row.effective_box_stitches())
   "({inside.with_noun("st", "sts")} per repeat{addition("+", total - inside)})"
 }
 
@@ -124,22 +130,26 @@ spec fn listed(items: [Text]) -> [u8] {
 
 spec fn spelled(parts: [(Part, Text)]) -> [u8] { parts.flat_map(part => part.1.bytes) }
 
-// A repeat's words say what's worked, how many loops remain when it stops, and what comes then.
-spec fn worded_repeat(repeat: Repeat) -> [u8] {
-  body = match repeat.body {
+// A box's words say what's worked, how many loops remain when it stops, and what comes then.
+spec fn worded_from_box(from_box: FromBox) -> [u8] {
+  body = match from_box.body {
     :starred(phrases) => "*" + listed(phrases.map(phrase_text)) + "; rep from *"
     :run(action, _) => action.abbreviation().bytes
   }
 
-  goal = match repeat.loops_after {
+  goal = match from_box.loops_after {
     0 => " to end".bytes
     1 => " to last st".bytes
-    else => " to last " + decimal_with_commas(repeat.loops_after) + " sts"
+    else => " to last " + decimal_with_commas(from_box.loops_after) + " sts"
   }
 
   body
     + goal
-    + if repeat.after.is_empty() { "".bytes } else { ", " + listed(repeat.after.map(phrase_text)) }
+    + if from_box.after.is_empty() {
+      "".bytes
+    } else {
+      ", " + listed(from_box.after.map(phrase_text))
+    }
 }
 
 // A row's stitches come between its heading and its count, and any warning comes last.
@@ -152,9 +162,9 @@ pub spec fn framed(row: Line, stitches: [u8]) -> [u8] {
 
 pub fn Line.parts(self) -> List<(Part, Text)> {
   spec first = listed(@phrases.map(phrase_text))
-  spec stitches = match @repeat {
-    some(repeat) =>
-      (if @phrases.is_empty() { "".bytes } else { first + ", " }) + worded_repeat(repeat)
+  spec stitches = match @from_box {
+    some(from_box) =>
+      (if @phrases.is_empty() { "".bytes } else { first + ", " }) + worded_from_box(from_box)
     none => if @phrases.is_empty() { "no stitches".bytes } else { first }
   }
 
@@ -163,9 +173,9 @@ pub fn Line.parts(self) -> List<(Part, Text)> {
   claim result.any(part => part.0 == :warning) == (@warning is not none)
 
   var parts = phrase_parts(@phrases, 0)
-  if @repeat is some(repeat) {
+  if @from_box is some(from_box) {
     if not @phrases.is_empty() { parts.push((:plain, ", ")) }
-    parts.append(repeat_parts(repeat, @phrases.sum(phrase => phrase.action_count())))
+    parts.append(from_box_parts(from_box, @phrases.sum(phrase => phrase.action_count())))
   } else if @phrases.is_empty() {
     parts.push((:plain, "no stitches"))
   }
@@ -197,18 +207,18 @@ fn phrase_parts(phrases: [Phrase], done: Int) -> List<(Part, Text)> {
   parts
 }
 
-fn repeat_parts(repeat: Repeat, done: Int) -> List<(Part, Text)> {
-  claim spelled(result) == worded_repeat(repeat)
+fn from_box_parts(from_box: FromBox, done: Int) -> List<(Part, Text)> {
+  claim spelled(result) == worded_from_box(from_box)
   claim not result.any(part => part.0 == :warning)
 
-  goal = match repeat.loops_after {
+  goal = match from_box.loops_after {
     0 => "to end"
     1 => "to last st"
-    else => "to last {repeat.loops_after.with_commas()} sts"
+    else => "to last {from_box.loops_after.with_commas()} sts"
   }
 
   var parts = List<(Part, Text)>(), end = done
-  match repeat.body {
+  match from_box.body {
     :starred(phrases) => {
       end += phrases.sum(phrase => phrase.action_count())
       parts.push((:plain, "*"))
@@ -221,8 +231,8 @@ fn repeat_parts(repeat: Repeat, done: Int) -> List<(Part, Text)> {
     }
   }
 
-  if not repeat.after.is_empty() { parts.push((:plain, ", ")) }
-  parts + phrase_parts(repeat.after, end)
+  if not from_box.after.is_empty() { parts.push((:plain, ", ")) }
+  parts + phrase_parts(from_box.after, end)
 }
 
 pub fn Line.text(self) -> Text {
@@ -265,7 +275,7 @@ pub fn cast_on(chart: Chart) -> Text {
       }
 
   total = chart.cast_on()
-  inside = loops_used(chart.rows[0].repeated())
+  inside = loops_used(chart.rows[0].effective_box_stitches())
   stitches = if inside == 0 {
     total.with_noun("stitch", "stitches")
   } else {

@@ -19,13 +19,13 @@ pub fn Row.is_boxed(self, column: Int) -> Bool { @box is some(box) and box.has(c
 
 // Returns the box, if it counts as one for flags and words. One that uses no loops doesn't, since
 // no cast-on could say how often it's worked.
-pub fn Row.repeat(self) -> Span? {
+pub fn Row.effective_box(self) -> Span? {
   box = try @box
   if loops_used(@stitches[box.start..box.end]) > 0 { box } else { none }
 }
 
-pub fn Row.repeated(self) -> [Stitch] {
-  box = @repeat() else return []
+pub fn Row.effective_box_stitches(self) -> [Stitch] {
+  box = @effective_box() else return []
   @stitches[box.start..box.end]
 }
 
@@ -49,23 +49,23 @@ fn shifted(box: Span?, column: Int, growth: Int) -> Span? {
   if start < end { Span { start, end } } else { none }
 }
 
-// Returns a row that knits every loop of this one, boxed above its repeat.
+// Returns a row that knits every loop of this one, boxed above its effective box.
 pub fn Row.plain_above(self) -> Row {
   claim result.stitches.sum(stitch => Int(stitch.uses))
     == @stitches.sum(stitch => Int(stitch.leaves))
-  claim match @repeat() {
+  claim match @effective_box() {
     none => result.box is none
     some(below) => result.box is some(above)
       and result.stitches[above.start..above.end].sum(stitch => Int(stitch.uses))
         == @stitches[below.start..below.end].sum(stitch => Int(stitch.leaves))
   }
 
-  spec span = @repeat() else Span { start: 0, end: 0 }
+  spec span = @effective_box() else Span { start: 0, end: 0 }
   prove knitted(@stitches) == knitted(@stitches[..span.end]) + knitted(@stitches[span.end..])
   proof knits_every_loop(@stitches[span.start..span.end])
   Row {
     stitches: plain(@stitches),
-    box: @repeat().map(box => Span {
+    box: @effective_box().map(box => Span {
       start: plain(@stitches[..box.start]).size,
       end: plain(@stitches[..box.end]).size,
     }),

@@ -1,9 +1,9 @@
-// Folds a row around its pattern repeat, so that the same words serve every width.
+// Folds a row around its box, so that the same words serve every width.
 import ./actions { Action }
 import ./folding { Phrase, fold, unfolded_all, unfolds_to }
 import ./repeats { is_counted }
 
-// What the hands do before a row's repeat, in it and after it. If it has none, it's all `before`.
+// What the hands do before a row's box, in it and after it. If it has none, it's all `before`.
 pub data Sections { before: List<Action>, inside: List<Action> = [], after: List<Action> = [] }
 
 pub spec fn is_well_formed(row: Sections) -> Bool {
@@ -13,8 +13,8 @@ pub spec fn is_well_formed(row: Sections) -> Bool {
 // A `run` is as in "k to end". Its `length` is for the chart's own width, and isn't written.
 pub type Body = starred(List<Phrase>) | run(action: Action, length: Int)
 
-// The rest of a row, from its repeat on. `body` is worked until `loops_after` loops remain.
-pub data Repeat { body: Body, loops_after: Int, after: List<Phrase> }
+// The rest of a row, from its box on. `body` is worked until `loops_after` loops remain.
+pub data FromBox { body: Body, loops_after: Int, after: List<Phrase> }
 
 // Whether `outer` is `inner` with nothing but this action added at its start, or else at its end.
 spec fn is_padded(outer: [Action], inner: [Action], action: Action, is_at_start: Bool) -> Bool {
@@ -23,8 +23,8 @@ spec fn is_padded(outer: [Action], inner: [Action], action: Action, is_at_start:
 }
 
 // Whether the phrases unfold to the sections, but for what a run has taken in.
-pub spec fn stands_for(phrases: [Phrase], repeat: Repeat?, row: Sections) -> Bool {
-  rest = repeat else return row.inside.is_empty() and unfolds_to(phrases, row.before)
+pub spec fn stands_for(phrases: [Phrase], from_box: FromBox?, row: Sections) -> Bool {
+  rest = from_box else return row.inside.is_empty() and unfolds_to(phrases, row.before)
   after = unfolded_all(rest.after)
   not row.inside.is_empty()
     and rest.loops_after == after.sum(action => Int(action.takes))
@@ -39,16 +39,16 @@ pub spec fn stands_for(phrases: [Phrase], repeat: Repeat?, row: Sections) -> Boo
 }
 
 // Whether each section is exactly what its phrases unfold to.
-spec fn spells(phrases: [Phrase], repeat: Repeat?, row: Sections) -> Bool {
-  rest = repeat else return row.inside.is_empty() and unfolds_to(phrases, row.before)
+spec fn spells(phrases: [Phrase], from_box: FromBox?, row: Sections) -> Bool {
+  rest = from_box else return row.inside.is_empty() and unfolds_to(phrases, row.before)
   unfolds_to(phrases, row.before) and unfolds_to(rest.after, row.after) and match rest.body {
     :starred(body) => unfolds_to(body, row.inside)
     :run(action, length) => length >= 0 and row.inside == [action].repeat(length)
   }
 }
 
-// Returns the phrases before the repeat, and the rest of the row.
-pub fn Sections.folded(self) -> (List<Phrase>, Repeat?) {
+// Returns the phrases before the box, and the rest of the row.
+pub fn Sections.folded(self) -> (List<Phrase>, FromBox?) {
   claim stands_for(result.0, result.1, self)
   claim @as_written() returns _ and spells(result.0, result.1, @as_written())
 
@@ -59,7 +59,7 @@ pub fn Sections.folded(self) -> (List<Phrase>, Repeat?) {
     none => :starred(fold(parts.inside))
   }
 
-  (fold(parts.before), Repeat(body, parts.after))
+  (fold(parts.before), FromBox(body, parts.after))
 }
 
 // Returns the sections as the words divide them: a run takes in the same actions next to it.
@@ -82,12 +82,12 @@ pub proof fn fold_alike(a: Sections, b: Sections) {
   }
 }
 
-// A repeat is a run if it's worked as all knits or all purls.
+// A box is a run if it's worked as all knits or all purls.
 fn Sections.run_action(self) -> Action? {
   first = try @inside.first()
   if is_counted(first) and @inside.all(action => action == first) { first } else { none }
 }
 
-fn Repeat.new(take body: Body, after: [Action]) -> Repeat {
-  Repeat { body, loops_after: after.sum(action => Int(action.takes)), after: fold(after) }
+fn FromBox.new(take body: Body, after: [Action]) -> FromBox {
+  FromBox { body, loops_after: after.sum(action => Int(action.takes)), after: fold(after) }
 }

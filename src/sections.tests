@@ -1,6 +1,6 @@
 import ./samples { chart_of }
 
-fn folded(keys: Str) -> (List<Phrase>, Repeat?) { chart_of([keys]).sections(0).folded() }
+fn folded(keys: Str) -> (List<Phrase>, FromBox?) { chart_of([keys]).sections(0).folded() }
 
 test "a row is split at its box, in the order of work" {
   chart = chart_of(["kx(o/)p", "kx(o/)p"])
@@ -13,7 +13,7 @@ test "nothing is folded across the edge of a box" {
   expect folded("k(kp)p/")
     == (
       [:once(:k)],
-      Repeat {
+      FromBox {
         body: :starred([:once(:k), :once(:p)]),
         loops_after: 3,
         after: [:once(:p), :once(:k2tog)],
@@ -25,6 +25,6 @@ test "a box of knits takes in the knits next to it" {
   expect folded("kpkx(kxk)kk/k")
     == (
       [:once(:k), :once(:p)],
-      Repeat { body: :run(:k, 5), loops_after: 3, after: [:once(:k2tog), :once(:k)] },
+      FromBox { body: :run(:k, 5), loops_after: 3, after: [:once(:k2tog), :once(:k)] },
     )
 }

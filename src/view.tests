@@ -58,7 +58,7 @@ test "a flag that has scrolled away is still counted, and n finds it" {
   expect screen_after(typed + "n").contains("!  2→")
 }
 
-test "a row whose repeat doesn't add up is flagged, counted and found" {
+test "a row whose box doesn't add up is flagged, counted and found" {
   typed = "k(4kbk\rkokkk/"
   expect screen_after(typed).contains("!  2→    6      6")
     and screen_after(typed).contains("! 1 row flagged")
@@ -258,7 +258,7 @@ fn box_counts(chart: Chart, row: Int) -> (Int, Int) {
 }
 
 // Returns the counts of a row that doesn't add up: what it needs, and what the row below leaves.
-// They come after the words that say if they're its repeat's.
+// They come after the words that say if they're its box's.
 fn shortfall(chart: Chart, row: Int) -> (Text, Int, Int)? {
   if row == 0 { return none }
   needed = chart.rows[row].stitches.sum(stitch => Int(stitch.uses))
@@ -395,8 +395,8 @@ fn phrase_at_cursor(draft: Draft) -> Text {
   var ahead = order.find(draft.column) else return ""
   line = instructions.line(draft.chart, draft.row)
   var phrases = copy line.phrases
-  if line.repeat is some(repeat) {
-    match repeat.body {
+  if line.from_box is some(from_box) {
+    match from_box.body {
       :starred(inside) => phrases.extend(inside)
       :run(_, length) => {
         start = phrases.sum(stitch_count)
@@ -409,7 +409,7 @@ fn phrase_at_cursor(draft: Draft) -> Text {
       }
     }
 
-    phrases.extend(repeat.after)
+    phrases.extend(from_box.after)
   }
 
   for phrase in phrases {

@@ -5,7 +5,7 @@ import ./exports
 import ./folding { Phrase, unfolded_all }
 import ./instructions
 import ./references
-import ./sections { Repeat, Sections, stands_for }
+import ./sections { FromBox, Sections, stands_for }
 import ./stitches { Stitch }
 
 // A row's stitches, with its box worked this many times.
@@ -31,31 +31,31 @@ spec fn on_needle(chart: Chart, row: Int, times: Int) -> Int {
 
 spec fn taken(actions: [Action]) -> Int { actions.sum(action => Int(action.takes)) }
 
-spec fn one_pass(repeat: Repeat) -> [Action] {
-  match repeat.body {
+spec fn one_pass(from_box: FromBox) -> [Action] {
+  match from_box.body {
     :starred(phrases) => unfolded_all(phrases)
     :run(action, _) => [action]
   }
 }
 
 // What a knitter does who has only a row's words, and this many loops on her needle. She works the
-// repeat for as long as that leaves the loops that the words name.
-spec fn followed(phrases: [Phrase], repeat: Repeat?, loops: Int) -> [Action] {
+// box for as long as that leaves the loops that the words name.
+spec fn followed(phrases: [Phrase], from_box: FromBox?, loops: Int) -> [Action] {
   first = unfolded_all(phrases)
-  rest = repeat else return first
+  rest = from_box else return first
   room = loops - taken(first) - rest.loops_after
   if room < 0 or taken(one_pass(rest)) <= 0 { return [] }
   first + one_pass(rest).repeat(room / taken(one_pass(rest))) + unfolded_all(rest.after)
 }
 
-// Whatever number of repeats is cast on, the words of a row with no flag knit that row with its box
-// worked that many times, and use up just the loops on the needle.
+// Whatever width is cast on, the words of a row with no flag knit that row with its box worked that
+// many times, and use up just the loops on the needle.
 pub proof fn knits_at_any_width(chart: Chart, row: Size, times: Int) {
   require row < chart.rows.size and times >= 1 and not needs_flag(chart, row)
 
   spec wanted = worked(widened(chart, row, times), chart.side(row))
   claim if instructions.line(chart, row) returns words {
-    followed(words.phrases, words.repeat, on_needle(chart, row, times)) == wanted
+    followed(words.phrases, words.from_box, on_needle(chart, row, times)) == wanted
   }
 
   claim taken(wanted) == on_needle(chart, row, times)
@@ -65,7 +65,7 @@ pub proof fn knits_at_any_width(chart: Chart, row: Size, times: Int) {
   worked_takes(widened(chart, row, times), chart.side(row))
   if instructions.line(chart, row) returns words {
     widened_sections(chart, row, chart.sections(row), times)
-    follows_sections(chart.sections(row), words.phrases, words.repeat, times)
+    follows_sections(chart.sections(row), words.phrases, words.from_box, times)
   }
 }
 
@@ -75,7 +75,7 @@ pub proof fn reference_knits_at_any_width(chart: Chart, row: Size, times: Int) {
   claim if references.targets(chart)[row] is some(earlier)
       and instructions.line(chart, row) returns _
       and instructions.line(chart, earlier) returns words {
-    followed(words.phrases, words.repeat, on_needle(chart, row, times))
+    followed(words.phrases, words.from_box, on_needle(chart, row, times))
       == worked(widened(chart, row, times), chart.side(row))
   }
 
@@ -85,13 +85,13 @@ pub proof fn reference_knits_at_any_width(chart: Chart, row: Size, times: Int) {
   }
 }
 
-// No flag is for nothing: the row would go wrong with one repeat, or with two.
+// No flag is for nothing: the row would go wrong with its box worked once, or twice.
 pub proof fn fails_at_some_width(chart: Chart, row: Size) {
   require row < chart.rows.size and needs_flag(chart, row)
   claim widened(chart, row, 1).sum(stitch => Int(stitch.uses)) != on_needle(chart, row, 1)
     or widened(chart, row, 2).sum(stitch => Int(stitch.uses)) != on_needle(chart, row, 2)
 
-  // If the totals agree, a second repeat adds more to one row than to the other.
+  // If the totals agree, working the box again adds more to one row than to the other.
   widened_counts(chart, row, 2)
   widened_counts(chart, row - 1, 2)  // This gives the loops on the needle.
 }
@@ -127,16 +127,16 @@ proof fn widened_sections(chart: Chart, row: Size, parts: Sections, times: Int) 
   }
 }
 
-proof fn follows_sections(parts: Sections, phrases: [Phrase], repeat: Repeat?, times: Int) {
-  require times >= 1 and stands_for(phrases, repeat, parts)
+proof fn follows_sections(parts: Sections, phrases: [Phrase], from_box: FromBox?, times: Int) {
+  require times >= 1 and stands_for(phrases, from_box, parts)
   require taken(parts.inside) > 0 or (parts.inside.is_empty() and parts.after.is_empty())
 
   spec wanted = parts.before + parts.inside.repeat(times) + parts.after
-  claim followed(phrases, repeat, taken(wanted)) == wanted
+  claim followed(phrases, from_box, taken(wanted)) == wanted
 
-  if repeat is some(rest) {
+  if from_box is some(rest) {
     match rest.body {
-      :starred(_) => follows_repeat(phrases, rest, times)
+      :starred(_) => follows_box(phrases, rest, times)
       :run(action, _) => {
         first = parts.before.size - unfolded_all(phrases).size
         last = parts.after.size - unfolded_all(rest.after).size
@@ -148,22 +148,23 @@ proof fn follows_sections(parts: Sections, phrases: [Phrase], repeat: Repeat?, t
             + [action].repeat(parts.inside.size * times)
             + [action].repeat(last)
           == [action].repeat(passes)
-        follows_repeat(phrases, rest, passes)
+        follows_box(phrases, rest, passes)
       }
     }
   }
 }
 
 // With loops for a whole number of passes, the knitter makes that many.
-proof fn follows_repeat(phrases: [Phrase], repeat: Repeat, passes: Int) {
-  require passes >= 0 and taken(one_pass(repeat)) > 0
-  require repeat.loops_after == taken(unfolded_all(repeat.after))
+proof fn follows_box(phrases: [Phrase], from_box: FromBox, passes: Int) {
+  require passes >= 0 and taken(one_pass(from_box)) > 0
+  require from_box.loops_after == taken(unfolded_all(from_box.after))
 
-  spec wanted = unfolded_all(phrases) + one_pass(repeat).repeat(passes) + unfolded_all(repeat.after)
-  claim followed(phrases, repeat, taken(wanted)) == wanted
+  spec wanted =
+    unfolded_all(phrases) + one_pass(from_box).repeat(passes) + unfolded_all(from_box.after)
+  claim followed(phrases, from_box, taken(wanted)) == wanted
 
-  sum_repeated(one_pass(repeat), passes, action => Int(action.takes))
-  prove passes * taken(one_pass(repeat)) / taken(one_pass(repeat)) == passes
+  sum_repeated(one_pass(from_box), passes, action => Int(action.takes))
+  prove passes * taken(one_pass(from_box)) / taken(one_pass(from_box)) == passes
 }
 
 proof fn run_repeated(run: [Action], action: Action, times: Int) {
