@@ -12,8 +12,8 @@ pub data App {
   mode: Mode = :overwrite,
   // The number that's been typed for the next command.
   count: Count = :absent,
-  // The column of the cursor's row where an open repeat begins.
-  repeat_start: Size? = none,
+  // The column of the cursor's row where ( was typed, until ) or b uses the cells after it.
+  mark: Size? = none,
   shows_instructions: Bool = true,
   // What came of the last command. It's shown until the next one.
   notice: Text = "",
@@ -22,8 +22,8 @@ pub data App {
 pub type Command =
   | place(Stitch)
   | digit(Int)
-  | open_repeat
-  | close_repeat
+  | set_mark
+  | copy_marked
   | box
   | box_every_row
   | cancel
@@ -72,7 +72,7 @@ pub fn App.perform(edit self, command: Command) {
       | :row_end
       | :next_flag
       | :digit(_)
-      | :open_repeat
+      | :set_mark
       | :cancel
       | :switch_mode
       | :switch_instructions {
@@ -93,13 +93,11 @@ pub fn App.perform(edit self, command: Command) {
       }
   }
 
-  // A count that's too large places, moves, erases and repeats nothing, and the status line says
+  // A count that's too large places, moves, erases and copies nothing, and the status line says
   // why.
   claim if old @count is :too_large
-      and command is :place(_) | :move(_, _) | :erase_next | :erase_previous | :close_repeat {
-    @history.now == before.now
-      and @repeat_start == old @repeat_start
-      and @message() == counts.refusal
+      and command is :place(_) | :move(_, _) | :erase_next | :erase_previous | :copy_marked {
+    @history.now == before.now and @mark == old @mark and @message() == counts.refusal
   }
 
   @notice.clear()
@@ -108,11 +106,11 @@ pub fn App.perform(edit self, command: Command) {
   match command {
     :place(stitch) => @history.go_to(now.with_stitches(List.filled(times, stitch), @mode))
     :digit(_) => {}  // The count has taken it.
-    :open_repeat => @repeat_start = now.column
-    :close_repeat => @close_repeat(times)
+    :set_mark => @mark = now.column
+    :copy_marked => @copy_marked(times)
     :box => @box()
     :box_every_row => @box_every_row()
-    :cancel => @repeat_start = none
+    :cancel => @mark = none
     :move(rows, columns) =>
       @history.go_to(now.moved_to(now.row + rows * times, now.column + columns * times))
     :row_start => @history.go_to(now.moved_to(now.row, 0))
@@ -131,27 +129,27 @@ pub fn App.perform(edit self, command: Command) {
     :redo => if not @history.redo() { @notice.add("There's nothing to redo.") }
   }
 
-  if @history.now.row != now.row or command is :remove_row | :undo | :redo { @repeat_start = none }
+  if @history.now.row != now.row or command is :remove_row | :undo | :redo { @mark = none }
   is_overwrite = command is :place(_) and @mode == :overwrite
-  if not is_overwrite { @shift_repeat(now) }
+  if not is_overwrite { @shift_mark(now) }
 }
 
-// If cells were inserted or erased before an open repeat, its start moves with its stitches.
-fn App.shift_repeat(edit self, before: Draft) {
-  start = @repeat_start else return
+// If cells were inserted or erased before the mark, it moves with its stitches.
+fn App.shift_mark(edit self, before: Draft) {
+  start = @mark else return
   edited_at = min(before.column, @history.now.column)
   growth = @history.now.stitches().size - before.stitches().size
-  if edited_at < start { @repeat_start = max(start + growth, edited_at) }
+  if edited_at < start { @mark = max(start + growth, edited_at) }
 }
 
-// Returns the cells that closing the repeat would repeat.
+// Returns the cells from the mark to the cursor.
 pub fn App.marked(self) -> Span {
   cursor = @history.now.column
-  Span { start: min(@repeat_start else cursor, cursor), end: cursor }
+  Span { start: min(@mark else cursor, cursor), end: cursor }
 }
 
 // The marked stitches are already there once, so they're placed one time fewer.
-fn App.close_repeat(edit self, times: Times) {
+fn App.copy_marked(edit self, times: Times) {
   now = @history.now
   body = now.stitches()[@marked().start..@marked().end]
   if body.is_empty() or times == 0 {
@@ -160,18 +158,18 @@ fn App.close_repeat(edit self, times: Times) {
     @notice = "That would place more than {most_at_once} stitches at once."
   } else {
     @history.go_to(now.with_stitches(body.repeat(times - 1), @mode))
-    @repeat_start = none
+    @mark = none
   }
 }
 
-// Boxes the marked stitches. With no repeat open, it removes the row's box.
+// Boxes the marked stitches. With no mark, it removes the row's box.
 fn App.box(edit self) {
   now = @history.now
   marked = @marked()
   if marked.start < marked.end {
     @history.go_to(now.with_box(marked))
-    @repeat_start = none
-  } else if @repeat_start is none and now.box() is not none {
+    @mark = none
+  } else if @mark is none and now.box() is not none {
     @history.go_to(now.with_box(none))
   } else {
     @notice = "To box a repeat, type ( and some stitches, then b."

@@ -36,7 +36,7 @@ test "b boxes what ) would repeat, in place of the old box, and closes the repea
 test "b only gives a notice if there's nothing to box" {
   state = after_typing("(kkb(b")
   expect state.history.now.chart == chart_of(["(kk)"]) and state.message().starts_with("To box")
-  expect state.repeat_start == 2
+  expect state.mark == 2
 }
 
 test "B boxes every row or none, in one step" {

@@ -115,7 +115,7 @@ spec fn was_put(x: Int, y: Int, text: Str) -> Bool {
   any Frame.put(_, at_x, at_y, drawn, _) returned _ { (at_x, at_y) == (x, y) and drawn == text }
 }
 
-// `marked` is the cells of the cursor's row that are about to be repeated.
+// `marked` is the cells of the cursor's row that are about to be copied or boxed.
 pub fn draw(edit frame: Frame, draft: Draft, marked: Span) {
   proved require frame.columns >= least_width(draft.chart)
   spec view = viewport(draft, old frame.columns, old frame.rows)

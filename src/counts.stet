@@ -27,7 +27,7 @@ pub fn Count.spend_on(edit self, command: Command) -> Times? {
     return none
   }
 
-  usual: Times = if command is :close_repeat { 2 } else { 1 }
+  usual: Times = if command is :copy_marked { 2 } else { 1 }
   if replace(edit self, :absent) is :exactly(times) { times } else { usual }
 }
 
@@ -37,7 +37,7 @@ pub fn Count.after_shortcut(self) -> Count {
 }
 
 fn uses_count(command: Command) -> Bool {
-  command is :place(_) | :close_repeat | :move(_, _) | :erase_next | :erase_previous
+  command is :place(_) | :copy_marked | :move(_, _) | :erase_next | :erase_previous
 }
 
 fn Count.with_digit(self, digit: Int) -> Count {

@@ -21,8 +21,8 @@ table editing_command(key: Key) -> Command? {
   :page_down            => :move(-page_rows, 0)
   :home                 => :row_start
   :end                  => :row_end
-  :char('(')            => :open_repeat
-  :char(')')            => :close_repeat
+  :char('(')            => :set_mark
+  :char(')')            => :copy_marked
   :char('b')            => :box
   :char('B')            => :box_every_row
   :escape               => :cancel

@@ -10,44 +10,44 @@ import ./workspace { Workspace }
 
 with Fs, Disk, FileInfo, FileControl = FakeDisk.new()
 
-table Press    | keys: Str {
-  knit         | "k"
-  yarn_over    | "o"
-  decrease     | "/"
-  increase     | "w"
-  no_stitch    | "x"
-  zero         | "0"
-  two          | "2"
-  three        | "3"
-  open_repeat  | "("
-  close_repeat | ")"
-  box          | "b"
-  box_all      | "B"
-  escape       | keyboard.escape
-  up           | keyboard.up
-  down         | keyboard.down
-  right        | keyboard.right
-  left         | keyboard.left
-  page_up      | keyboard.page_up
-  page_down    | keyboard.page_down
-  home         | keyboard.home
-  end          | keyboard.end
-  insert       | keyboard.insert
-  letter_i     | "i"
-  delete       | keyboard.delete
-  backspace    | keyboard.backspace
-  clear        | "c"
-  enter        | "\r"
-  duplicate    | "d"
-  delete_row   | "D"
-  knitting     | "f"
-  undo         | "u"
-  redo         | "r"
-  control_k    | keyboard.control_k
+table Press   | keys: Str {
+  knit        | "k"
+  yarn_over   | "o"
+  decrease    | "/"
+  increase    | "w"
+  no_stitch   | "x"
+  zero        | "0"
+  two         | "2"
+  three       | "3"
+  set_mark    | "("
+  copy_marked | ")"
+  box         | "b"
+  box_all     | "B"
+  escape      | keyboard.escape
+  up          | keyboard.up
+  down        | keyboard.down
+  right       | keyboard.right
+  left        | keyboard.left
+  page_up     | keyboard.page_up
+  page_down   | keyboard.page_down
+  home        | keyboard.home
+  end         | keyboard.end
+  insert      | keyboard.insert
+  letter_i    | "i"
+  delete      | keyboard.delete
+  backspace   | keyboard.backspace
+  clear       | "c"
+  enter       | "\r"
+  duplicate   | "d"
+  delete_row  | "D"
+  knitting    | "f"
+  undo        | "u"
+  redo        | "r"
+  control_k   | keyboard.control_k
 }
 
 fn Press.uses_count(self) -> Bool {
-  self is :knit | :yarn_over | :decrease | :increase | :no_stitch | :close_repeat | :delete
+  self is :knit | :yarn_over | :decrease | :increase | :no_stitch | :copy_marked | :delete
     | :backspace | :up | :down | :left | :right | :page_up | :page_down
 }
 
@@ -62,7 +62,7 @@ type Model {
   // Every digit that's been typed since the last command, however many there are.
   digits: Text = "",
   shows_refusal: Bool = false,
-  repeat_start: Int? = none,
+  mark: Int? = none,
   // Each change has the version before it, and the one after.
   done: List<(Version, Version)> = [],
   undone: List<(Version, Version)> = [],
@@ -74,7 +74,7 @@ fn Model.place(edit self, stitches: [Stitch]) {
       edit cells = @now.rows[@now.row]
       is_boxed = [@now.column - 1, @now.column].all(at => cells.get(at)?.is_boxed else false)
       cells.insert(@now.column, Cell { stitch, is_boxed })
-      @push_bracket(1)
+      @push_mark(1)
     } else {
       @now.rows[@now.row][@now.column].stitch = stitch
     }
@@ -86,12 +86,12 @@ fn Model.place(edit self, stitches: [Stitch]) {
 fn Model.erase(edit self) {
   if @now.column == @now.rows[@now.row].size { return }
   _ = @now.rows[@now.row].remove(@now.column)
-  @push_bracket(-1)
+  @push_mark(-1)
 }
 
-// An open bracket sits between two stitches, and moves when they do.
-fn Model.push_bracket(edit self, cells: Int) {
-  if @repeat_start is some(start) and start > @now.column { @repeat_start = start + cells }
+// The mark sits between two stitches, and moves when they do.
+fn Model.push_mark(edit self, cells: Int) {
+  if @mark is some(start) and start > @now.column { @mark = start + cells }
 }
 
 fn Version.move(edit self, rows: Int, columns: Int) {
@@ -118,18 +118,18 @@ fn Model.press(edit self, press: Press) {
     :decrease => @place(List.filled(times, Stitch.right_decrease))
     :increase => @place(List.filled(times, Stitch.three_from_one))
     :no_stitch => @place(List.filled(times, Stitch.no_stitch))
-    :open_repeat => @repeat_start = before.column
-    :close_repeat => if @repeat_start is some(start) and start < before.column {
+    :set_mark => @mark = before.column
+    :copy_marked => if @mark is some(start) and start < before.column {
       copies = (count else 2) - 1
       if copies < 0 or copies * (before.column - start) > 9999 { return }
       @place(cells[start..before.column].map(cell => cell.stitch).repeat(copies))
-      @repeat_start = none
+      @mark = none
     }
-    :box => if @repeat_start is none {
+    :box => if @mark is none {
       for edit cell in @now.rows[before.row] { cell.is_boxed = false }
-    } else if @repeat_start is some(start) and start < before.column {
+    } else if @mark is some(start) and start < before.column {
       for at, edit cell in @now.rows[before.row] { cell.is_boxed = start <= at < before.column }
-      @repeat_start = none
+      @mark = none
     }
     :box_all => {
       columns = List.filled_by(cells.size, at => at).filter(at => cells[at].is_boxed)
@@ -138,7 +138,7 @@ fn Model.press(edit self, press: Press) {
         for at, edit cell in row { cell.is_boxed = columns.has(at) }
       }
     }
-    :escape => @repeat_start = none
+    :escape => @mark = none
     :up => @now.move(times, 0)
     :down => @now.move(-times, 0)
     :left => @now.move(0, times)
@@ -191,7 +191,7 @@ fn Model.press(edit self, press: Press) {
     :zero | :two | :three | :control_k => {}
   }
 
-  if @now.row != before.row or press is :delete_row | :undo | :redo { @repeat_start = none }
+  if @now.row != before.row or press is :delete_row | :undo | :redo { @mark = none }
   if press is not :undo | :redo and (@now.rows != before.rows or @now.knitting != before.knitting) {
     @done.push((before, @now))
     @undone.clear()
@@ -218,7 +218,7 @@ fn follow(chart: Chart, presses: [Press]) {
     editor.press(press.keys)
     now = editor.state.app.history.now
     expect version_of(now.chart, now.row, now.column) == model.now
-    expect editor.state.app.repeat_start == model.repeat_start
+    expect editor.state.app.mark == model.mark
     expect (editor.state.app.message() == "A count can't be more than 9999.") == model.shows_refusal
   }
 }
@@ -235,18 +235,8 @@ test "every key does the same after a count, or in a repeat, and is undone and r
   chart = chart_of(rows.map(row => row[..]))
   var presses = List<Press>()
   for press in Press.all {
-    presses.extend([
-      :page_down,
-      :page_down,
-      :page_up,
-      :home,
-      :three,
-      :left,
-      :open_repeat,
-      :two,
-      :left,
-    ])
-    presses.extend([:two, press, :close_repeat, :undo, :redo, :undo])
+    presses.extend([:page_down, :page_down, :page_up, :home, :three, :left, :set_mark, :two, :left])
+    presses.extend([:two, press, :copy_marked, :undo, :redo, :undo])
   }
 
   follow(chart, each([Press.escape], [Press.insert]) + presses)
@@ -254,20 +244,20 @@ test "every key does the same after a count, or in a repeat, and is undone and r
 
 test "every key does exactly the number that was typed before it, or refuses it" {
   typed = each("0", "00", "02", "20", "000003", "2000", "20000", "200002", "2".repeat(25))
-  var presses: List<Press> = [:up, :left, :open_repeat, :two, :left]
+  var presses: List<Press> = [:up, :left, :set_mark, :two, :left]
   for digit in typed.chars {
     presses.push(Press.all.first_where(press => press.keys == "{digit}") else panic("no such key"))
   }
 
-  presses.extend([each(Press.all), :knit, :close_repeat])
+  presses.extend([each(Press.all), :knit, :copy_marked])
   follow(chart_of(["ptvo/", "kpkpk", "kk"]), presses)
 }
 
 test "an open repeat keeps its stitches, whatever is edited before it or inside it" {
-  var presses: List<Press> = [each(:escape, :insert), :three, :left, :open_repeat, :home]
+  var presses: List<Press> = [each(:escape, :insert), :three, :left, :set_mark, :home]
   presses.grow_by(each(0..6), :left)
   if each(false, true) { presses.push(:two) }
-  presses.extend([each(:knit, :delete, :backspace, :clear), :increase, :end, :close_repeat])
+  presses.extend([each(:knit, :delete, :backspace, :clear), :increase, :end, :copy_marked])
   follow(chart_of(["ptvo/"]), presses)
 }
 

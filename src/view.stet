@@ -161,7 +161,7 @@ fn title_bar(state: Workspace) {
     )
     ui.label(chart.knitting.title)
     ui.label(state.app.mode.name)
-    if state.app.repeat_start is not none { ui.label("( repeat") }
+    if state.app.mark is not none { ui.label("( repeat") }
     if state.app.count is :exactly(count) { ui.label("× {count}") }
     ui.spacer()
     if flags > 0 {
