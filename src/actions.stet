@@ -1,5 +1,5 @@
 // What the hands do to make a charted stitch, which depends on the side that faces the knitter.
-import ./stitches { Stitch }
+import ./stitches { Stitch, total_leaves, total_uses }
 
 pub type Side = right | wrong
 
@@ -30,6 +30,10 @@ pub table Action | takes: Size | makes: Size | meaning: Str {
 }
 
 pub fn Action.abbreviation(self) -> Text { @name.replace("_", " ") }
+
+pub spec fn total_takes(actions: [Action]) -> Int { actions.sum(action => Int(action.takes)) }
+
+spec fn total_makes(actions: [Action]) -> Int { actions.sum(action => Int(action.makes)) }
 
 // A decrease keeps its lean when knitting and purling change places: a p2tog on the wrong side
 // leans right on the right side, as a k2tog does.
@@ -88,8 +92,8 @@ pub fn work(row: [Stitch], side: Side) -> List<Action> {
   }
 
   // A knitter who follows this takes and leaves just the loops that the margin shows.
-  claim result.sum(action => Int(action.takes)) == row.sum(stitch => Int(stitch.uses))
-  claim result.sum(action => Int(action.makes)) == row.sum(stitch => Int(stitch.leaves))
+  claim total_takes(result) == total_uses(row)
+  claim total_makes(result) == total_leaves(row)
 
   proof same_loops(row, :right)
   proof same_loops(row.reversed(), :wrong)
@@ -101,8 +105,8 @@ pub fn work(row: [Stitch], side: Side) -> List<Action> {
 
 pub proof fn same_loops(row: [Stitch], side: Side) {
   spec done = row.filter_map(stitch => action_for(stitch, side))
-  claim done.sum(action => Int(action.takes)) == row.sum(stitch => Int(stitch.uses))
-  claim done.sum(action => Int(action.makes)) == row.sum(stitch => Int(stitch.leaves))
+  claim total_takes(done) == total_uses(row)
+  claim total_makes(done) == total_leaves(row)
 
   if row.size > 0 { same_loops(row[..row.size - 1], side) }
 }

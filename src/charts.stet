@@ -2,7 +2,7 @@
 import ./actions { Action, Side, action_for, work, worked }
 import ./rows { Row }
 import ./sections { Sections }
-import ./stitches { Stitch, loops_left, loops_used }
+import ./stitches { Stitch, loops_left, loops_used, total_leaves, total_uses }
 
 pub table Knitting     | title: Str {
   flat                 | "flat, RS first"
@@ -33,13 +33,13 @@ pub spec fn is_wrong_side(chart: Chart, row: Int) -> Bool {
 pub spec fn used_by(chart: Chart, row: Int) -> Int {
   require 0 <= row < chart.rows.size
 
-  chart.rows[row].stitches.sum(stitch => Int(stitch.uses))
+  total_uses(chart.rows[row].stitches)
 }
 
 pub spec fn left_by(chart: Chart, row: Int) -> Int {
   require 0 <= row < chart.rows.size
 
-  chart.rows[row].stitches.sum(stitch => Int(stitch.leaves))
+  total_leaves(chart.rows[row].stitches)
 }
 
 // The same for a row's box. No box counts as 0, and so does one that uses no loops.
@@ -47,7 +47,7 @@ pub spec fn used_by_box(chart: Chart, row: Int) -> Int {
   require 0 <= row < chart.rows.size
 
   box = chart.rows[row].box else return 0
-  chart.rows[row].stitches[box.start..box.end].sum(stitch => Int(stitch.uses))
+  total_uses(chart.rows[row].stitches[box.start..box.end])
 }
 
 pub spec fn left_by_box(chart: Chart, row: Int) -> Int {
@@ -55,7 +55,7 @@ pub spec fn left_by_box(chart: Chart, row: Int) -> Int {
 
   box = chart.rows[row].box else return 0
   if used_by_box(chart, row) == 0 { return 0 }
-  chart.rows[row].stitches[box.start..box.end].sum(stitch => Int(stitch.leaves))
+  total_leaves(chart.rows[row].stitches[box.start..box.end])
 }
 
 // Whether the knitter would run out of loops in this row, or have some left over, at some width.

@@ -5,18 +5,18 @@
 import ./actions { Side }
 import ./charts { Chart }
 import ./rows { Span }
-import ./stitches { Stitch, loops_left, loops_used }
+import ./stitches { Stitch, loops_left, loops_used, total_leaves, total_uses }
 
 spec fn used_before(row: [Stitch], at: Int) -> Int {
   require 0 <= at <= row.size
 
-  row[..at].sum(stitch => Int(stitch.uses))
+  total_uses(row[..at])
 }
 
 spec fn left_before(row: [Stitch], at: Int) -> Int {
   require 0 <= at <= row.size
 
-  row[..at].sum(stitch => Int(stitch.leaves))
+  total_leaves(row[..at])
 }
 
 // Whether the stitch at `at` leaves any of the loops from `start` to `end`.

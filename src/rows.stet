@@ -1,5 +1,5 @@
 // One row of a chart, and the box around its pattern repeat.
-import ./stitches { Stitch, loops_used }
+import ./stitches { Stitch, loops_used, total_leaves, total_uses }
 
 // Cells of a row, or loops on a needle, from `start` up to but not including `end`.
 pub data Span { start: Int, end: Int }
@@ -51,13 +51,12 @@ fn shifted(box: Span?, column: Int, growth: Int) -> Span? {
 
 // Returns a row that knits every loop of this one, boxed above its effective box.
 pub fn Row.plain_above(self) -> Row {
-  claim result.stitches.sum(stitch => Int(stitch.uses))
-    == @stitches.sum(stitch => Int(stitch.leaves))
+  claim total_uses(result.stitches) == total_leaves(@stitches)
   claim match @effective_box() {
     none => result.box is none
     some(below) => result.box is some(above)
-      and result.stitches[above.start..above.end].sum(stitch => Int(stitch.uses))
-        == @stitches[below.start..below.end].sum(stitch => Int(stitch.leaves))
+      and total_uses(result.stitches[above.start..above.end])
+        == total_leaves(@stitches[below.start..below.end])
   }
 
   spec span = @effective_box() else Span { start: 0, end: 0 }
@@ -82,7 +81,7 @@ spec fn knitted(below: [Stitch]) -> [Stitch] {
 }
 
 proof fn knits_every_loop(below: [Stitch]) {
-  claim knitted(below).sum(stitch => Int(stitch.uses)) == below.sum(stitch => Int(stitch.leaves))
+  claim total_uses(knitted(below)) == total_leaves(below)
 
   if below.size > 0 { knits_every_loop(below[..below.size - 1]) }
 }

@@ -1,5 +1,5 @@
 // Folds a row around its box, so that the same words serve every width.
-import ./actions { Action }
+import ./actions { Action, total_takes }
 import ./folding { Phrase, fold, unfolded_all, unfolds_to }
 import ./repeats { is_counted }
 
@@ -26,16 +26,14 @@ spec fn is_padded(outer: [Action], inner: [Action], action: Action, is_at_start:
 pub spec fn stands_for(phrases: [Phrase], from_box: FromBox?, row: Sections) -> Bool {
   rest = from_box else return row.inside.is_empty() and unfolds_to(phrases, row.before)
   after = unfolded_all(rest.after)
-  not row.inside.is_empty()
-    and rest.loops_after == after.sum(action => Int(action.takes))
-    and match rest.body {
-      :starred(body) =>
-        unfolds_to(phrases, row.before) and unfolds_to(body, row.inside) and after == row.after
-      :run(action, _) => action.takes == 1
-        and (every inner in row.inside { inner == action })
-        and is_padded(row.before, unfolded_all(phrases), action, false)
-        and is_padded(row.after, after, action, true)
-    }
+  not row.inside.is_empty() and rest.loops_after == total_takes(after) and match rest.body {
+    :starred(body) =>
+      unfolds_to(phrases, row.before) and unfolds_to(body, row.inside) and after == row.after
+    :run(action, _) => action.takes == 1
+      and (every inner in row.inside { inner == action })
+      and is_padded(row.before, unfolded_all(phrases), action, false)
+      and is_padded(row.after, after, action, true)
+  }
 }
 
 // Whether each section is exactly what its phrases unfold to.

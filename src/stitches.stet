@@ -22,6 +22,11 @@ pub table Stitch      | key: Char | symbol: Str | uses: Size | leaves: Size | ti
 
 pub fn Stitch.from_key(key: Char) -> Stitch? { Stitch.all.first_where(stitch => stitch.key == key) }
 
+// Claims count loops with these two, so that a slip in the two below can't change them as well.
+pub spec fn total_uses(cells: [Stitch]) -> Int { cells.sum(stitch => Int(stitch.uses)) }
+
+pub spec fn total_leaves(cells: [Stitch]) -> Int { cells.sum(stitch => Int(stitch.leaves)) }
+
 pub fn loops_used(row: [Stitch]) -> Int { row.sum(stitch => Int(stitch.uses)) }
 
 pub fn loops_left(row: [Stitch]) -> Int { row.sum(stitch => Int(stitch.leaves)) }

@@ -1,12 +1,12 @@
 // Proves that the words for a chart with no flags serve every width. Nothing here is built.
-import ./actions { Action, Side, worked }
+import ./actions { Action, Side, total_takes, worked }
 import ./charts { Chart, is_split, left_by, left_by_box, needs_flag, used_by, used_by_box }
 import ./exports
 import ./folding { Phrase, unfolded_all }
 import ./instructions
 import ./references
 import ./sections { FromBox, Sections, stands_for }
-import ./stitches { Stitch }
+import ./stitches { Stitch, total_leaves, total_uses }
 
 // A row's stitches, with its box worked this many times.
 spec fn widened(chart: Chart, row: Int, times: Int) -> [Stitch] {
@@ -25,11 +25,9 @@ spec fn on_needle(chart: Chart, row: Int, times: Int) -> Int {
   if row == 0 {
     times * used_by_box(chart, 0) + (used_by(chart, 0) - used_by_box(chart, 0))
   } else {
-    widened(chart, row - 1, times).sum(stitch => Int(stitch.leaves))
+    total_leaves(widened(chart, row - 1, times))
   }
 }
-
-spec fn taken(actions: [Action]) -> Int { actions.sum(action => Int(action.takes)) }
 
 spec fn one_pass(from_box: FromBox) -> [Action] {
   match from_box.body {
@@ -43,9 +41,9 @@ spec fn one_pass(from_box: FromBox) -> [Action] {
 spec fn followed(phrases: [Phrase], from_box: FromBox?, loops: Int) -> [Action] {
   first = unfolded_all(phrases)
   rest = from_box else return first
-  room = loops - taken(first) - rest.loops_after
-  if room < 0 or taken(one_pass(rest)) <= 0 { return [] }
-  first + one_pass(rest).repeat(room / taken(one_pass(rest))) + unfolded_all(rest.after)
+  room = loops - total_takes(first) - rest.loops_after
+  if room < 0 or total_takes(one_pass(rest)) <= 0 { return [] }
+  first + one_pass(rest).repeat(room / total_takes(one_pass(rest))) + unfolded_all(rest.after)
 }
 
 // Whatever width is cast on, the words of a row with no flag knit that row with its box worked that
@@ -58,7 +56,7 @@ pub proof fn knits_at_any_width(chart: Chart, row: Size, times: Int) {
     followed(words.phrases, words.from_box, on_needle(chart, row, times)) == wanted
   }
 
-  claim taken(wanted) == on_needle(chart, row, times)
+  claim total_takes(wanted) == on_needle(chart, row, times)
 
   widened_counts(chart, row, times)
   if row > 0 { widened_counts(chart, row - 1, times) }
@@ -88,8 +86,8 @@ pub proof fn reference_knits_at_any_width(chart: Chart, row: Size, times: Int) {
 // No flag is for nothing: the row would go wrong with its box worked once, or twice.
 pub proof fn fails_at_some_width(chart: Chart, row: Size) {
   require row < chart.rows.size and needs_flag(chart, row)
-  claim widened(chart, row, 1).sum(stitch => Int(stitch.uses)) != on_needle(chart, row, 1)
-    or widened(chart, row, 2).sum(stitch => Int(stitch.uses)) != on_needle(chart, row, 2)
+  claim total_uses(widened(chart, row, 1)) != on_needle(chart, row, 1)
+    or total_uses(widened(chart, row, 2)) != on_needle(chart, row, 2)
 
   // If the totals agree, working the box again adds more to one row than to the other.
   widened_counts(chart, row, 2)
@@ -98,9 +96,9 @@ pub proof fn fails_at_some_width(chart: Chart, row: Size) {
 
 proof fn widened_counts(chart: Chart, row: Size, times: Int) {
   require row < chart.rows.size and times >= 1
-  claim widened(chart, row, times).sum(stitch => Int(stitch.uses))
+  claim total_uses(widened(chart, row, times))
     == used_by(chart, row) + (times - 1) * used_by_box(chart, row)
-  claim widened(chart, row, times).sum(stitch => Int(stitch.leaves))
+  claim total_leaves(widened(chart, row, times))
     == left_by(chart, row) + (times - 1) * left_by_box(chart, row)
 
   if chart.rows[row].box is some(box) {
@@ -116,7 +114,7 @@ proof fn widened_sections(chart: Chart, row: Size, parts: Sections, times: Int) 
   require row < chart.rows.size and times >= 1 and is_split(chart, row, parts)
   claim worked(widened(chart, row, times), chart.side(row))
     == parts.before + parts.inside.repeat(times) + parts.after
-  claim taken(parts.inside) > 0 or (parts.inside.is_empty() and parts.after.is_empty())
+  claim total_takes(parts.inside) > 0 or (parts.inside.is_empty() and parts.after.is_empty())
 
   if chart.rows[row].box is some(box) {
     cells = chart.rows[row].stitches
@@ -129,10 +127,10 @@ proof fn widened_sections(chart: Chart, row: Size, parts: Sections, times: Int) 
 
 proof fn follows_sections(parts: Sections, phrases: [Phrase], from_box: FromBox?, times: Int) {
   require times >= 1 and stands_for(phrases, from_box, parts)
-  require taken(parts.inside) > 0 or (parts.inside.is_empty() and parts.after.is_empty())
+  require total_takes(parts.inside) > 0 or (parts.inside.is_empty() and parts.after.is_empty())
 
   spec wanted = parts.before + parts.inside.repeat(times) + parts.after
-  claim followed(phrases, from_box, taken(wanted)) == wanted
+  claim followed(phrases, from_box, total_takes(wanted)) == wanted
 
   if from_box is some(rest) {
     match rest.body {
@@ -156,15 +154,15 @@ proof fn follows_sections(parts: Sections, phrases: [Phrase], from_box: FromBox?
 
 // With loops for a whole number of passes, the knitter makes that many.
 proof fn follows_box(phrases: [Phrase], from_box: FromBox, passes: Int) {
-  require passes >= 0 and taken(one_pass(from_box)) > 0
-  require from_box.loops_after == taken(unfolded_all(from_box.after))
+  require passes >= 0 and total_takes(one_pass(from_box)) > 0
+  require from_box.loops_after == total_takes(unfolded_all(from_box.after))
 
   spec wanted =
     unfolded_all(phrases) + one_pass(from_box).repeat(passes) + unfolded_all(from_box.after)
-  claim followed(phrases, from_box, taken(wanted)) == wanted
+  claim followed(phrases, from_box, total_takes(wanted)) == wanted
 
   sum_repeated(one_pass(from_box), passes, action => Int(action.takes))
-  prove passes * taken(one_pass(from_box)) / taken(one_pass(from_box)) == passes
+  prove passes * total_takes(one_pass(from_box)) / total_takes(one_pass(from_box)) == passes
 }
 
 proof fn run_repeated(run: [Action], action: Action, times: Int) {
@@ -184,7 +182,7 @@ proof fn sum_repeated<T: Exact>(items: [T], times: Int, value: fn(T) -> Int) {
 }
 
 proof fn worked_takes(cells: [Stitch], side: Side) {
-  claim taken(worked(cells, side)) == cells.sum(stitch => Int(stitch.uses))
+  claim total_takes(worked(cells, side)) == total_uses(cells)
 
   actions.same_loops(cells, side)
   actions.same_loops(cells.reversed(), side)
