@@ -76,20 +76,15 @@ claim every stitch: Stitch, side: Side {
   }
 }
 
+// The wrong side begins at the chart's left edge.
 pub spec fn worked(cells: [Stitch], side: Side) -> [Action] {
   in_order = if side == :right { cells } else { cells.reversed() }
   in_order.filter_map(stitch => action_for(stitch, side))
 }
 
-// Returns what the hands do along a row, in order. The wrong side begins at the chart's left edge.
+// Returns what the hands do along a row, in order.
 pub fn work(row: [Stitch], side: Side) -> List<Action> {
-  claim if side == :right {
-    result == row.filter_map(stitch => action_for(stitch, :right))
-  }
-
-  claim if side == :wrong {
-    result == row.reversed().filter_map(stitch => action_for(stitch, :wrong))
-  }
+  claim result == worked(row, side)
 
   // A knitter who follows this takes and leaves just the loops that the margin shows.
   claim total_takes(result) == total_uses(row)

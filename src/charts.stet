@@ -1,5 +1,5 @@
 // A chart, and whether its counts add up.
-import ./actions { Action, Side, action_for, work, worked }
+import ./actions { Action, Side, work, worked }
 import ./rows { Row }
 import ./sections { Sections }
 import ./stitches { Stitch, loops_left, loops_used, total_leaves, total_uses }
@@ -27,6 +27,10 @@ pub fn Chart.new() -> Chart {
 pub spec fn is_wrong_side(chart: Chart, row: Int) -> Bool {
   turns = if chart.knitting == :flat_from_wrong_side { row + 1 } else { row }
   chart.knitting != :round and turns % 2 == 1
+}
+
+spec fn facing_side(chart: Chart, row: Int) -> Side {
+  if is_wrong_side(chart, row) { :wrong } else { :right }
 }
 
 // What a row takes off the needle, and what it puts on.
@@ -90,12 +94,7 @@ pub proof fn turns_only_when_flat(chart: Chart, row: Size) {
 // Returns what the hands do in this row, in order.
 pub fn Chart.actions(self, row: Size) -> List<Action> {
   require row < @rows.size
-  claim result
-    == if is_wrong_side(self, row) {
-      @rows[row].stitches.reversed().filter_map(stitch => action_for(stitch, :wrong))
-    } else {
-      @rows[row].stitches.filter_map(stitch => action_for(stitch, :right))
-    }
+  claim result == worked(@rows[row].stitches, facing_side(self, row))
 
   work(@rows[row].stitches, @side(row))
 }
@@ -106,7 +105,7 @@ pub spec fn is_split(chart: Chart, row: Int, parts: Sections) -> Bool {
   require 0 <= row < chart.rows.size
 
   cells = chart.rows[row].stitches
-  side: Side = if is_wrong_side(chart, row) { :wrong } else { :right }
+  side = facing_side(chart, row)
   if chart.rows[row].box is some(box) and used_by_box(chart, row) > 0 {
     parts.before == worked(if side == :right { cells[..box.start] } else { cells[box.end..] }, side)
       and parts.inside == worked(cells[box.start..box.end], side)

@@ -128,7 +128,7 @@ spec fn listed(items: [Text]) -> [u8] {
   if items.size == 1 { last.bytes } else { listed(items[..items.size - 1]) + ", " + last }
 }
 
-spec fn spelled(parts: [(Part, Text)]) -> [u8] { parts.flat_map(part => part.1.bytes) }
+pub spec fn spelled(parts: [(Part, Text)]) -> [u8] { parts.flat_map(part => part.1.bytes) }
 
 // A box's words say what's worked, how many loops remain when it stops, and what comes then.
 spec fn worded_from_box(from_box: FromBox) -> [u8] {

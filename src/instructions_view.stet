@@ -3,7 +3,7 @@ import extra/tui { Frame, Run, Style }
 import ./chart_view { cursor_style, flag_style, window }
 import ./charts { needs_flag }
 import ./drafts { Draft }
-import ./instructions
+import ./instructions { spelled }
 
 // A row's later lines are indented, so that its heading stands out.
 const indent = 2
@@ -37,14 +37,15 @@ pub fn draw(edit frame: Frame, draft: Draft) {
   for y, line in lines[shown.start..shown.end] { frame.put_row(line.x, y, line.runs) }
 }
 
+spec fn text_in(runs: [Run]) -> [u8] { runs.flat_map(run => run.text.bytes) }
+
 fn row_lines(draft: Draft, row: Size, columns: Size) -> List<TextLine> {
   require row < draft.chart.rows.size
 
   // What's wrapped is the row written out in full, word for word, in red just where it warns.
   claim any wrapped(runs, _) returned lines {
     lines == result
-      and runs.flat_map(run => run.text.bytes)
-        == instructions.line(draft.chart, row).parts().flat_map(part => part.1.bytes)
+      and text_in(runs) == spelled(instructions.line(draft.chart, row).parts())
       and runs.any(run => run.style == flag_style) == needs_flag(draft.chart, row)
   }
 
@@ -53,7 +54,7 @@ fn row_lines(draft: Draft, row: Size, columns: Size) -> List<TextLine> {
   parts = instructions.line(draft.chart, row).parts()
   var runs = List<Run>()
   for index, (part, text) in parts {
-    invariant runs.flat_map(run => run.text.bytes) == parts[..index].flat_map(done => done.1.bytes)
+    invariant text_in(runs) == spelled(parts[..index])
     invariant runs.any(run => run.style == flag_style)
       == parts[..index].any(done => done.0 == :warning)
 

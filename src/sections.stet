@@ -22,7 +22,9 @@ spec fn is_padded(outer: [Action], inner: [Action], action: Action, is_at_start:
   outer == if is_at_start { padding + inner } else { inner + padding }
 }
 
-// Whether the phrases unfold to the sections, but for what a run has taken in.
+// Whether the phrases unfold to the chart's own sections, but for what a run has taken in. This is
+// all that a knitter can tell from the words, which don't give a run's length, so widths.stet
+// builds on it to show that they serve every width.
 pub spec fn stands_for(phrases: [Phrase], from_box: FromBox?, row: Sections) -> Bool {
   rest = from_box else return row.inside.is_empty() and unfolds_to(phrases, row.before)
   after = unfolded_all(rest.after)
@@ -36,8 +38,10 @@ pub spec fn stands_for(phrases: [Phrase], from_box: FromBox?, row: Sections) -> 
   }
 }
 
-// Whether each section is exactly what its phrases unfold to.
-spec fn spells(phrases: [Phrase], from_box: FromBox?, row: Sections) -> Bool {
+// Whether each section is exactly what its phrases unfold to, a run's length included. Unlike
+// `stands_for`, that's true of just one set of sections, those of `as_written`. `fold_alike` needs
+// this to show that rows with the same phrases have the same sections.
+spec fn unfolds_exactly(phrases: [Phrase], from_box: FromBox?, row: Sections) -> Bool {
   rest = from_box else return row.inside.is_empty() and unfolds_to(phrases, row.before)
   unfolds_to(phrases, row.before) and unfolds_to(rest.after, row.after) and match rest.body {
     :starred(body) => unfolds_to(body, row.inside)
@@ -48,7 +52,7 @@ spec fn spells(phrases: [Phrase], from_box: FromBox?, row: Sections) -> Bool {
 // Returns the phrases before the box, and the rest of the row.
 pub fn Sections.folded(self) -> (List<Phrase>, FromBox?) {
   claim stands_for(result.0, result.1, self)
-  claim @as_written() returns _ and spells(result.0, result.1, @as_written())
+  claim @as_written() returns _ and unfolds_exactly(result.0, result.1, @as_written())
 
   parts = @as_written()
   if parts.inside.is_empty() { return (fold(parts.before), none) }
