@@ -2,6 +2,7 @@
 """Stops the built program, $PROGRAM, again and again, as a held Ctrl-C does, and looks for the
 unsaved changes."""
 import concurrent.futures
+import dataclasses
 import itertools
 import json
 import os
@@ -17,12 +18,28 @@ KEYS = {"Ctrl-C": b"\x03", "Ctrl-Z": b"\x1a", "Ctrl-\\": b"\x1c"}
 SIGNALS = ["SIGINT", "SIGTERM", "SIGHUP", "SIGQUIT"]
 LARGE = [["knit"] * 1200] * 600
 
-# The rows of the file that's opened, if any, the keys that change it, and the rows after those.
+
+@dataclasses.dataclass(kw_only=True)
+class Chart:
+    opened: list | None = None  # The rows of the file that's opened, if there is one.
+    keys: bytes  # These change the chart, and end by putting it in the round.
+    rows: list  # The rows after that.
+
+
 CHARTS = {
-    "small": (None, b"kkkff", [["knit"] * 3]),
-    "typed": (None, b"1200k" + b"d" * 599 + b"ff", LARGE),
-    "opened": (LARGE, b"ff", LARGE),
+    "small": Chart(keys=b"kkkff", rows=[["knit"] * 3]),
+    "typed": Chart(keys=b"1200k" + b"d" * 599 + b"ff", rows=LARGE),
+    "opened": Chart(opened=LARGE, keys=b"ff", rows=LARGE),
 }
+
+
+@dataclasses.dataclass(kw_only=True)
+class Case:
+    chart: str
+    first: str = "Ctrl-C"  # The key or signal that stops the editor.
+    held: str = "Ctrl-C"  # The one that's then sent again and again.
+    seconds_apart: float
+    can_write: bool = True  # If not, the working folder is removed first.
 
 
 def read_for(keyboard, seconds):
@@ -39,28 +56,28 @@ def send(program, keyboard, stop):
         program.send_signal(signal.Signals[stop])
 
 
-def stop_editor(folder, chart, gap, first, held, can_write):
+def stop_editor(folder, case):
     """Changes the chart, and stops the editor until it has ended. Returns what it printed."""
-    opened, keys, _ = CHARTS[chart]
-    if opened:
+    chart = CHARTS[case.chart]
+    if chart.opened:
         with open(f"{folder}/a.lace", "w") as file:
-            json.dump({"knitting": "flat", "rows": opened}, file)
+            json.dump({"knitting": "flat", "rows": chart.opened}, file)
     program, keyboard, terminal = start("a.lace", folder)
     try:
         press(keyboard, b"", b"all rows add up")
-        if opened:
+        if chart.opened:
             os.remove(f"{folder}/a.lace")
-        press(keyboard, keys, b"in the round")
+        press(keyboard, chart.keys, b"in the round")
         press(keyboard, KEYS["Ctrl-C"], b"Unsaved")
-        if not can_write:
+        if not case.can_write:
             os.rmdir(folder)
 
-        send(program, keyboard, first)
+        send(program, keyboard, case.first)
         end, output = time.monotonic() + 60, b""
         while program.poll() is None:
             assert time.monotonic() < end, "it didn't end"
-            send(program, keyboard, held)
-            output += read_for(keyboard, gap)
+            send(program, keyboard, case.held)
+            output += read_for(keyboard, case.seconds_apart)
         modes = termios.tcgetattr(terminal)[3]
         assert modes & termios.ECHO and modes & termios.ISIG, "the terminal wasn't put back"
         return output + read_for(keyboard, 0.5)
@@ -72,11 +89,10 @@ def stop_editor(folder, chart, gap, first, held, can_write):
 
 def check(case):
     """Returns what went wrong, if anything did."""
-    chart, _, _, _, can_write = case
-    changed = {"knitting": "round", "rows": CHARTS[chart][2]}
+    changed = {"knitting": "round", "rows": CHARTS[case.chart].rows}
     folder = tempfile.mkdtemp(dir=".")
-    output = stop_editor(folder, *case)
-    if not can_write:
+    output = stop_editor(folder, case)
+    if not case.can_write:
         printed = json.dumps(changed, separators=(",", ":")).encode()
         is_whole = printed + b"\r\nlace: the chart is printed above" in output
         return None if is_whole else f"{case}: the chart wasn't printed whole"
@@ -91,13 +107,14 @@ def check(case):
 
 if __name__ == "__main__":
     # Typing the large chart is left to slow/ctrl_c_typed.py.
-    held_down = [("opened", 0.033), ("small", 0.001)] * 5
-    cases = [(chart, gap, "Ctrl-C", "Ctrl-C", True) for chart, gap in held_down]
+    cases = [Case(chart="opened", seconds_apart=0.033), Case(chart="small", seconds_apart=0.001)] * 5
 
     # However the editor is first stopped, nothing that follows may cut the rescue short.
     pairs = [("Ctrl-C", held) for held in [*KEYS, *SIGNALS]] + [(first, "Ctrl-C") for first in SIGNALS]
     for (first, held), can_write in itertools.product(pairs, [True, False]):
-        cases.append(("opened", 0.001, first, held, can_write))
+        cases.append(
+            Case(chart="opened", first=first, held=held, seconds_apart=0.001, can_write=can_write)
+        )
 
     with concurrent.futures.ThreadPoolExecutor(4) as pool:
         faults = [fault for fault in pool.map(check, cases) if fault]

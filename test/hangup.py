@@ -17,6 +17,10 @@ ROWS = [["knit"] * 1200] * 200
 ENDINGS = ["hangup", "closed", "SIGTERM", "SIGINT", "SIGQUIT"]
 ACTIVITIES = ["editing", "asked", "behind", "stalled"]
 
+# The editor has to wait for a stalled terminal however long that takes. It once gave up 5 seconds
+# after a signal and lost the changes, so the terminal stays stalled for longer than that.
+LONG_STALL = 7
+
 
 def end_editor(name, ending, activity):
     """Changes the chart, and ends the editor without an answer from the knitter."""
@@ -36,7 +40,7 @@ def end_editor(name, ending, activity):
 
         if ending.startswith("SIG"):
             program.send_signal(signal.Signals[ending])
-            time.sleep(7 if activity == "stalled" else 0.5)
+            time.sleep(LONG_STALL if activity == "stalled" else 0.5)
         os.close(terminal)
         os.close(keyboard)
         assert program.wait(30) != 0, name

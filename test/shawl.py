@@ -2,17 +2,12 @@
 """Opens a very large shawl in the built program, $PROGRAM, edits it, saves it and exports it.
 
 Then it boxes every row, and does the last two again. Last, it exports many copies of a wide row."""
-import fcntl
 import json
 import os
-import pty
 import random
 import re
-import select
-import struct
-import subprocess
-import termios
-import time
+
+from terminals import press, start
 
 ROWS = 600
 COPIES = 100
@@ -41,14 +36,8 @@ def unfold(words):
     return words.split(", ")
 
 
-def press(keys, expected):
-    """Types the keys, and reads the screen until the text is drawn."""
-    start, screen = time.monotonic(), b""
-    os.write(keyboard, keys)
-    while expected not in screen:
-        assert select.select([keyboard], [], [], 60)[0], f"it didn't show {expected}"
-        screen += os.read(keyboard, 1 << 16)
-    print(f"{keys[:12]}: {time.monotonic() - start:.3f} s")
+def timed(keys, expected):
+    print(f"{keys[:12]}: {press(keyboard, keys, expected):.3f} s")
 
 
 # The chart is outside the working folder, where only its own name may be written.
@@ -57,23 +46,20 @@ os.mkdir("work")
 with open("shawl.lace", "w") as file:
     json.dump({"knitting": "flat", "rows": rows}, file)
 
-keyboard, terminal = pty.openpty()
-fcntl.ioctl(terminal, termios.TIOCSWINSZ, struct.pack("4H", 60, 200, 0, 0))
-command = [os.path.abspath(os.environ["PROGRAM"]), "../shawl.lace"]
-program = subprocess.Popen(command, cwd="work", stdin=terminal, stdout=terminal)
+program, keyboard, terminal = start("../shawl.lace", "work")
 os.close(terminal)
 try:
-    press(b"", b"all rows add up")
-    press(b"999\x1b[A600\x1b[D", b"600")
-    press(b"i" + b"p" * 20, b"flagged")
-    press(b"u" * 20 + b"\rs", b"Saved")
-    press(b"e\r", b"Exported")
-    press(b"(3\x1b[DbBS\x15boxed.lace\r", b"Saved")
-    press(b"e\r", b"Exported")
+    timed(b"", b"all rows add up")
+    timed(b"999\x1b[A600\x1b[D", b"600")
+    timed(b"i" + b"p" * 20, b"flagged")
+    timed(b"u" * 20 + b"\rs", b"Saved")
+    timed(b"e\r", b"Exported")
+    timed(b"(3\x1b[DbBS\x15boxed.lace\r", b"Saved")
+    timed(b"e\r", b"Exported")
 
     # Only changed cells are drawn, so wait for the dialog, when the last "Exported" has gone.
-    press(b"\x1b[B" + b"d" * COPIES + b"e", b"Export")
-    press(b"\x15copies.txt\r", b"Exported")
+    timed(b"\x1b[B" + b"d" * COPIES + b"e", b"Export")
+    timed(b"\x15copies.txt\r", b"Exported")
     os.write(keyboard, b"qy")  # The copies are left unsaved.
     try:
         while os.read(keyboard, 1 << 16):

@@ -6,6 +6,7 @@ import struct
 import subprocess
 import sys
 import termios
+import time
 
 TAKE_TERMINAL = (
     "import fcntl, os, sys, termios;"
@@ -28,9 +29,16 @@ def start(chart, folder=".", is_controlled=True):
 
 
 def press(keyboard, keys, expected):
-    """Types the keys, and reads the screen until the text is drawn and nothing more comes."""
+    """Types the keys, and reads the screen until the text is drawn and nothing more comes.
+
+    Returns how many seconds the text took to appear."""
+    began, screen = time.monotonic(), b""
     os.write(keyboard, keys)
-    screen = b""
-    while expected not in screen or select.select([keyboard], [], [], 0.5)[0]:
+    while expected not in screen:
         assert select.select([keyboard], [], [], 60)[0], f"it didn't show {expected}"
         screen += os.read(keyboard, 1 << 16)
+    seconds = time.monotonic() - began
+
+    while select.select([keyboard], [], [], 0.5)[0]:
+        os.read(keyboard, 1 << 16)
+    return seconds
