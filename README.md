@@ -49,8 +49,9 @@ That last decrease has no yarn over to make up for it, so its row is flagged. On
      k · knit  p – purl  o ○ yarn over  / / k2tog  \ \ ssk  a ▲ cdd
      ? all keys  Enter new row  u undo  s save  O open  e export  q quit
 
-Press `u` to undo that stitch, and the flag goes away. Move onto a ▲ with the arrows, and everything
-that it grew from lights up.
+The `‹` marks a row that goes on past the edge, and Tab hides the instructions to make room. Press `u`
+to undo the last stitch, and the flag goes away. Move onto a ▲ with the arrows, and everything that it
+grew from lights up.
 
 Now press `s` to save the chart as leaf.lace. Press `e` and then Enter to export the instructions to
 leaf.txt, and `q` to quit. The export has these lines, and then explains each abbreviation:
@@ -170,63 +171,104 @@ connection that holds back the second half of an Alt key for longer makes it Esc
 is always read as Esc twice.
 
 ## What's proved
-- **Flags.** A row above the first is flagged exactly when it uses more or fewer loops than the row
-  below leaves, or its box uses more or fewer than the box below leaves. The margin gives each row in
-  view its number, direction and counts, and a red `!` only if it's flagged. A flagged row's
-  instructions warn with both counts, and the export begins with a warning. The rows which that
-  warning lists, the title bar and the status line are only tested.
-- **Repeats.** The repeats that are picked for a row unfold to exactly what the hands do in it, and
-  are written in that order, with their numbers. How short they are is only tested.
-- **Every width.** With one repeat or more, the instructions for a row that isn't flagged knit it with
-  its box worked that many times, and use up just the loops on the needle. A flagged row would go
-  wrong with one repeat or with two. When "k to end" is chosen, and how much it takes in, are only
-  tested.
-- **Wrong-side rows.** Flat work changes sides at every row, and work in the round never does. A
-  wrong-side row is headed WS, is worked from the chart's left edge, and takes and leaves the loops
-  that the chart counts.
-- **The export** casts on what row 1 uses, and then has every row once, in order, with the count that
-  it leaves. For a boxed row, those numbers are so many per repeat, plus the rest. A row beside the
-  chart has the same words and warning, but is always in full. Wrapping them, choosing the rows that
-  fit and highlighting the cursor's phrase are only tested.
-- **References.** A row is exported as "same as" exactly when an earlier row has the same stitches and
-  the same words for them, unless it's all knits, all purls or empty. It names the lowest such row,
-  which is written out, and it keeps its own heading, count and warning. If it isn't flagged, the
-  earlier row's words knit it at any width.
-- **Tracing.** The cursor lights up every stitch in view that its own stitch grew from, and no other.
-  Wherever the chart has scrolled, the cursor is in view, and each stitch in view is drawn in its
-  place. No stitch, flag or number falls off the left edge. That as many columns are shown as fit is
-  only tested.
-- **Editing and undo.** Placing or erasing stitches changes only those cells, and adding or deleting
-  a row leaves the other rows' stitches alone. After any edit, undo gives back the chart from before
-  it, and redo the one from before the undo. Saving and exporting leave undo and redo as they were.
-- **Counts.** A count is the number that its digits spell, or else is too large, and the next command
-  ends it. A stitch is placed exactly that many times. A count that's too large places, moves, erases
-  and repeats nothing, and leaves its refusal as the notice. How far any other count moves, erases or
-  repeats, and what the keys for files and the help do to one, are only tested.
-- **Boxes.** Overwriting leaves a box alone. Inserting or erasing moves no other stitch into it or out
-  of it, and an inserted stitch is inside exactly when both its neighbors are. A duplicate row has
-  the same box. The row that Enter adds has no flag, and has a box exactly when the box below uses
-  loops. Boxing every row changes no stitch, and is refused exactly when a row is too short. Each edge
-  is drawn if the boxed cell beside it is in view. Where Enter puts its box, the cells that `b` picks,
-  the row that `B` names, and that no other edge is drawn, are only tested.
-- **Saving.** What's saved reads back as the same chart, boxes included. A changed chart counts as
-  saved only once it has been written, whether the change is to its stitches, its boxes or between
-  flat and round. That it's written to the file that you named is only tested.
-- **Leaving.** With changes unsaved, quitting or opening another chart goes ahead only after a `y` to
-  the question about them. A save that begins at that question goes on to quit or open once it's
-  written, whatever it asks on the way. That `s` and `S` on the chart only save is only tested. If the
-  editor stops in any other way, it goes on to save the changes under a new name, or else to print
-  them. That a signal or a closed terminal gets it that far, with your latest changes, and that more
-  Ctrl-Cs or signals don't cut it short, are only tested.
-- **Dialogs.** While a dialog is open, nothing changes the chart but opening another. Which keys close
-  one is only tested.
-- **Replacing a file.** Unless you answer `y` to the question about a file, a save or an export writes
-  over nothing but the same text, or what the editor remembers that file holding. Recovery takes a
-  name that's free. That the editor remembers correctly, and asks when it should, is only tested. An
-  export first checks that it isn't the chart's own file. That the check sees through every link,
-  even to a file that isn't there yet, is only tested.
+`stet prove` shows that each rule in this section always holds. The next section says where the
+proofs stop, under the same headings.
 
-These gaps apply to all of the rules above:
+**Flags**
+- A row above the first is flagged exactly when it uses more or fewer loops than the row below leaves,
+  or its box uses more or fewer than the box below leaves.
+- The margin gives each row in view its number, direction and counts, and a red `!` only if it's flagged.
+- A flagged row's instructions warn with both counts, and the export begins with a warning.
+
+**Repeats**
+- The repeats that are picked for a row unfold to exactly what the hands do in it. They're written in
+  that order, with their numbers.
+
+**Every width**
+- The instructions for a row that isn't flagged knit it with its box worked any number of times, from
+  one up, and use just the loops on the needle.
+- A flagged row would go wrong with its box worked once, or twice.
+
+**Wrong-side rows**
+- Flat work changes sides at every row, and work in the round never does.
+- A wrong-side row is headed WS, and is worked from the chart's left edge. It takes and leaves the loops
+  that the chart counts.
+
+**The instructions**
+- The export casts on what row 1 uses. It then has every row once, in order, with the count that it
+  leaves. For a boxed row, those numbers are so many per repeat, plus the rest.
+- A row beside the chart has the same words and warning, but is always written in full.
+
+**References**
+- A row is exported as "same as" exactly when an earlier row has the same stitches and the same words
+  for them, unless it's all knits, all purls or empty.
+- It names the lowest such row, which is written out. It keeps its own heading, count and warning.
+- If it isn't flagged, the earlier row's words knit it at any width.
+
+**Tracing**
+- The cursor lights up every stitch in view that its own stitch grew from, and no other.
+- Wherever the chart has scrolled, the cursor is in view, and each stitch in view is drawn in its place.
+  No stitch, flag or number falls off the left edge.
+
+**Editing and undo**
+- Placing or erasing stitches changes only those cells. Adding or deleting a row leaves the other rows'
+  stitches alone.
+- After any edit, undo gives back the chart from before it, and redo gives back the one from before the
+  undo. Saving and exporting leave undo and redo as they were.
+
+**Counts**
+- A count is the number that its digits spell, or else is too large. The next command ends it.
+- A stitch is placed exactly that many times.
+- A count that's too large places, moves, erases and repeats nothing, and the editor's message says why.
+
+**Boxes**
+- Overwriting leaves a box alone. Inserting or erasing moves no other stitch into it or out of it. An
+  inserted stitch is inside exactly when both its neighbors are.
+- A duplicate row has the same box. The row that Enter adds has no flag, and has a box exactly when the
+  box below uses loops.
+- Boxing every row changes no stitch, and is refused exactly when a row is too short.
+- Each edge of a box is drawn if the boxed cell beside it is in view.
+
+**Saving**
+- What's saved reads back as the same chart, boxes included.
+- A changed chart counts as saved only once it has been written, whether the change is to its stitches,
+  to its boxes or between flat and round.
+
+**Leaving**
+- With changes unsaved, quitting or opening another chart goes ahead only after a `y` to the question
+  about them.
+- A save that begins at that question goes on to quit or open once it's written, whatever it asks on
+  the way.
+- If the editor stops in any other way, it goes on to save the changes under a new name, or else to
+  print them.
+
+**Dialogs**
+- While a dialog is open, nothing changes the chart but opening another.
+
+**Replacing a file**
+- Unless you answer `y` to the question about a file, a save or an export writes over nothing but the
+  same text, or what the editor remembers that file holding.
+- Recovery takes a name that's free.
+- An export first checks that it isn't the chart's own file.
+
+## What's only tested
+No proof covers the things in this table, so they rely on tests.
+
+| Heading | What's only tested |
+|-|-|
+| Flags | The rows that the export's warning lists, the title bar and the status line |
+| Repeats | How short they are |
+| Every width | When "k to end" is chosen, and how much it takes in |
+| The instructions | Wrapping them beside the chart, choosing the rows that fit, and highlighting the cursor's phrase |
+| Tracing | That as many columns are shown as fit |
+| Counts | How far a count that isn't too large moves, erases or repeats, and what the keys for files and the help do to a count |
+| Boxes | Where Enter puts its box, the cells that `b` picks, the row that `B` names, and that no other edge is drawn |
+| Saving | That the chart is written to the file that you named |
+| Leaving | That `s` and `S` on the chart only save. That a signal or a closed terminal gets as far as the rescue, with your latest changes. That more Ctrl-Cs or signals don't cut it short |
+| Dialogs | Which keys close one |
+| Replacing a file | That the editor remembers a file correctly, and asks when it should. That an export's check sees through every link, even to a file that isn't there yet |
+
+These limits apply to all of the proofs:
 - **The stitches.** Which stitch each symbol stands for, and how many loops it uses and leaves, are
   only tested. So are the abbreviations and the notes at the end of the export.
 - **The words.** That a reader takes the brackets, the star and "to last 2 sts" as they're meant is
@@ -239,29 +281,52 @@ These gaps apply to all of the rules above:
   crash. That the cursor is on the chart, that a box fits its row, and any index or sum that isn't
   proved safe, are checked as the editor runs.
 
-## What's tested
-- Random charts are knitted from their exported text alone, and read back from whole screens at
-  random sizes and places, beside a model with a pair of needles. Boxed ones are knitted at several
-  widths. Their references are compared with those found by reading every pair of lines.
-- The editing keys run beside a plain model. So do saving, exporting, opening and quitting, while
-  another program changes the files.
-- Every key but Esc is pressed with Alt on the chart and in each dialog, and without it in each box
-  for a name.
-- A save meets a failing disk, a power cut and a second editor.
-- On the built program, test/hangup.py closes the terminal or sends a signal with changes unsaved,
-  while the editor is idle, asking, behind on its keys or stalled. test/ctrl_c.py holds Ctrl-C, or
-  repeats a signal, until the editor has ended, and slow/ctrl_c_typed.py, which is run by hand, types
-  a large chart first. test/shawl.py edits, saves and exports a shawl of 600 rows, up to 1,205
-  stitches wide, and then boxes it and copies a row 100 times.
+## The tests
+`stet test --scripts` runs them. Those for one module are beside it in src/, as counts.stet's are in
+counts.tests. The rest are in these files:
+
+| In src/, ending in .tests | What it tests |
+|-|-|
+| main | Starting the whole program on a simulated machine |
+| saving | Saving a chart, naming it and opening it again |
+| replacing | Which files a save or an export may replace, through links, or beside a second editor |
+| leaving | Quitting or opening with changes unsaved, even if the disk fails |
+| recovery | Keeping the changes when you can't be asked |
+| boxes | Boxing a repeat with the keys, and exporting it |
+| stray_keys | Pasted text, every key but Esc with Alt, on the chart and in each dialog, and those keys without Alt in each box for a name |
+| keyboard, editors, samples, screens, patterns, needles | Nothing, since they're the helpers for pressing keys, making charts and reading the results |
+
+Several tests compare the editor with a plain model, on random input:
+- exports.tests knits charts from their exported text alone, and boxed ones at several widths. It
+  compares their references with those that it finds by reading every pair of lines.
+- view.tests reads charts back from whole screens, at random sizes and places, beside a model with a
+  pair of needles.
+- keys.tests presses the editing keys. dialogs.tests saves, exports, opens and quits, while another
+  program changes the files.
+
+storage.tests cuts the power during a save. These scripts run the built program on a real terminal:
+- test/run.stet starts it, places a stitch and quits.
+- test/hangup.py closes the terminal or sends a signal with changes unsaved, while the editor is idle,
+  asking, behind on its keys or stalled.
+- test/ctrl_c.py holds Ctrl-C, or repeats a signal, until the editor has ended.
+- test/shawl.py edits, saves and exports a shawl of 600 rows, up to 1,205 stitches wide. It then boxes
+  it and copies a row 100 times.
+- slow/ctrl_c_typed.py types a large chart before it holds Ctrl-C. You have to run that one by hand,
+  with `stet build && slow/ctrl_c_typed.py`.
 
 ## The source
-| In src/ | What it has |
+The screen says "repeat" for three things, which the code names apart. A *repeat* is a folded phrase,
+such as "(yo, k2tog) 3 times". A *box* is the pattern repeat, and the *mark* is where `(` was typed.
+
+| In src/, ending in .stet | What it has |
 |-|-|
-| stitches, actions, rows, charts | Symbols, what the hands do for them, boxes, and counts |
+| stitches, actions, rows, charts | Symbols, what the hands do for them, boxes, and flags |
 | lineage | Tracing |
-| repeats, folding, sections, instructions | The search for repeats, the proved folding, folding around a box, and the words |
-| references | Finding the rows that come again |
+| repeats, folding, sections | The search for repeats, the proved folding, and folding around a box |
+| instructions | The words for one row, and for the cast-on |
+| references, exports | Finding the rows that come again, and the whole exported pattern |
 | widths | The proof that the words serve every width |
-| drafts, history, app | Edits, undo and commands |
-| storage, workspace | Files, and the questions about them |
+| drafts, history, counts, app | Edits, undo, the number that's typed before a key, and commands |
+| storage, locations, workspace | Reading and writing files, which file a name stands for, and the questions about them |
 | keys, view, chart_view, instructions_view, dialogs, help | The keys and the screen |
+| main | Starting up, and rescuing unsaved changes |

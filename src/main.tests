@@ -46,6 +46,26 @@ pub fn export_after(lace: HostProcess, keys: Str, name: Str) -> Text {
   read_file("./{name}") else panic("there's no export")
 }
 
+test "README.md's first chart is flagged, mended, saved and exported" with scenarios {
+  play(() => {
+    lace = start("leaf.lace")
+    press(lace, "k(o\\3k/ok)\r\rk(ko\\k/okk)\r\rk(kkoao3k)\r/", "· · / !  6→   18     17")
+    press(lace, "u", "all rows add up")
+    press(lace, "s", "Saved leaf.lace.")
+    finish(lace, "e\rq")
+    expect read_file("leaf.txt") is some(pattern) and pattern.starts_with("""
+      Cast on 17 stitches, and work flat.
+
+      Row 1 (RS): (k1, yo, ssk, k3, k2tog, yo) twice, k1. (17 sts)
+      Row 2 (WS): p17. (17 sts)
+      Row 3 (RS): (k2, yo, ssk, k1, k2tog, yo, k1) twice, k1. (17 sts)
+      Row 4 (WS): p17. (17 sts)
+      Row 5 (RS): (k3, yo, cdd, yo, k2) twice, k1. (17 sts)
+      Row 6 (WS): p17. (17 sts)
+      """)
+  })
+}
+
 test "a file that isn't a chart is left alone" with scenarios {
   play(() => {
     write_file("list", "milk")
