@@ -264,7 +264,7 @@ No proof covers the things in this table, so they rely on tests.
 | Counts | How far a count that isn't too large moves, erases or repeats, and what the keys for files and the help do to a count |
 | Boxes | Where Enter puts its box, the cells that `b` picks, the row that `B` names, and that no other edge is drawn |
 | Saving | That the chart is written to the file that you named |
-| Leaving | That `s` and `S` on the chart only save. That a signal or a closed terminal gets as far as the rescue, with your latest changes. That more Ctrl-Cs or signals don't cut it short |
+| Leaving | That `s` and `S` on the chart only save. That after a signal or a closed terminal, the editor goes on to save or print your latest changes. That more Ctrl-Cs or signals don't cut that short |
 | Dialogs | Which keys close one |
 | Replacing a file | That the editor remembers a file correctly, and asks when it should. That an export's check sees through every link, even to a file that isn't there yet |
 
