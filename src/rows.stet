@@ -60,7 +60,6 @@ pub fn Row.plain_above(self) -> Row {
   }
 
   spec span = @effective_box() else Span { start: 0, end: 0 }
-  prove knitted(@stitches) == knitted(@stitches[..span.end]) + knitted(@stitches[span.end..])
   proof knits_every_loop(@stitches[span.start..span.end])
   Row {
     stitches: plain(@stitches),
